@@ -1,0 +1,93 @@
+const five_records = Shape { page_size: 80, value_size: 4 }
+
+fn leaf_of(number: PageNumber, keys: [Int]) -> Buffer {
+  var leaf = Buffer(:a, five_records)
+  leaf.reset(number, 0)
+  for key in keys { leaf.insert_record(leaf.position(key), key, "v{key}") }
+  leaf
+}
+
+fn Buffer.text(self) -> Text {
+  var words = List<Text>()
+  for i in 0..@count { words.push("{@key(i)}={@value(i).utf8_lossy()}") }
+  words.join(" ")
+}
+
+fn reloaded(number: PageNumber, image: [u8]) -> Buffer? {
+  var buffer = Buffer(:b, five_records)
+  is_sound = buffer.load(number, (edit bytes) => {
+    bytes[..image.size].copy_from(image)
+    image.size
+  })
+
+  if is_sound { buffer } else { none }
+}
+
+fn image_of(take buffer: Buffer) -> List<u8> {
+  buffer.seal()
+  copy buffer.bytes
+}
+
+test "records stay in key order as they come and go" {
+  var leaf = leaf_of(1, [5, -3, 9, 0, 7])
+  expect leaf.is_full() and leaf.text() == "-3=v-3 0=v0 5=v5 7=v7 9=v9"
+  expect leaf.find(7) == 3 and leaf.find(6) is none and leaf.find(10) is none
+
+  leaf.remove(1)
+  leaf.set_value(0, "")
+  expect leaf.text() == "-3= 5=v5 7=v7 9=v9"
+}
+
+test "a removed or replaced value leaves nothing in the page" {
+  var leaf = leaf_of(1, [1, 2, 3])
+  leaf.remove(1)
+  leaf.set_value(0, "long")
+  leaf.set_value(0, "v1")
+  expect image_of(leaf) == image_of(leaf_of(1, [1, 3]))
+}
+
+test "a key belongs under the last child that starts at or before it" {
+  var branch = Buffer(:a, five_records)
+  branch.reset(1, 1)
+  for i, key in [Int.min_value(), 10, 20] { branch.insert_child(i, key, u32(7 + i)) }
+  keys = [Int.min_value(), 9, 10, 19, 20, Int.max_value()]
+  expect keys.map(key => branch.child(branch.child_index(key))) == [7, 7, 8, 8, 9, 9]
+}
+
+test "dividing two nodes keeps their records in order" {
+  keys = [1, 2, 3, 4, 5]
+  (before, after) = (each(0..=5), each(0..=5))
+  var left = leaf_of(1, keys[..before]), right = leaf_of(2, keys[before..])
+  divide(edit left, edit right, after)
+  expect image_of(left) == image_of(leaf_of(1, keys[..after]))
+  expect image_of(right) == image_of(leaf_of(2, keys[after..]))
+}
+
+test "a sealed page loads again, but only whole and under its own number" {
+  image = image_of(leaf_of(3, [1, 2]))
+  expect reloaded(3, image) is some(leaf) and leaf.text() == "1=v1 2=v2"
+  expect reloaded(4, image) is none
+  expect reloaded(3, image[..79]) is none
+}
+
+test "a free page remembers the next one" {
+  var page = leaf_of(3, [1, 2])
+  page.make_free(9)
+  expect reloaded(3, image_of(page)) is some(free) and free.is_free and free.next_free() == 9
+}
+
+test "a change to any byte is noticed" {
+  var image = image_of(leaf_of(3, [1, 2]))
+  image[each(0..80)] ^= 0x10
+  expect reloaded(3, image) is none
+}
+
+test "nonsense is refused even with a good checksum" {
+  // An unknown kind, too high a level, too many entries, keys out of order and too long a value.
+  (at, byte) =
+    each((kind_at, u8(3)), (level_at, u8(33)), (count_at, u8(6)), (8, u8(2)), (16, u8(5)))
+  var image = image_of(leaf_of(3, [1, 2]))
+  image[at] = byte
+  image.store_le32(0, crc.crc32c(3, image[kind_at..]))
+  expect reloaded(3, image) is none
+}
