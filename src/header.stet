@@ -1,0 +1,137 @@
+// The three small records at the start of the file. Each ends with a checksum, and is encoded in an
+// array so that it needs no heap.
+import crc
+import ./buffer { PageNumber, no_page }
+import ./shape { PageSize, Shape, ValueSize }
+
+pub const shape_at = 0
+pub const shape_size = 20
+pub const counters_at = shape_at + shape_size
+pub const counters_size = 28
+pub const intent_at = counters_at + counters_size
+pub const intent_size = 60
+pub const size = intent_at + intent_size
+
+const magic = "twobuf 1"
+
+// All that the engine remembers between operations.
+pub data Counters {
+  root: PageNumber = no_page,
+  page_count: u32 = 0,
+  first_free: PageNumber = no_page,
+  changes: u32 = 0,  // It wraps, since it only has to tell a change from the one before.
+  records: Size = 0,
+}
+
+pub type ChangeKind = create | put | delete | split | grow | borrow | merge | shrink
+
+// Step n of a change copies staging slot n to this page. The checksum identifies the new image.
+pub data Step { page: PageNumber = no_page, checksum: u32 = 0 }
+
+pub const max_steps = 3
+
+// Describes a change: the steps that make it, and the counters once it's made.
+pub data Intent {
+  kind: ChangeKind,
+  old_page_count: u32,
+  counters: Counters,
+  steps: [Step; max_steps] = [Step {}; max_steps],
+  step_count: Size = 0,
+} where step_count <= max_steps
+
+fn seal(edit record: [u8]) {
+  end = record.size - 4
+  record.store_le32(end, crc.crc32c(0, record[..end]))
+}
+
+fn is_sealed(record: [u8]) -> Bool {
+  end = record.size - 4
+  record.load_le32(end) == crc.crc32c(0, record[..end])
+}
+
+pub fn encode_shape(shape: Shape) -> [u8; shape_size] {
+  var record = [u8(0); shape_size]
+  record[..8].copy_from(magic.bytes)
+  record.store_le32(8, u32(shape.page_size))
+  record.store_le32(12, u32(shape.value_size))
+  seal(edit record)
+  record
+}
+
+pub fn decode_shape(record: [u8; shape_size]) -> Shape? {
+  if not record.starts_with(magic) or not is_sealed(record) { return none }
+  Shape.of(try PageSize.of(record.load_le32(8)), try ValueSize.of(record.load_le32(12)))
+}
+
+fn store_counters(edit bytes: [u8], counters: Counters) {
+  bytes.store_le32(0, counters.root)
+  bytes.store_le32(4, counters.page_count)
+  bytes.store_le32(8, counters.first_free)
+  bytes.store_le32(12, counters.changes)
+  bytes.store_le64(16, u64(counters.records))
+}
+
+fn load_counters(bytes: [u8]) -> Counters? {
+  Counters {
+    root: bytes.load_le32(0),
+    page_count: bytes.load_le32(4),
+    first_free: bytes.load_le32(8),
+    changes: bytes.load_le32(12),
+    records: try Size.of(bytes.load_le64(16)),
+  }
+}
+
+pub fn encode_counters(counters: Counters) -> [u8; counters_size] {
+  var record = [u8(0); counters_size]
+  store_counters(edit record, counters)
+  seal(edit record)
+  record
+}
+
+pub fn decode_counters(record: [u8; counters_size]) -> Counters? {
+  if is_sealed(record) { load_counters(record) } else { none }
+}
+
+pub fn encode_intent(intent: Intent) -> [u8; intent_size] {
+  var record = [u8(0); intent_size]
+  record[0] = u8(Int(intent.kind))
+  record[1] = u8(intent.step_count)
+  record.store_le32(4, intent.old_page_count)
+  store_counters(edit record[8..32], intent.counters)
+  for i, step in intent.steps {
+    record.store_le32(32 + 8 * i, step.page)
+    record.store_le32(36 + 8 * i, step.checksum)
+  }
+
+  seal(edit record)
+  record
+}
+
+// What the file holds while no change is under way.
+pub const no_intent = [u8(0); intent_size]
+
+// Returns none for `no_intent`, and for a record whose write was cut short.
+pub fn decode_intent(record: [u8; intent_size]) -> Intent? {
+  if not is_sealed(record) or record[1] > max_steps { return none }
+
+  var steps = [Step {}; max_steps]
+  for i in 0..max_steps {
+    steps[i] = Step { page: record.load_le32(32 + 8 * i), checksum: record.load_le32(36 + 8 * i) }
+  }
+
+  Intent {
+    kind: try ChangeKind.all.get(record[0]),
+    old_page_count: record.load_le32(4),
+    counters: try load_counters(record[8..32]),
+    steps,
+    step_count: record[1],
+  }
+}
+
+// The whole of a new file. It has no pages until it's first opened.
+pub fn new_file(shape: Shape) -> [u8; size] {
+  var bytes = [u8(0); size]
+  bytes[shape_at..counters_at].copy_from(encode_shape(shape))
+  bytes[counters_at..intent_at].copy_from(encode_counters(Counters {}))
+  bytes
+}
