@@ -1,0 +1,52 @@
+// A device in memory that records what the engine does with it, and can be killed at any write.
+import io
+import ./buffer { Buffer, BufferName, PageNumber }
+import ./device { Device, Event, Offset, Progress }
+import ./header { ChangeKind, Intent }
+import ./shape { Shape }
+
+// Four entries fill a leaf or a branch, so a few dozen records make a tall tree.
+pub const tiny = Shape { page_size: 64, value_size: 4 }
+
+pub data FakeDevice {
+  bytes: List<u8>,
+  // The write after this many more is torn in half, and fails.
+  writes_left: Int? = none,
+  // Reads past the header, which should equal the number of loads in the trace.
+  page_reads: Int = 0,
+  loads: List<(BufferName, PageNumber)> = [],
+  changes: List<ChangeKind> = [],
+}
+
+pub fn FakeDevice.new(shape: Shape) -> FakeDevice {
+  FakeDevice { bytes: header.new_file(shape).list() }
+}
+
+pub FakeDevice is Device {
+  fn read(edit self, at: Offset, edit into: [u8]) -> Int {
+    if at >= header.size { @page_reads += 1 }
+    found = @bytes[min(at, @bytes.size)..].first_items(into.size)
+    into[..found.size].copy_from(found)
+    found.size
+  }
+
+  fn write(edit self, at: Offset, bytes: [u8]) {
+    is_killed = @writes_left == 0
+    written = if is_killed { bytes[..bytes.size / 2] } else { bytes }
+    @bytes.grow_to(at + written.size, 0)
+    @bytes[at..at + written.size].copy_from(written)
+    if is_killed { fail io.error("fake", :canceled) }
+    @writes_left = @writes_left.map(left => left - 1)
+  }
+
+  fn truncate(edit self, size: Offset) { @bytes.truncate(size) }
+  fn sync(edit self) {}
+
+  fn trace_buffer(edit self, buffer: Buffer, event: Event) {
+    if event is :loaded(_, _) { @loads.push((buffer.name, buffer.number)) }
+  }
+
+  fn trace_intent(edit self, intent: Intent, progress: Progress) {
+    if progress is :finished { @changes.push(intent.kind) }
+  }
+}

@@ -1,0 +1,175 @@
+// Moves pages between a device and the caller's buffers, and changes up to three of them at once.
+//
+// After the header come three staging slots, and then the pages. A change goes in these steps:
+//
+//   1. Each new page image is written to a slot, as soon as a buffer has it ready.
+//   2. An intent record says which page each slot is for. Then the device is synced.
+//   3. Each slot is copied to its page, and the counters are written. Then it's synced again.
+//   4. The intent is cleared.
+//
+// The tree isn't touched before step 3, and that step can be repeated from the intent alone.
+import ./buffer { Buffer, PageNumber, no_page }
+import ./device { Device, Offset, Place }
+import ./header { ChangeKind, Counters, Intent, Step, max_steps }
+import ./shape { Shape }
+
+// The file holds something that the engine didn't write there.
+pub type Damage = not_a_store | counters | page(PageNumber)
+
+pub Damage is Shown {
+  fn text(self) -> LogLine {
+    match self {
+      :not_a_store => "not a twobuf file"
+      :counters => "the counters are damaged"
+      :page(number) => "page {number} is damaged"
+    }
+  }
+}
+
+pub type OutOfPageNumbers {}
+
+pub type Pager<D: Device> {
+  pub device: D,
+  pub readonly shape: Shape,
+  pub readonly counters: Counters = Counters {},
+}
+
+pub fn Pager.new<D: Device>(take device: D) -> Pager<D> {
+  var record = [u8(0); header.shape_size]
+  _ = device.read(header.shape_at, edit record)  // A short record fails its checksum.
+  shape = header.decode_shape(record) else fail Damage.not_a_store
+  Pager { device, shape }
+}
+
+// Makes the file ready for use. It has to be called first.
+pub fn Pager.start(edit self, edit buffer: Buffer) {
+  @counters = @read_counters() else fail Damage.counters
+  if @counters.page_count == 0 { @create_root(edit buffer) }
+}
+
+fn Pager.read_counters(edit self) -> Counters? {
+  var record = [u8(0); header.counters_size]
+  _ = @device.read(header.counters_at, edit record)
+  header.decode_counters(record)
+}
+
+// Writes every slot once, so that staging never needs more room on the disk, and adds an empty
+// leaf.
+fn Pager.create_root(edit self, edit buffer: Buffer) {
+  @device.truncate(header.size)
+  buffer.reset(no_page, 0)
+  for slot in 0..max_steps { @write(buffer, :slot(slot)) }
+
+  var intent = @begin(:create)
+  @allocate(edit intent, edit buffer, 0)
+  intent.counters.root = buffer.number
+  @stage(edit intent, edit buffer)
+  @commit(intent, edit buffer)
+}
+
+// Slots and pages are aligned to their own size.
+fn offset(shape: Shape, number: PageNumber, place: Place) -> Offset {
+  position = match place {
+    :slot(slot) => slot
+    :home => max_steps + Int(number) - 1
+  }
+
+  header.size.round_up(shape.page_size) + position * shape.page_size
+}
+
+// Every page that enters memory comes through here. Returns whether it's sound.
+fn Pager.read(edit self, edit buffer: Buffer, number: PageNumber, place: Place) -> Bool {
+  at = offset(@shape, number, place)
+  is_sound = buffer.load(number, (edit bytes) => @device.read(at, edit bytes))
+  @device.trace_buffer(buffer, :loaded(place, is_sound))
+  is_sound
+}
+
+fn Pager.write(edit self, buffer: Buffer, place: Place) {
+  @device.write(offset(@shape, buffer.number, place), buffer.bytes)
+  @device.trace_buffer(buffer, :wrote(place))
+}
+
+fn Pager.load(edit self, edit buffer: Buffer, number: PageNumber) {
+  if not (1 <= number <= @counters.page_count and @read(edit buffer, number, :home)) {
+    fail Damage.page(number)
+  }
+}
+
+pub fn Pager.load_node(edit self, edit buffer: Buffer, number: PageNumber) {
+  @load(edit buffer, number)
+  if buffer.is_free { fail Damage.page(number) }
+}
+
+pub fn Pager.load_free(edit self, edit buffer: Buffer, number: PageNumber) {
+  @load(edit buffer, number)
+  if not buffer.is_free { fail Damage.page(number) }
+}
+
+// Starts a change. Nothing that's done with the intent takes effect until it's committed.
+pub fn Pager.begin(self, kind: ChangeKind) -> Intent {
+  counters = Counters { ..@counters, changes: @counters.changes +% 1 }
+  Intent { kind, old_page_count: @counters.page_count, counters }
+}
+
+// Puts an empty node in the buffer, on a free page if there is one.
+pub fn Pager.allocate(edit self, edit intent: Intent, edit buffer: Buffer, level: u8) {
+  edit counters = intent.counters
+  if counters.first_free == no_page {
+    counters.page_count = counters.page_count.checked_add(1) else fail OutOfPageNumbers {}
+    buffer.reset(counters.page_count, level)
+  } else {
+    @load_free(edit buffer, counters.first_free)
+    counters.first_free = buffer.next_free()
+    buffer.reset(buffer.number, level)
+  }
+}
+
+// Turns the buffer's page into the head of the free list, and stages it.
+pub fn Pager.release(edit self, edit intent: Intent, edit buffer: Buffer) {
+  buffer.make_free(intent.counters.first_free)
+  intent.counters.first_free = buffer.number
+  @stage(edit intent, edit buffer)
+}
+
+// Adds the buffer's page to the change, after which the buffer can be used for another.
+pub fn Pager.stage(edit self, edit intent: Intent, edit buffer: Buffer) {
+  require intent.step_count < max_steps
+
+  buffer.seal()
+  @write(buffer, :slot(intent.step_count))
+  intent.steps[intent.step_count] = Step { page: buffer.number, checksum: buffer.checksum() }
+  intent.step_count += 1
+}
+
+// Makes the change, and overwrites the buffer in doing so.
+pub fn Pager.commit(edit self, intent: Intent, edit buffer: Buffer) {
+  @device.write(header.intent_at, header.encode_intent(intent))
+  @device.sync()
+  @device.trace_intent(intent, :declared)
+  @install(intent, edit buffer)
+}
+
+fn Pager.install(edit self, intent: Intent, edit buffer: Buffer) {
+  // Pages that lengthen the file go first, so that a full disk leaves the old tree untouched.
+  for is_new in [true, false] {
+    for slot, step in intent.steps[..intent.step_count] {
+      if (step.page > intent.old_page_count) != is_new { continue }
+      if not @read_image(edit buffer, step, :slot(slot)) { fail Damage.page(step.page) }
+      @write(buffer, :home)
+    }
+  }
+
+  @device.write(header.counters_at, header.encode_counters(intent.counters))
+  @device.sync()
+  @counters = intent.counters
+
+  // This needs no sync. If it's lost, recovery repeats steps that are already done.
+  @device.write(header.intent_at, header.no_intent)
+  @device.trace_intent(intent, :finished)
+}
+
+// Returns whether this place has the step's new image.
+fn Pager.read_image(edit self, edit buffer: Buffer, step: Step, place: Place) -> Bool {
+  @read(edit buffer, step.page, place) and buffer.checksum() == step.checksum
+}
