@@ -8,13 +8,15 @@
 //   4. The intent is cleared.
 //
 // The tree isn't touched before step 3, and that step can be repeated from the intent alone.
+part recovery
+
 import ./buffer { Buffer, PageNumber, no_page }
-import ./device { Device, Offset, Place }
+import ./device { Device, Offset, Place, Progress }
 import ./header { ChangeKind, Counters, Intent, Step, max_steps }
 import ./shape { Shape }
 
 // The file holds something that the engine didn't write there.
-pub type Damage = not_a_store | counters | page(PageNumber)
+pub type Damage = not_a_store | counters | page(PageNumber) | unfinished_change
 
 pub Damage is Shown {
   fn text(self) -> LogLine {
@@ -22,6 +24,7 @@ pub Damage is Shown {
       :not_a_store => "not a twobuf file"
       :counters => "the counters are damaged"
       :page(number) => "page {number} is damaged"
+      :unfinished_change => "a change was cut short, and the pages that would finish it are damaged"
     }
   }
 }
@@ -41,8 +44,9 @@ pub fn Pager.new<D: Device>(take device: D) -> Pager<D> {
   Pager { device, shape }
 }
 
-// Makes the file ready for use. It has to be called first.
+// Makes the file ready for use. Call it first, and again after any failure.
 pub fn Pager.start(edit self, edit buffer: Buffer) {
+  if @read_intent() is some(intent) { @recover(intent, edit buffer) }
   @counters = @read_counters() else fail Damage.counters
   if @counters.page_count == 0 { @create_root(edit buffer) }
 }
@@ -163,10 +167,13 @@ fn Pager.install(edit self, intent: Intent, edit buffer: Buffer) {
   @device.write(header.counters_at, header.encode_counters(intent.counters))
   @device.sync()
   @counters = intent.counters
+  @clear(intent, :finished)
+}
 
-  // This needs no sync. If it's lost, recovery repeats steps that are already done.
+// This needs no sync. If it's lost, recovery comes to the same end again.
+fn Pager.clear(edit self, intent: Intent, progress: Progress) {
   @device.write(header.intent_at, header.no_intent)
-  @device.trace_intent(intent, :finished)
+  @device.trace_intent(intent, progress)
 }
 
 // Returns whether this place has the step's new image.

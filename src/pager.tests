@@ -60,3 +60,55 @@ test "a file that isn't a store is refused" {
     bytes: copy each("", "twobuf 1, or so it seems").bytes,
   }) fails Damage.not_a_store
 }
+
+// The writes of `add_leaves` are three slots, the intent, two new pages, the root, the counters and
+// the clearing. This tears the one after `writes`.
+fn killed_after(writes: Int) -> FakeDevice {
+  var pager = started(FakeDevice(tiny))
+  pager.device.writes_left = writes
+  expect pager.add_leaves(7) fails _
+  FakeDevice { bytes: pager.device.bytes }
+}
+
+test "a change is abandoned until it touches the old tree, and finished from then on" {
+  writes = each(0..9)
+  var pager = started(killed_after(writes))
+  expect pager.last_keys() == if writes < 6 { [0].list() } else { [7, 7, 7].list() }
+  expect pager.device.bytes.size == 128 + 64 * (3 + Int(pager.counters.page_count))
+  expect not pager.needs_recovery()
+}
+
+test "recovery can be killed too" {
+  var pager = Pager(killed_after(each(6..8))), buffer = Buffer(:a, tiny)
+  pager.device.writes_left = each(0..5)
+  expect pager.start(edit buffer) fails _
+
+  pager.device.writes_left = none
+  pager.start(edit buffer)
+  expect pager.last_keys() == [7, 7, 7]
+}
+
+test "creation can be killed at any write" {
+  var pager = Pager(FakeDevice(tiny)), buffer = Buffer(:a, tiny)
+  pager.device.writes_left = each(0..8)
+  expect pager.start(edit buffer) fails _
+
+  var reopened = started(FakeDevice { bytes: pager.device.bytes })
+  expect reopened.last_keys() == [0]
+}
+
+test "an intent that comes back after its slots were reused does no harm" {
+  old_intent = killed_after(7).bytes[header.intent_at..header.size].list()
+  var device = started(killed_after(7)).device
+  device.bytes[header.intent_at..header.size].copy_from(old_intent)
+  device.bytes[offset(tiny, 1, :slot(each(0, 1, 2))) + 10] ^= 1
+
+  var pager = started(device)
+  expect pager.last_keys() == [7, 7, 7] and not pager.needs_recovery()
+}
+
+test "a damaged slot is never copied over a page" {
+  var device = killed_after(6)
+  device.bytes[offset(tiny, 1, :slot(each(0, 1, 2))) + 10] ^= 1
+  expect started(device) fails Damage.unfinished_change
+}

@@ -1,0 +1,69 @@
+// Settles a change that was cut short. It needs one buffer, and may itself be cut short.
+part of pager
+
+// Whether `start` would have to write.
+pub fn Pager.needs_recovery(edit self) -> Bool {
+  @read_intent() is not none or (@read_counters() is some(counters) and counters.page_count == 0)
+}
+
+fn Pager.read_intent(edit self) -> Intent? {
+  var record = [u8(0); header.intent_size]
+  _ = @device.read(header.intent_at, edit record)
+  header.decode_intent(record)
+}
+
+// Being able to read an intent doesn't show that it's durable, since its sync may have failed or
+// never run. A change to the old tree does show it, because none is made before that sync returns.
+// So a change is finished if it has touched the old tree, and abandoned if it hasn't.
+fn Pager.recover(edit self, intent: Intent, edit buffer: Buffer) {
+  @device.trace_intent(intent, :recovering)
+  if @is_untouched(intent, edit buffer) {
+    @drop_new_pages(intent)
+    @clear(intent, :abandoned)
+  } else if @is_staged(intent, edit buffer) {
+    // Steps that look done are repeated too, since they may only have reached the system's cache.
+    @drop_new_pages(intent)
+    @install(intent, edit buffer)
+  } else if @is_installed(intent, edit buffer) {
+    // The next change had begun to reuse the slots, and the power cut undid this one's clearing.
+    @clear(intent, :finished)
+  } else {
+    fail Damage.unfinished_change
+  }
+}
+
+// Whether the counters and pages from before the change are all still there.
+fn Pager.is_untouched(edit self, intent: Intent, edit buffer: Buffer) -> Bool {
+  counters = @read_counters() else return false
+  if counters.changes == intent.counters.changes { return false }
+
+  for step in intent.steps[..intent.step_count] {
+    if step.page > intent.old_page_count { continue }
+    is_torn = not @read(edit buffer, step.page, :home)
+    if is_torn or buffer.checksum() == step.checksum { return false }
+  }
+
+  true
+}
+
+fn Pager.is_staged(edit self, intent: Intent, edit buffer: Buffer) -> Bool {
+  for slot, step in intent.steps[..intent.step_count] {
+    if not @read_image(edit buffer, step, :slot(slot)) { return false }
+  }
+
+  true
+}
+
+fn Pager.is_installed(edit self, intent: Intent, edit buffer: Buffer) -> Bool {
+  for step in intent.steps[..intent.step_count] {
+    if not @read_image(edit buffer, step, :home) { return false }
+  }
+
+  @read_counters() == intent.counters
+}
+
+// After a failed sync, some file systems never save a newly added block, even if it's written
+// again. Cutting it off makes them start over.
+fn Pager.drop_new_pages(edit self, intent: Intent) {
+  @device.truncate(offset(@shape, intent.old_page_count, :home) + @shape.page_size)
+}
