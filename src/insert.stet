@@ -1,0 +1,91 @@
+// Storing a record, and splitting the nodes that it would overflow.
+part of tree
+
+pub data ValueTooLong { limit: Int }
+
+// The two pages that a full node became, and the lowest key of the right one.
+data Halves { left: PageNumber, right: PageNumber, separator: Int }
+
+fn Halves.page_for(self, key: Int) -> PageNumber {
+  if key < @separator { @left } else { @right }
+}
+
+// Adds the record, or replaces the key's value. It's committed when this returns.
+pub fn Tree.put(edit self, key: Int, value: [u8]) {
+  limit = @pager.shape.value_size
+  if value.size > limit { fail ValueTooLong { limit } }
+
+  var top = @pager.counters.root
+  loop {
+    lowest_with_room = @look_for_room(top, key)
+    if @node.find(key) is some(index) { return @replace_value(index, value) }
+    if not @node.is_full() { break }
+    top = if lowest_with_room is some(parent) { @split_child(parent, key) } else { @grow(key) }
+  }
+
+  @node.insert_record(@node.position(key), key, value)
+  @commit_leaf(:put, 1)
+}
+
+// Descends to the key's leaf, and returns the lowest branch on the way that isn't full.
+fn Tree.look_for_room(edit self, top: PageNumber, key: Int) -> PageNumber? {
+  var lowest: PageNumber? = none
+  @load(top)
+  while not @node.is_leaf() {
+    if not @node.is_full() { lowest = @node.number }
+    @descend(@node.child_index(key))
+  }
+
+  lowest
+}
+
+fn Tree.replace_value(edit self, index: Int, value: [u8]) {
+  // Recovery tells a page's old image from its new one by the checksum, so they have to differ.
+  if @node.value(index) == value { return }
+
+  @node.set_value(index, value)
+  @commit_leaf(:put, 0)
+}
+
+// Splits the full child that the key belongs under, and returns the half that it then belongs in.
+fn Tree.split_child(edit self, parent: PageNumber, key: Int) -> PageNumber {
+  var intent = @pager.begin(:split)
+  @load(parent)
+  index = @node.child_index(key)
+  @descend(index)
+  halves = @stage_halves(edit intent, key)
+
+  // The halves needed both buffers, so the parent has to be loaded again.
+  @load(parent)
+  @node.insert_child(index + 1, halves.separator, halves.right)
+  @pager.stage(edit intent, edit @node)
+  @pager.commit(intent, edit @node)
+  halves.page_for(key)
+}
+
+// Splits the full root under a new one, and returns the half that the key belongs in.
+fn Tree.grow(edit self, key: Int) -> PageNumber {
+  var intent = @pager.begin(:grow)
+  @load(intent.counters.root)
+  halves = @stage_halves(edit intent, key)
+
+  @pager.allocate(edit intent, edit @node, @node.level + 1)
+  @node.insert_child(0, Int.min_value(), halves.left)
+  @node.insert_child(1, halves.separator, halves.right)
+  intent.counters.root = @node.number
+  @pager.stage(edit intent, edit @node)
+  @pager.commit(intent, edit @node)
+  halves.page_for(key)
+}
+
+// Moves the upper part of `node` to a new page, and stages both.
+fn Tree.stage_halves(edit self, edit intent: header.Intent, key: Int) -> Halves {
+  require @node.is_full()
+
+  is_append = key >= @node.key(@node.count - 1)
+  @pager.allocate(edit intent, edit @other, @node.level)
+  divide(edit @node, edit @other, fill.split_point(@node.capacity(), is_append))
+  @pager.stage(edit intent, edit @node)
+  @pager.stage(edit intent, edit @other)
+  Halves { left: @node.number, right: @other.number, separator: @other.key(0) }
+}

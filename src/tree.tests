@@ -1,0 +1,113 @@
+import random
+import ./fake_device { FakeDevice, tiny }
+import ./shape { Shape }
+
+type TestTree = Tree<FakeDevice>
+
+// Odd and even capacities, from the smallest up to one whose minimum is more than two.
+const shapes = [
+  tiny,
+  Shape { page_size: 80, value_size: 4 },
+  Shape { page_size: 176, value_size: 4 },
+]
+
+fn started(take device: FakeDevice) -> TestTree {
+  var tree = Tree(Pager(device))
+  tree.start()
+  tree
+}
+
+fn tree_of(keys: [Int], shape: Shape = tiny) -> TestTree {
+  var tree = started(FakeDevice(shape))
+  for key in keys { tree.put(key, "{key}") }
+  tree
+}
+
+fn numbers(from: Int, to: Int) -> List<Int> { List.filled_by(to - from, i => from + i) }
+
+fn shuffled(count: Int, seed: Int) -> List<Int> {
+  var keys = numbers(0, count), rng = random.new(seed)
+  rng.shuffle(edit keys)
+  keys
+}
+
+// The kinds of change that have been made since this was last called.
+fn take_changes(edit tree: TestTree) -> List<header.ChangeKind> {
+  replace(edit tree.pager.device.changes, [])
+}
+
+fn Tree.value_of(edit self, key: Int) -> Text? {
+  var text = ""
+  if @get(key, value => text.add(value.utf8_lossy())) { text } else { none }
+}
+
+data NodeOnPath { count: Int, capacity: Int }
+
+// The nodes that lead to a key, from its leaf up to the root.
+fn Tree.path(edit self, key: Int) -> List<NodeOnPath> {
+  var path = List<NodeOnPath>()
+  @load(@pager.counters.root)
+  loop {
+    path.insert(0, NodeOnPath { count: @node.count, capacity: @node.capacity() })
+    if @node.is_leaf() { return path }
+    @descend(@node.child_index(key))
+  }
+}
+
+test "every record that's put can be found, and no other" {
+  keys = each(numbers(0, 200), numbers(0, 200).reversed(), shuffled(200, 1))
+  var tree = tree_of(keys.map(key => 2 * key), each(shapes))
+  for key in 0..200 {
+    expect tree.value_of(2 * key) == "{2 * key}"
+    expect tree.value_of(2 * key + 1) is none
+  }
+
+  expect tree.pager.counters.records == 200
+}
+
+test "the extreme keys are ordinary ones" {
+  var tree = tree_of(numbers(-20, 20))
+  for key in [Int.min_value(), Int.max_value()] {
+    tree.put(key, "far")
+    expect tree.value_of(key) == "far"
+  }
+}
+
+test "a value that's too long changes nothing" {
+  var tree = tree_of([1, 2, 3, 4])
+  before = copy tree.pager.device.bytes
+  expect tree.put(5, "12345") fails ValueTooLong { limit: 4 }
+  expect tree.pager.device.bytes == before
+}
+
+test "replacing a value never splits, and repeating it writes nothing" {
+  var tree = tree_of([1, 2, 3, 4])
+  _ = take_changes(edit tree)
+  tree.put(2, "new")
+  tree.put(2, "new")
+  expect take_changes(edit tree) == [:put] and tree.value_of(2) == "new"
+  expect tree.pager.counters.records == 4
+}
+
+test "an insert splits just the nodes that it would overflow" {
+  var tree = tree_of([], each(shapes)), spared_branches = 0
+  for key in shuffled(400, each(1, 2)) {
+    // An overflow starts at a full leaf, and climbs until it meets a node with room.
+    path = tree.path(key)
+    overflows = path.find_where(node => node.count < node.capacity) else path.size
+    spared_branches += path[overflows..].count(node => node.count == node.capacity)
+
+    _ = take_changes(edit tree)
+    tree.put(key, "")
+    expect take_changes(edit tree).count(kind => kind is :split | :grow) == overflows
+  }
+
+  expect spared_branches > 0
+}
+
+test "records that arrive in order fill three quarters of each leaf" {
+  var tree = tree_of(numbers(0, 100), shapes[2])
+  for key in 0..90 {
+    expect tree.path(key)[0] == NodeOnPath { count: 9, capacity: 12 }
+  }
+}
