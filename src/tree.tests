@@ -41,16 +41,24 @@ fn Tree.value_of(edit self, key: Int) -> Text? {
   if @get(key, value => text.add(value.utf8_lossy())) { text } else { none }
 }
 
-data NodeOnPath { count: Int, capacity: Int }
+// A node's sibling is the next child of its parent, or else the one before. The root has none.
+data NodeOnPath { count: Int, capacity: Int, sibling_count: Int? }
 
 // The nodes that lead to a key, from its leaf up to the root.
 fn Tree.path(edit self, key: Int) -> List<NodeOnPath> {
-  var path = List<NodeOnPath>()
+  var path = List<NodeOnPath>(), sibling_count: Int? = none
   @load(@pager.counters.root)
   loop {
-    path.insert(0, NodeOnPath { count: @node.count, capacity: @node.capacity() })
+    path.insert(0, NodeOnPath { count: @node.count, capacity: @node.capacity(), sibling_count })
     if @node.is_leaf() { return path }
-    @descend(@node.child_index(key))
+
+    index = @node.child_index(key)
+    @pager.load_node(
+      edit @other,
+      @node.child(if index == @node.count - 1 { index - 1 } else { index + 1 }),
+    )
+    sibling_count = @other.count
+    @descend(index)
   }
 }
 
@@ -108,7 +116,7 @@ test "an insert splits just the nodes that it would overflow" {
 test "records that arrive in order fill three quarters of each leaf" {
   var tree = tree_of(numbers(0, 100), shapes[2])
   for key in 0..90 {
-    expect tree.path(key)[0] == NodeOnPath { count: 9, capacity: 12 }
+    expect tree.path(key)[0] is NodeOnPath { count: 9, capacity: 12, .. }
   }
 }
 
@@ -156,4 +164,60 @@ test "a scan keeps the parent while it loads each leaf once" {
   tree.pager.device.loads.clear()
   _ = tree.keys()
   expect tree.pager.device.loads == [(:a, 3), (:b, 1), (:b, 2), (:b, 4)]
+}
+
+test "deleting removes just that record, down to an empty root" {
+  var tree = tree_of(shuffled(120, 4), each(shapes)), left = numbers(0, 120)
+  for key in each(numbers(0, 120), numbers(0, 120).reversed(), shuffled(120, 5)) {
+    expect tree.delete(key)
+    left.retain(other => other != key)
+    expect tree.keys() == left and tree.pager.counters.records == left.size
+  }
+
+  expect tree.path(0).size == 1
+}
+
+test "deleting a missing key writes nothing, even where every node is thin" {
+  var tree = tree_of(numbers(0, 60).map(key => 2 * key))
+  before = copy tree.pager.device.bytes
+  for key in 0..60 { expect not tree.delete(2 * key + 1) }
+  expect tree.pager.device.bytes == before
+}
+
+test "a delete refills just the nodes that it would underfill" {
+  var tree = tree_of(shuffled(400, 6), each(shapes)), spared_branches = 0
+  for key in shuffled(400, each(7, 8)) {
+    // An underfill starts at a thin leaf, and climbs only as long as merges take entries from thin
+    // parents.
+    path = tree.path(key)
+    var underfills = 0
+    for node in path {
+      if node.count > fill.minimum(node.capacity) { break }
+      sibling_count = node.sibling_count else break
+      underfills += 1
+      if not fill.merges(node.capacity, sibling_count) { break }
+    }
+
+    spared_branches += path[underfills..path.size - 1].count(
+      node => node.count == fill.minimum(node.capacity)
+    )
+
+    _ = take_changes(edit tree)
+    expect tree.delete(key)
+    changes = take_changes(edit tree)
+    expect changes.count(kind => kind is :borrow | :merge | :shrink) == underfills
+  }
+
+  expect spared_branches > 0
+}
+
+test "a rolling window of records stops growing the file" {
+  var tree = tree_of(numbers(0, 50)), sizes = List<Int>()
+  for key in 50..1050 {
+    tree.put(key, "")
+    expect tree.delete(key - 50)
+    sizes.push(tree.pager.device.bytes.size)
+  }
+
+  expect sizes[200] == sizes[999]
 }
