@@ -16,7 +16,7 @@ import ./header { ChangeKind, Counters, Intent, Step, max_steps }
 import ./shape { Shape }
 
 // The file holds something that the engine didn't write there.
-pub type Damage = not_a_store | counters | page(PageNumber) | unfinished_change
+pub type Damage = not_a_store | counters | page(PageNumber) | unfinished_change | totals
 
 pub Damage is Shown {
   fn text(self) -> LogLine {
@@ -25,6 +25,7 @@ pub Damage is Shown {
       :counters => "the counters are damaged"
       :page(number) => "page {number} is damaged"
       :unfinished_change => "a change was cut short, and the pages that would finish it are damaged"
+      :totals => "the numbers of pages and records don't match the counters"
     }
   }
 }
