@@ -1,3 +1,4 @@
+import io
 import random
 import ./fake_device { FakeDevice, tiny }
 import ./shape { Shape }
@@ -280,4 +281,107 @@ test "a changed byte in any page is reported" (position: u16) {
   at = Int(position) % (tree.pager.device.bytes.size - first_page_at)
   tree.pager.device.bytes[first_page_at + at] ^= 4
   expect tree.check() fails Damage.page(u32(at / 64 + 1))
+}
+
+type SmallKey = Int where 0 <= it < 40
+
+type Action =
+  | put(SmallKey, u8)
+  | delete(SmallKey)
+  | put_run(SmallKey)
+  | delete_run(SmallKey)
+  | reopen
+
+fn Tree.records(edit self) -> List<(Int, Text)> {
+  var records = List<(Int, Text)>()
+  @scan(Span {}, :ascending, (key, value) => {
+    records.push((key, value.utf8_lossy()))
+    :go_on
+  })
+
+  records
+}
+
+fn records_of(model: Map<Int, Text>) -> List<(Int, Text)> {
+  model.map((key, value) => (key, copy value)).sorted()
+}
+
+test "the tree agrees with a map, stays sound and traces every load" (actions: List<Action>) {
+  var tree = tree_of([]), model = Map<Int, Text>()
+  for action in actions {
+    page_count = tree.pager.counters.page_count
+    match action {
+      :put(key, value) => {
+        tree.put(key, "{value}")
+        model[key] = "{value}"
+      }
+      :delete(key) => expect tree.delete(key) == (model.swap_remove(key) is not none)
+      :put_run(first) => for key in first..first + 12 {
+        tree.put(key, "run")
+        model[key] = "run"
+      }
+      :delete_run(first) => for key in first..first + 12 {
+        expect tree.delete(key) == (model.swap_remove(key) is not none)
+      }
+      :reopen => tree = started(tree.pager.device)
+    }
+
+    expect tree.records() == records_of(model)
+    census = tree.check()
+    expect census.records == model.size
+    expect tree.pager.counters.page_count == page_count or census.free_pages == 0
+    expect tree.pager.device.loads.size == tree.pager.device.page_reads
+  }
+}
+
+// Puts the key if it's missing, and deletes it if it's there.
+fn Tree.toggle(edit self, key: Int) {
+  if not @delete(key) { @put(key, "{key}") }
+}
+
+// Recovers, killing the first attempt at its first write, the second at its second, and so on.
+fn recovered_despite_kills(take device: FakeDevice) -> TestTree {
+  var tree = Tree(Pager(device)), writes = 0
+  loop {
+    tree.pager.device.writes_left = writes
+    tree.start() catch io.Error(_) {
+      writes += 1
+      continue
+    }
+
+    tree.pager.device.writes_left = none
+    return tree
+  }
+}
+
+test "a kill at any write of any change loses no record and no page" {
+  var tree = tree_of([]), kinds = Set<header.ChangeKind>()
+  for key in shuffled(50, 10) + shuffled(50, 11) + shuffled(20, 12) {
+    (bytes, before) = (copy tree.pager.device.bytes, tree.records())
+    tree.toggle(key)
+    after = tree.records()
+    kinds.extend(take_changes(edit tree))
+
+    var writes = 0
+    loop {
+      var victim = started(FakeDevice { bytes, writes_left: writes })
+      was_killed = {
+        victim.toggle(key)
+        false
+      } catch io.Error(_) {
+        true
+      }
+
+      if not was_killed { break }
+
+      var survivor = recovered_despite_kills(FakeDevice { bytes: victim.pager.device.bytes })
+      _ = survivor.check()
+      if survivor.records() == before { survivor.toggle(key) }
+      expect survivor.records() == after
+      expect survivor.pager.device.loads.size == survivor.pager.device.page_reads
+      writes += 1
+    }
+  }
+
+  expect kinds.size == header.ChangeKind.all.size
 }
