@@ -1,0 +1,70 @@
+// A tree that's kept in a file.
+import io
+import ./buffer { Buffer }
+import ./device { Device, Event, Offset, Progress }
+import ./header { Intent }
+import ./pager { Pager }
+import ./shape { Shape }
+import ./tree { Tree }
+import ./wording
+
+// Readers share the file, and a writer has it alone.
+pub type Access = read | write
+
+pub data Options {
+  is_tracing: Bool = false,
+  lock_wait: Duration = forever,
+  // Changes then survive a kill, but a power cut before `flush` may damage the file.
+  skips_syncs: Bool = false,
+}
+
+pub type FileDevice { file: io.File, options: Options }
+
+pub FileDevice is Device {
+  fn read(edit self, at: Offset, edit into: [u8]) -> Int { @file.read_at(at, edit into) }
+  fn write(edit self, at: Offset, bytes: [u8]) { @file.write_at(at, bytes) }
+  fn truncate(edit self, size: Offset) { @file.resize(size) }
+
+  fn sync(edit self) {
+    if not @options.skips_syncs { @file.sync() }
+  }
+
+  fn trace_buffer(edit self, buffer: Buffer, event: Event) {
+    if @options.is_tracing { io.print_error(wording.buffer_event(buffer, event)) }
+  }
+
+  fn trace_intent(edit self, intent: Intent, progress: Progress) {
+    if @options.is_tracing { io.print_error(wording.intent_event(intent, progress)) }
+  }
+}
+
+pub fn FileDevice.flush(self) { @file.sync() }
+
+// Fails if the name is taken. If this is cut short once the file exists, `open` finishes the job.
+pub fn create(path: Path, shape: Shape, options: Options = Options {}) -> Tree<FileDevice> {
+  io.save_new(path, header.new_file(shape))
+  open(path, :write, options)
+}
+
+// Recovers the file if it needs that, which takes permission to write even for a reader.
+pub fn open(path: Path, access: Access, options: Options = Options {}) -> Tree<FileDevice> {
+  var pager = open_pager(path, access, options)
+  if pager.needs_recovery() {
+    if access is :read {
+      pager.device.file.unlock()
+      pager = open_pager(path, :write, options)
+    }
+
+    io.sync_parent(path)  // `create` may have been killed before the file's name was durable.
+  }
+
+  var tree = Tree(pager)
+  tree.start()
+  tree
+}
+
+fn open_pager(path: Path, access: Access, options: Options) -> Pager<FileDevice> {
+  file = if access is :read { io.open(path) } else { io.open_to_write(path, create: false) }
+  file.lock(options.lock_wait, shared: access is :read)
+  Pager(FileDevice { file, options })
+}
