@@ -3,6 +3,7 @@ import cli
 import io
 import system
 import ./buffer { Buffer }
+import ./edits
 import ./pager { Damage, OutOfPageNumbers }
 import ./shape { PageSize, Shape, ValueSize }
 import ./tree { Next, Order, Span, Tree, ValueTooLong }
@@ -21,6 +22,7 @@ type Command =
   | put(file: cli.File, key: Int, value: cli.AnyText)  // add a record, or replace its value
   | get(file: cli.File, key: Int)                      // print a key's value
   | delete(file: cli.File, key: Int)                   // remove a record, if it's there
+  | batch(file: cli.File, Batch)                       // run put and delete lines from stdin
   | scan(file: cli.File, Selection)                    // print records in key order
   | check(file: cli.File)                              // verify every page, and print totals
   | pages(file: cli.File)                              // print the nodes and the free pages
@@ -28,6 +30,10 @@ type Command =
 data Sizes {
   page_size: PageSize = 512,   // bytes in a page, and so in each buffer
   value_size: ValueSize = 32,  // bytes in the longest value
+}
+
+data Batch {
+  sync_once: Bool,  // faster, but a power cut before the end may damage the file
 }
 
 data Selection {
@@ -39,12 +45,17 @@ data Selection {
 
 Arguments is cli.Cli { command as "COMMAND" }
 
+Batch is cli.Cli
+
 Sizes is cli.Cli {
-  page_size as "--page-size BYTES", value_size as "--value-size BYTES"
+  page_size as "--page-size BYTES"
+  value_size as "--value-size BYTES"
 }
 
 Selection is cli.Cli {
-  from as "--from KEY", to as "--to KEY", descending as "--reverse"
+  from as "--from KEY"
+  to as "--to KEY"
+  descending as "--reverse"
 }
 
 table Outcome | exit_code: u8 {
@@ -73,6 +84,7 @@ fn run(arguments: Arguments) {
       var tree = tree_file.open(file.path(), :write, options)
       _ = tree.delete(key)
     }
+    :batch(file, batch) => run_batch(tree_file.open(file.path(), :write, options), batch)
     :scan(file, selection) => print_records(tree_file.open(file.path(), :read, options), selection)
     :check(file) => print_census(tree_file.open(file.path(), :read, options))
     :pages(file) => print_pages(tree_file.open(file.path(), :read, options))
@@ -92,6 +104,42 @@ fn put(edit tree: FileTree, key: Int, value: [u8]) {
 
   tree.put(key, value) catch ValueTooLong { limit } {
     fail bad_input("the value has {value.size} bytes, and this file allows {limit}")
+  }
+}
+
+// This is far more than any value that fits in a page, and only keeps the line's memory bounded.
+const max_line_bytes = 1 << 16
+
+// Prints "ok N" once the first N lines are durable, and stops at a line that it has to refuse.
+fn run_batch(take tree: FileTree, batch: Batch) {
+  if batch.sync_once { tree.pager.device.defer_syncs() }
+
+  var done = 0, refusal: Refusal? = none
+  io.each_stdin_line(max_line_bytes, line => {
+    apply(edit tree, line)
+    done += 1
+    if not batch.sync_once { io.write_stdout("ok {done}\n") }
+  }) catch failure {
+    match failure {
+      Refusal(refused) => refusal = refused
+      io.Error(error) if error.line_number > 0 => refusal = bad_input("it's too long")
+      else => fail failure
+    }
+  }
+
+  if batch.sync_once {
+    tree.pager.device.flush()
+    io.write_stdout("ok {done}\n")
+  }
+
+  if refusal is some(refused) { fail bad_input("line {done + 1}: {refused.message}") }
+}
+
+fn apply(edit tree: FileTree, line: [u8]) {
+  match edits.parse(line) {
+    some(:put(key, value)) => put(edit tree, key, value)
+    some(:delete(key)) => _ = tree.delete(key)
+    none => fail bad_input("expected put KEY VALUE or delete KEY")
   }
 }
 

@@ -1,6 +1,7 @@
 // These tests run the real main on a simulated machine.
 import server/scenarios {
-  CommandResult, check_all_or_nothing, check_concurrent, read_file_bytes, run_command, write_file,
+  CommandResult, check_all_or_nothing, check_concurrent, power_loss, read_file_bytes, run_command,
+  write_file,
 }
 
 fn output(arguments: Str) -> Text {
@@ -154,4 +155,53 @@ test "two commands at once act as if one ran after the other" (
       busy: ["it's busy"],
     ),
   )
+}
+
+test "a batch acknowledges each line, or all of them at the end" with scenarios {
+  (option, acknowledged) = each(("", "ok 1\nok 2\nok 3\n"), (" --sync-once", "ok 3\n"))
+  with_log(2, () => {
+    expect run_command("batch log{option}", input: "put 3 a b\r\ndelete 1\nput 4")
+      == CommandResult { stdout: acknowledged }
+    power_loss()
+    expect output("scan log") == "2 v2\n3 a b\n4 \n"
+  })
+}
+
+test "a batch stops at a bad line, and keeps the ones before it" with scenarios {
+  option = each("", " --sync-once")
+  long_line = "x".repeat(70_000)
+  (line, message) = each(
+    ("get 1", "expected put KEY VALUE or delete KEY"),
+    ("put 2 12345", "the value has 5 bytes, and this file allows 4"),
+    (long_line[..], "it's too long"),
+  )
+  with_log(0, () => {
+    expect run_command("batch log{option}", input: "put 1 a\n{line}\nput 3 c\n")
+      == CommandResult { ..refused(2, "line 2: {message}"), stdout: "ok 1\n" }
+    power_loss()
+    expect output("scan log") == "1 a\n"
+  })
+}
+
+test "whatever fails, a batch keeps each line that it acknowledged" with scenarios {
+  with_log(4, () => {
+    result = simulate(() => run_command("batch log", input: "put 5 v5\ndelete 1\ndelete 2\n"))
+    states = ["1 2 3 4", "1 2 3 4 5", "2 3 4 5", "3 4 5"]
+    keys = output("scan log").lines().map(line => line.cut(' ').0).join(" ")
+    expect states[result.stdout.lines().size..].first_items(2).has(keys)
+    expect output("check log").starts_with("records: ")
+  })
+}
+
+test "whatever fails, a new file is either missing or usable" with scenarios {
+  scenarios.run(main, autostart: false, () => {
+    created = simulate(() => run_command("create log"))
+    if read_file_bytes("log") is none {
+      expect created.exit_code != 0 and output("create log") == ""
+    }
+
+    expect output("put log 1 a") == ""
+    power_loss()
+    expect output("scan log") == "1 a\n"
+  })
 }

@@ -11,14 +11,9 @@ import ./wording
 // Readers share the file, and a writer has it alone.
 pub type Access = read | write
 
-pub data Options {
-  is_tracing: Bool = false,
-  lock_wait: Duration = forever,
-  // Changes then survive a kill, but a power cut before `flush` may damage the file.
-  skips_syncs: Bool = false,
-}
+pub data Options { is_tracing: Bool = false, lock_wait: Duration = forever }
 
-pub type FileDevice { file: io.File, options: Options }
+pub type FileDevice { file: io.File, options: Options, defers_syncs: Bool = false }
 
 pub FileDevice is Device {
   fn read(edit self, at: Offset, edit into: [u8]) -> Int { @file.read_at(at, edit into) }
@@ -26,7 +21,7 @@ pub FileDevice is Device {
   fn truncate(edit self, size: Offset) { @file.resize(size) }
 
   fn sync(edit self) {
-    if not @options.skips_syncs { @file.sync() }
+    if not @defers_syncs { @file.sync() }
   }
 
   fn trace_buffer(edit self, buffer: Buffer, event: Event) {
@@ -37,6 +32,9 @@ pub FileDevice is Device {
     if @options.is_tracing { io.print_error(wording.intent_event(intent, progress)) }
   }
 }
+
+// Later changes still survive a kill, but a power cut before `flush` may damage the file.
+pub fn FileDevice.defer_syncs(edit self) { @defers_syncs = true }
 
 pub fn FileDevice.flush(self) { @file.sync() }
 
@@ -57,6 +55,9 @@ pub fn open(path: Path, access: Access, options: Options = Options {}) -> Tree<F
 
     io.sync_parent(path)  // `create` may have been killed before the file's name was durable.
   }
+
+  // A killed run may have deferred its syncs, and repeating one of its puts writes nothing.
+  if access is :write { pager.device.flush() }
 
   var tree = Tree(pager)
   tree.start()

@@ -92,3 +92,14 @@ test "readers share the file, and a writer waits for them" {
   expect open("log", :write, impatient) fails io.Error { reason: :busy, .. }
   expect reader.check().records == 0
 }
+
+test "repeating a put whose sync was deferred makes it durable" {
+  for defers_syncs in [true, false] {
+    var tree = if defers_syncs { create("log", tiny) } else { open("log", :write) }
+    if defers_syncs { tree.pager.device.defer_syncs() }
+    tree.put(1, "a")
+  }
+
+  Disk.restart(each(0..10))
+  expect checked_keys() == [1]
+}
