@@ -1,0 +1,47 @@
+#!/usr/bin/env python3
+# Stores a record for each minute of a year, and shows that memory doesn't grow with the file.
+import os, subprocess
+
+program = os.environ["PROGRAM"]
+minutes = range(0, 365 * 24 * 3600, 60)
+
+
+def run(*arguments, lines=()):
+    with open("lines", "w") as file:
+        file.writelines(lines)
+    with open("lines") as file:
+        done = subprocess.run([program, *arguments], stdin=file, check=True, capture_output=True)
+    return done.stdout.decode()
+
+
+def heap_kilobytes(name, lines):
+    """Runs a batch, and measures it while it's still waiting for more."""
+    command = [program, "batch", name]
+    with subprocess.Popen(command, stdin=subprocess.PIPE, stdout=subprocess.PIPE, text=True) as batch:
+        for line in lines:
+            print(line, file=batch.stdin, flush=True)
+            assert batch.stdout.readline().startswith("ok ")
+        with open(f"/proc/{batch.pid}/status") as status:
+            return next(int(row.split()[1]) for row in status if row.startswith("RssAnon"))
+
+
+records = [f"{second} pulse {60 + second % 37}\n" for second in minutes]
+run("create", "log")
+run("batch", "log", "--sync-once", lines=("put " + record for record in records))
+assert run("scan", "log") == "".join(records)
+assert run("scan", "log", "--reverse") == "".join(reversed(records))
+assert run("check", "log").startswith(f"records: {len(records)}\n")
+
+# Deleting the first half of the year makes room for as many new records.
+size = os.path.getsize("log")
+half = minutes[: len(minutes) // 2]
+run("batch", "log", "--sync-once", lines=(f"delete {second}\n" for second in half))
+run("batch", "log", "--sync-once", lines=(f"put {minutes.stop + second} x\n" for second in half))
+assert run("check", "log").startswith(f"records: {len(records)}\n")
+assert os.path.getsize("log") <= size + 10 * 512
+
+# These deletions read 5,000 different leaves, which would take 2.5 MB if they were kept.
+if os.path.exists("/proc/self/status"):
+    run("create", "empty")
+    misses = [f"delete {half.stop + 1 + 3000 * i}" for i in range(5000)]
+    assert heap_kilobytes("log", misses) <= heap_kilobytes("empty", misses) + 64
