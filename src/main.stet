@@ -10,6 +10,19 @@ import ./tree { Next, Order, Span, Tree, ValueTooLong }
 import ./tree_file { FileDevice }
 import ./wording
 
+// A run has at most two buffers. Pages enter them only through the function that traces each load.
+claim before Buffer.new(_, _) { Buffer.new.calls.size < 2 }
+claim never uses Buffer.load except [pager.Pager.read]
+
+// Nothing is copied over the tree until the slots and the intent have been synced, and no intent is
+// cleared as finished until the pages and the counters have.
+spec fn is_synced() -> Bool {
+  after FileDevice.write returned _ { FileDevice.sync returned _ }
+}
+
+claim before pager.Pager.install(_, _, _) { is_synced() }
+claim before pager.Pager.clear(_, _, _) { is_synced() }
+
 // Keeps ordered records in a crash-safe file, using only two page buffers.
 data Arguments {
   trace: Bool,           // report every buffer load and write on standard error

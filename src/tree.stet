@@ -16,6 +16,8 @@ pub type Tree<D: Device> { pub pager: Pager<D>, node: Buffer, other: Buffer }
 
 // The tree has to be started before it's used.
 pub fn Tree.new<D: Device>(take pager: Pager<D>) -> Tree<D> {
+  claim Buffer.new.calls.size == 2
+
   shape = pager.shape
   Tree { pager, node: Buffer(:a, shape), other: Buffer(:b, shape) }
 }

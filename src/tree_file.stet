@@ -21,6 +21,8 @@ pub FileDevice is Device {
   fn truncate(edit self, size: Offset) { @file.resize(size) }
 
   fn sync(edit self) {
+    claim if succeeds and not @defers_syncs { io.File.sync returned _ }
+
     if not @defers_syncs { @file.sync() }
   }
 
