@@ -38,6 +38,9 @@ pub unique type Buffer {
   pub readonly count: Size = 0,
 } where bytes.size == shape.page_size
 
+// The entries' bytes, end to end.
+spec fn entries(node: Buffer) -> [u8] { node.bytes[page_header_size..node.offset(node.count)] }
+
 pub fn Buffer.new(name: BufferName, shape: Shape) -> Buffer {
   Buffer { name, shape, bytes: List.filled(shape.page_size, u8(0)) }
 }
@@ -166,6 +169,11 @@ pub fn divide(edit left: Buffer, edit right: Buffer, left_count: Int) {
   require left.shape == right.shape, left.level == right.level
   require 0 <= left_count <= left.capacity()
   require 0 <= left.count + right.count - left_count <= right.capacity()
+  require left.count <= left.capacity(), right.count <= right.capacity()
+
+  // No entry is lost, repeated, changed or moved out of order.
+  claim entries(left) + entries(right) == entries(old left) + entries(old right)
+  claim left.count == left_count and left.count + right.count == old left.count + old right.count
 
   if left_count < left.count {
     moved = left.count - left_count

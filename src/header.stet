@@ -92,17 +92,24 @@ pub fn decode_counters(record: [u8; counters_size]) -> Counters? {
   if is_sealed(record) { load_counters(record) } else { none }
 }
 
+fn store_step(edit bytes: [u8], step: Step) {
+  bytes.store_le32(0, step.page)
+  bytes.store_le32(4, step.checksum)
+}
+
+fn load_step(bytes: [u8]) -> Step {
+  Step { page: bytes.load_le32(0), checksum: bytes.load_le32(4) }
+}
+
 pub fn encode_intent(intent: Intent) -> [u8; intent_size] {
   var record = [u8(0); intent_size]
   record[0] = u8(Int(intent.kind))
   record[1] = u8(intent.step_count)
   record.store_le32(4, intent.old_page_count)
   store_counters(edit record[8..32], intent.counters)
-  for i, step in intent.steps {
-    record.store_le32(32 + 8 * i, step.page)
-    record.store_le32(36 + 8 * i, step.checksum)
-  }
-
+  store_step(edit record[32..40], intent.steps[0])
+  store_step(edit record[40..48], intent.steps[1])
+  store_step(edit record[48..56], intent.steps[2])
   seal(edit record)
   record
 }
@@ -114,16 +121,11 @@ pub const no_intent = [u8(0); intent_size]
 pub fn decode_intent(record: [u8; intent_size]) -> Intent? {
   if not is_sealed(record) or record[1] > max_steps { return none }
 
-  var steps = [Step {}; max_steps]
-  for i in 0..max_steps {
-    steps[i] = Step { page: record.load_le32(32 + 8 * i), checksum: record.load_le32(36 + 8 * i) }
-  }
-
   Intent {
     kind: try ChangeKind.all.get(record[0]),
     old_page_count: record.load_le32(4),
     counters: try load_counters(record[8..32]),
-    steps,
+    steps: [load_step(record[32..40]), load_step(record[40..48]), load_step(record[48..56])],
     step_count: record[1],
   }
 }
@@ -134,4 +136,12 @@ pub fn new_file(shape: Shape) -> [u8; size] {
   bytes[shape_at..counters_at].copy_from(encode_shape(shape))
   bytes[counters_at..intent_at].copy_from(encode_counters(Counters {}))
   bytes
+}
+
+pub proof fn counters_read_back(counters: Counters) {
+  claim decode_counters(encode_counters(counters)) == counters
+}
+
+pub proof fn intent_reads_back(intent: Intent) {
+  claim decode_intent(encode_intent(intent)) == intent
 }
