@@ -1,3 +1,4 @@
+import crc
 import io
 import random
 import ./fake_device { FakeDevice, tiny }
@@ -384,4 +385,27 @@ test "a kill at any write of any change loses no record and no page" {
   }
 
   expect kinds.size == header.ChangeKind.all.size
+}
+
+test "a forged page with a good checksum never causes a panic or a hang" (
+  page: u8,
+  at: u8,
+  byte: u8,
+) {
+  var tree = tree_of(shuffled(30, 13))
+  for key in 0..10 { _ = tree.delete(key) }
+
+  number = 1 + u32(page) % tree.pager.counters.page_count
+  start = 128 + (2 + Int(number)) * 64
+  edit image = tree.pager.device.bytes[start..start + 64]
+  image[at % 64] = byte
+  image.store_le32(0, crc.crc32c(number, image[4..]))
+
+  _ = tree.check() catch Damage(_) {}
+  _ = tree.keys() catch Damage(_) { [] }
+  for key in numbers(0, 40) + numbers(0, 40) {
+    tree.toggle(key) catch Damage(_) {
+      tree.start() catch Damage(_) { return }
+    }
+  }
 }
