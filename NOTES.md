@@ -7,15 +7,33 @@
   treated like a kill. That costs two syncs for each change.
 - **How strict is "could overflow or underfill"?** It's read in the strictest way. A full branch
   isn't split merely because an insert passes through it, but only if a split below would reach it.
-  The price is a read-only look down the path before anything is prepared.
+  The price is a read-only look down the path before anything is prepared. That look judges the tree
+  as it stands. Refilling a branch can give its thin child a richer sibling, so that the merge which
+  the branch was prepared for becomes a borrow.
 
 ## Rules that must always hold
 1. No operation, including a scan, a check or recovery, holds more than two pages in memory.
 2. A record that was reported as stored is still there after a kill or a power cut at any moment,
-   even during recovery. A change that was cut short happens completely or not at all.
+   even during recovery. A change that was cut short happens completely or not at all. Only
+   `batch --sync-once` gives this up, for power cuts, until its syncs have been made.
 3. I get back exactly the records that I stored and haven't deleted, in key order.
 4. A node is split only if this insert would overflow it, and refilled only if this delete would
    underfill it.
 5. No page is ever lost or used twice, and the file grows only when no page is free.
 6. The trace shows every buffer load.
 7. A damaged page is reported, and never passed off as my records.
+
+## Other rules that a user would notice
+- Every node but the root is at least a quarter full, and has at least two entries.
+- A split divides a node in half, but leaves three quarters behind if the new key is past its end.
+- A thin node merges with its sibling if the sibling is thin too, or if they fit in three quarters
+  of a page. Otherwise they share their entries evenly.
+- The file doesn't shrink when records are deleted. A deleted value is erased from its page, but may
+  stay in a staging slot until that's used again.
+- Putting the value that a key already has, or deleting a missing key, succeeds and changes nothing.
+- A command that fails with exit code 3 or is killed may still have made its change.
+- A batch isn't one transaction. It stops at the first line that it refuses, including a blank one,
+  and keeps those before it.
+- Reading a file that needs recovery takes permission to write it.
+- On a full disk, an insert that needs a new page fails. Reads, deletes and other puts go on.
+- `create` never replaces a file. If it's killed, the file is either missing or usable.
