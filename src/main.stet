@@ -10,9 +10,18 @@ import ./tree { Next, Order, Span, Tree, ValueTooLong }
 import ./tree_file { FileDevice }
 import ./wording
 
-// A run has at most two buffers. Pages enter them only through the function that traces each load.
+// A run has at most two buffers.
 claim before Buffer.new(_, _) { Buffer.new.calls.size < 2 }
+
+// The file is read once for each load, by the function that traces it (traced.stet), and otherwise
+// only for the header's three records.
 claim never uses Buffer.load except [pager.Pager.read]
+claim never uses io.File.read_at except [FileDevice.read]
+
+claim before FileDevice.read(_, _, _) inside pager.Pager.read,
+  pager.Pager.new,
+  pager.Pager.read_counters,
+  pager.Pager.read_intent { not FileDevice.read called }
 
 // Nothing is copied over the tree until the slots and the intent have been synced, and no intent is
 // cleared as finished until the pages and the counters have.

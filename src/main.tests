@@ -205,3 +205,21 @@ test "whatever fails, a new file is either missing or usable" with scenarios {
     expect output("scan log") == "1 a\n"
   })
 }
+
+test "every command takes --trace, and prints the same with it" with scenarios {
+  command = each(
+    "put log 1 v1",
+    "get log 1",
+    "delete log 9",
+    "batch log",
+    "scan log",
+    "check log",
+    "pages log",
+  )
+  with_log(1, () => {
+    traced = run_command("--trace {command}", input: "delete 9\n")
+    expect traced.stderr.lines().first() == "load    A <- page 1 (leaf, 1/4 full)"
+    expect CommandResult { ..traced, stderr: "" } == run_command(command, input: "delete 9\n")
+    expect run_command("--trace create new").stderr.contains("load    A <- slot 0 for page 1")
+  })
+}

@@ -8,7 +8,7 @@
 //   4. The intent is cleared.
 //
 // The tree isn't touched before step 3, and that step can be repeated from the intent alone.
-part recovery
+part recovery, traced
 
 import ./buffer { Buffer, PageNumber, no_page }
 import ./device { Device, Offset, Place, Progress }

@@ -13,10 +13,15 @@ pub type Access = read | write
 
 pub data Options { is_tracing: Bool = false, lock_wait: Duration = forever }
 
-pub type FileDevice { file: io.File, options: Options, defers_syncs: Bool = false }
+pub type FileDevice { file: io.File, pub readonly options: Options, defers_syncs: Bool = false }
 
 pub FileDevice is Device {
-  fn read(edit self, at: Offset, edit into: [u8]) -> Int { @file.read_at(at, edit into) }
+  fn read(edit self, at: Offset, edit into: [u8]) -> Int {
+    claim io.File.read_at.calls.size == 1
+
+    @file.read_at(at, edit into)
+  }
+
   fn write(edit self, at: Offset, bytes: [u8]) { @file.write_at(at, bytes) }
   fn truncate(edit self, size: Offset) { @file.resize(size) }
 
@@ -27,6 +32,10 @@ pub FileDevice is Device {
   }
 
   fn trace_buffer(edit self, buffer: Buffer, event: Event) {
+    claim if @options.is_tracing {
+      any io.print_error(line) returned _ { line == wording.buffer_event(buffer, event) }
+    }
+
     if @options.is_tracing { io.print_error(wording.buffer_event(buffer, event)) }
   }
 

@@ -1,13 +1,14 @@
 // These tests cut the power on a simulated disk, which then loses or garbles unsynced writes.
 import system { FakeDisk }
 import ./fake_device { tiny }
-import ./tree { Span }
+import ./pager { Damage }
+import ./tree { Next, Span }
 
 with Fs, Disk, FileInfo, FileControl = FakeDisk.new()
 
 // Puts each key that's missing, and deletes each one that's there.
-fn toggle(keys: [Int], edit committed: Int) {
-  var tree = open("log", :write)
+fn toggle(keys: [Int], edit committed: Int, options: Options = Options {}) {
+  var tree = open("log", :write, options)
   for key in keys {
     if not tree.delete(key) { tree.put(key, "{key}") }
     committed += 1
@@ -102,4 +103,66 @@ test "repeating a put whose sync was deferred makes it durable" {
 
   Disk.restart(each(0..10))
   expect checked_keys() == [1]
+}
+
+shared type FakeStderr { printed: Text = "" }
+
+FakeStderr is Stderr {
+  fn write(edit self, bytes: [u8]) -> Stderr.write {
+    @printed.add(bytes.utf8_lossy())
+    :done
+  }
+}
+
+// Where each read of the disk was, past the header. Three slots come before page 1.
+fn places_read() -> List<Text> {
+  offsets = Disk.read_at_yielding.calls.map(call => call.args.at).filter(at => at >= header.size)
+  offsets.map(at => {
+    position = (at - 128) / 64
+    if position < 3 { "slot {position}" } else { "page {position - 2}" }
+  })
+}
+
+// Where the trace says that each load came from.
+fn places_in(trace_lines: Str) -> List<Text> {
+  trace_lines.lines().filter_map(line => {
+    ["load", _, "<-", kind, number, ..] = line.words().list() else return none
+    "{kind} {number}"
+  })
+}
+
+test "the trace shows every page that's read from the disk, in order" with Stderr = FakeStderr {} {
+  tracing = Options { is_tracing: true }
+  _ = create("log", tiny, tracing)
+
+  // Recovery has to be traced too, even when a reader does it.
+  Disk.failing_changes = [Disk.changes_tried + each(0..130)]
+  var committed = 0
+  toggle(toggles[..12], edit committed, tracing) catch io.Error(_) {}
+  Disk.failing_changes = []
+  {
+    var reader = open("log", :read, tracing)
+    _ = reader.check()
+    _ = reader.get(6, _ => {})
+    reader.scan(Span {}, :descending, (_, _) => Next.go_on)
+  }
+
+  expect places_in(Stderr.printed) == places_read()
+}
+
+test "the trace shows the loads of free and damaged pages" with Stderr = FakeStderr {} {
+  _ = create("log", tiny)
+  var committed = 0
+  toggle([1, 2, 3, 4, 5, 5, 4], edit committed)
+  Disk.files["log"][128 + 4 * 64 + 20] ^= 1
+
+  var tree = open("log", :read, Options { is_tracing: true })
+  expect tree.check() fails Damage.page(2)
+  expect Stderr.printed == """
+    load    A <- page 1 (leaf, 3/4 full)
+    load    A <- page 1 (leaf, 3/4 full)
+    load    A <- page 3 (free, before page 2)
+    load    A <- page 2 (damaged)
+
+    """
 }
