@@ -1,5 +1,7 @@
+import sim
 import ./fake_device { tiny }
 import ./pager { Pager }
+import ./shape { Shape }
 
 test "the engine runs on a fixed stretch of memory" {
   var flash = Flash { bytes: List.filled(4096, u8(0)) }
@@ -10,4 +12,14 @@ test "the engine runs on a fixed stretch of memory" {
 
   run_every_operation(edit tree, 7, "b", Span {}, :ascending)
   expect tree.check().records == 19
+}
+
+// Otherwise the engine could set room aside at the start, and never need to ask for more.
+test "a new tree allocates its two pages and nothing else" {
+  shape = each(tiny, Shape { page_size: 512, value_size: 32 })
+  var flash: Flash? = Flash { bytes: header.new_file(shape).list() }
+  allocated =
+    sim.bytes_allocated(() => { _ = Tree(Pager(flash.take() else panic("it's taken once"))) })
+
+  expect allocated == 2 * shape.page_size
 }

@@ -14,6 +14,8 @@ pub type Access = read | write
 pub data Options { is_tracing: Bool = false, lock_wait: Duration = forever }
 
 pub type FileDevice { file: io.File, pub readonly options: Options, defers_syncs: Bool = false }
+  // It keeps nothing of the pages that pass through it.
+  claim every method except [defer_syncs] { identical(self, old self) }
 
 pub FileDevice is Device {
   fn read(edit self, at: Offset, edit into: [u8]) -> Int {

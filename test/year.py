@@ -14,6 +14,21 @@ def run(*arguments, lines=()):
     return done.stdout.decode()
 
 
+def kilobytes_of(process):
+    with open(f"/proc/{process.pid}/status") as status:
+        return next(int(row.split()[1]) for row in status if row.startswith("RssAnon"))
+
+
+def printing_kilobytes(*arguments):
+    """Measures a command while it's waiting to print the last megabyte of its output."""
+    size = len(run(*arguments))
+    with subprocess.Popen([program, *arguments], stdout=subprocess.PIPE) as printer:
+        printer.stdout.read(size - 1_000_000)
+        kilobytes = kilobytes_of(printer)
+        printer.stdout.read()
+    return kilobytes
+
+
 def heap_kilobytes(name, lines):
     """Runs a batch, and measures it while it's still waiting for more."""
     command = [program, "batch", name]
@@ -21,8 +36,7 @@ def heap_kilobytes(name, lines):
         for line in lines:
             print(line, file=batch.stdin, flush=True)
             assert batch.stdout.readline().startswith("ok ")
-        with open(f"/proc/{batch.pid}/status") as status:
-            return next(int(row.split()[1]) for row in status if row.startswith("RssAnon"))
+        return kilobytes_of(batch)
 
 
 records = [f"{second} pulse {60 + second % 37}\n" for second in minutes]
@@ -44,4 +58,9 @@ assert os.path.getsize("log") <= size + 10 * 512
 if os.path.exists("/proc/self/status"):
     run("create", "empty")
     misses = [f"delete {half.stop + 1 + 3000 * i}" for i in range(5000)]
-    assert heap_kilobytes("log", misses) <= heap_kilobytes("empty", misses) + 64
+    baseline = heap_kilobytes("empty", misses)
+    assert heap_kilobytes("log", misses) <= baseline + 64
+
+    # Each of these reads 31 MB of pages, and prints megabytes.
+    for command in ["scan", "pages"]:
+        assert printing_kilobytes(command, "log") <= baseline + 128
