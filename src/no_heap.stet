@@ -1,8 +1,9 @@
-// The proof that the engine has no memory for a third page.
+// The proof that the engine keeps no third page, and no stack of parents, on the heap.
 //
-// A page's size is only known at run time, so holding one takes a block of the heap, and so would a
-// stack of parents. This runs every operation of the engine, and claims that none asks for a block.
-// It uses a device in memory, since the claim can't be made of calls to the operating system.
+// This runs every operation of the engine, and claims that none asks for a block. It uses a device
+// in memory, since the claim can't be made of calls to the operating system.
+//
+// The claim doesn't see arrays or recursion, which take no heap. test/stack.py checks for those.
 import ./buffer { Buffer }
 import ./device { Device, Event, Offset, Progress }
 import ./header { Intent }

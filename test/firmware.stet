@@ -1,0 +1,31 @@
+// The engine as a watch would link it, with an export for each operation. test/stack.py builds this
+// to learn from the compiler how much stack each one takes, and how large a tree is.
+import /src/no_heap { Flash }
+import /src/tree { Next, Order, Span, Tree }
+
+pub type Engine { tree: Tree<Flash> }
+
+export fn start(edit engine: Engine) {
+  engine.tree.start() catch _ {}
+}
+
+export fn put(edit engine: Engine, key: Int, value: [u8]) {
+  engine.tree.put(key, value) catch _ {}
+}
+
+export fn delete(edit engine: Engine, key: Int) -> Bool {
+  engine.tree.delete(key) catch _ { false }
+}
+
+export fn get(edit engine: Engine, key: Int) -> Bool {
+  engine.tree.get(key, _ => {}) catch _ { false }
+}
+
+export fn check(edit engine: Engine) -> Int {
+  engine.tree.check().records catch _ { 0 }
+}
+
+export fn scan(edit engine: Engine, first: Int, last: Int, is_ascending: Bool) {
+  order: Order = if is_ascending { :ascending } else { :descending }
+  engine.tree.scan(Span { first, last }, order, (_, _) => Next.go_on) catch _ {}
+}

@@ -1,0 +1,35 @@
+#!/usr/bin/env python3
+# A third page or a stack of parents needs no heap: it could be an array, or the frames of a
+# recursion. Stet has no claim about the stack, so this looks in the source and asks the compiler.
+import json, pathlib, re, subprocess
+
+project = pathlib.Path(__file__).resolve().parent.parent
+
+# The only arrays are the header's records, and an intent's three steps.
+record_sizes = {"shape_size", "counters_size", "intent_size", "max_steps"}
+for path in sorted(project.glob("src/**/*.stet")):
+    code = re.sub(r"//.*", "", path.read_text())
+    allowed = record_sizes | ({"size"} if path.name == "header.stet" else set())
+    for size in re.findall(r";\s*([^;\[\]{}]+?)\s*\]", code):
+        assert size.removeprefix("header.") in allowed, f"{path.name} has an array of {size} items"
+    assert not re.search(r"\barrays\b", code), f"{path.name} makes an array"
+
+# The target is fixed so that every machine gets the same numbers.
+build = ["stet", "build", "--lib", "c", "--target", "x86_64-linux-gnu", "-o", pathlib.Path.cwd() / "firmware"]
+subprocess.run([*build, "test/firmware.stet"], cwd=project, check=True)
+library = pathlib.Path("firmware")
+
+assert "_stet_tests_stack 0" in (library / "firmware_rt.h").read_text(), "the engine recurses"
+
+# The most stack that each operation can take, on any input and with pages of any size. Each budget
+# leaves less than 256 bytes spare. If a fair change needs more, raise it by what the change took.
+budgets = {"start": 1536, "get": 1152, "scan": 1344, "check": 1344, "put": 1728, "delete": 1728}
+pattern = r"// (\w+) .* Its own frames take about (\d+) bytes of stack"
+taken = dict(re.findall(pattern, (library / "firmware.h").read_text()))
+for operation, budget in budgets.items():
+    assert int(taken[operation]) <= budget, f"{operation} takes {taken[operation]} bytes of stack"
+
+# Between operations, a tree is its counters, its device, and the fields of its two buffers.
+types = json.loads((library / "firmware.json").read_text())["types"]
+tree_size = next(type["size"] for type in types if type["name"] == "Engine")
+assert tree_size <= 224, f"a tree takes {tree_size} bytes beside its two pages"
