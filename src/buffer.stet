@@ -10,6 +10,7 @@
 // branches and leaves are split and refilled by the same code.
 import crc
 import ./fill
+import ./page { child_of, entries_in, has_key, is_sorted, key_of, length_of, value_of }
 import ./shape { Shape, key_size, page_header_size, value_length_size }
 
 // Pages are numbered from 1, and 0 ends the list of free pages.
@@ -37,9 +38,11 @@ pub unique type Buffer {
   pub readonly level: u8 = 0,
   pub readonly count: Size = 0,
 } where bytes.size == shape.page_size
+  claim page_header_size + @count * @shape.entry_size(@level) <= @bytes.size
 
-// The entries' bytes, end to end.
-spec fn entries(node: Buffer) -> [u8] { node.bytes[page_header_size..node.offset(node.count)] }
+pub spec fn Buffer.entries(self) -> List<List<u8>> {
+  entries_in(@bytes, @shape.entry_size(@level), @count)
+}
 
 pub fn Buffer.new(name: BufferName, shape: Shape) -> Buffer {
   Buffer { name, shape, bytes: List.filled(shape.page_size, u8(0)) }
@@ -55,12 +58,16 @@ fn Buffer.offset(self, index: Int) -> Int { page_header_size + index * @shape.en
 
 pub fn Buffer.key(self, index: Int) -> Int {
   require 0 <= index < @count
+  claim result == key_of(@entries()[index])
 
   @bytes.le_i64(@offset(index)) else panic("a node's entries fit in its page")
 }
 
 pub fn Buffer.value(self, index: Int) -> [u8] {
   require @is_leaf(), 0 <= index < @count
+  claim if length_of(@entries()[index]) <= @shape.value_size {
+    result == value_of(@entries()[index])
+  }
 
   start = @offset(index) + key_size + value_length_size
   @bytes[start..start + @value_length(index)]
@@ -70,6 +77,7 @@ fn Buffer.value_length(self, index: Int) -> Int { @bytes.load_le16(@offset(index
 
 pub fn Buffer.child(self, index: Int) -> PageNumber {
   require not @is_leaf(), 0 <= index < @count
+  claim result == child_of(@entries()[index])
 
   @bytes.load_le32(@offset(index) + key_size)
 }
@@ -81,9 +89,19 @@ pub fn Buffer.next_free(self) -> PageNumber {
 }
 
 // The index that this key has, or would have if it were inserted.
-pub fn Buffer.position(self, key: Int) -> Int { @count.partition_point(i => @key(i) < key) }
+pub fn Buffer.position(self, key: Int) -> Int {
+  claim 0 <= result <= @count
+  claim if is_sorted(@entries()) {
+    every i, entry in @entries() { (key_of(entry) < key) == (i < result) }
+  }
+
+  @count.partition_point(i => @key(i) < key)
+}
 
 pub fn Buffer.find(self, key: Int) -> Int? {
+  claim if result is some(index) { 0 <= index < @count and key_of(@entries()[index]) == key }
+  claim if result is none and is_sorted(@entries()) { not has_key(@entries(), key) }
+
   index = @position(key)
   if index < @count and @key(index) == key { index } else { none }
 }
@@ -91,6 +109,10 @@ pub fn Buffer.find(self, key: Int) -> Int? {
 // The index of the child that this key belongs under.
 pub fn Buffer.child_index(self, key: Int) -> Int {
   require @count > 0
+  claim 0 <= result < @count
+  claim if is_sorted(@entries()) {
+    every i in 1..@count { (key_of(@entries()[i]) <= key) == (i <= result) }
+  }
 
   (@count - 1).partition_point(i => @key(i + 1) <= key)
 }
@@ -109,12 +131,19 @@ pub fn Buffer.make_free(edit self, next_free: PageNumber) {
 
 pub fn Buffer.set_key(edit self, index: Int, key: Int) {
   require 0 <= index < @count
+  claim @entries() == (old self).entries().with_item_at(index, @entries()[index])
+  claim key_of(@entries()[index]) == key
+  claim @entries()[index][key_size..] == (old self).entries()[index][key_size..]
+  claim child_of(@entries()[index]) == child_of((old self).entries()[index])
 
   @bytes.store_le64(@offset(index), u64.wrap(key))
 }
 
 pub fn Buffer.set_value(edit self, index: Int, value: [u8]) {
   require @is_leaf(), 0 <= index < @count, value.size <= @shape.value_size
+  claim @entries() == (old self).entries().with_item_at(index, @entries()[index])
+  claim key_of(@entries()[index]) == key_of((old self).entries()[index])
+  claim length_of(@entries()[index]) == value.size and value_of(@entries()[index]) == value
 
   length_at = @offset(index) + key_size
   start = length_at + value_length_size
@@ -124,6 +153,10 @@ pub fn Buffer.set_value(edit self, index: Int, value: [u8]) {
 }
 
 pub fn Buffer.insert_record(edit self, index: Int, key: Int, value: [u8]) {
+  claim 0 <= index < @count and @entries().without(index) == (old self).entries()
+  claim key_of(@entries()[index]) == key
+  claim length_of(@entries()[index]) == value.size and value_of(@entries()[index]) == value
+
   @open_gap(index, 1)
   @set_key(index, key)
   @set_value(index, value)
@@ -131,6 +164,8 @@ pub fn Buffer.insert_record(edit self, index: Int, key: Int, value: [u8]) {
 
 pub fn Buffer.insert_child(edit self, index: Int, key: Int, child: PageNumber) {
   require not @is_leaf()
+  claim 0 <= index < @count and @entries().without(index) == (old self).entries()
+  claim key_of(@entries()[index]) == key and child_of(@entries()[index]) == child
 
   @open_gap(index, 1)
   @set_key(index, key)
@@ -140,6 +175,9 @@ pub fn Buffer.insert_child(edit self, index: Int, key: Int, child: PageNumber) {
 // Makes room for entries at this index, which the caller has to fill.
 fn Buffer.open_gap(edit self, index: Int, count: Int) {
   require 0 <= index <= @count, 0 <= count <= @capacity() - @count
+  claim @count == old @count + count
+  claim every i in 0..index { @entries()[i] == (old self).entries()[i] }
+  claim every i in index..old @count { @entries()[i + count] == (old self).entries()[i] }
 
   (start, gap_end, end) = (@offset(index), @offset(index + count), @offset(@count))
   @bytes.copy_items(start, gap_end, end - start)
@@ -148,6 +186,7 @@ fn Buffer.open_gap(edit self, index: Int, count: Int) {
 
 pub fn Buffer.remove(edit self, index: Int, count: Int = 1) {
   require 0 <= index <= @count, 0 <= count <= @count - index
+  claim @entries() == (old self).entries()[..index] + (old self).entries()[index + count..]
 
   (start, gap_end, end) = (@offset(index), @offset(index + count), @offset(@count))
   @bytes.copy_items(gap_end, start, end - gap_end)
@@ -157,6 +196,13 @@ pub fn Buffer.remove(edit self, index: Int, count: Int = 1) {
 
 // Inserts a run of another node's entries.
 fn Buffer.insert_from(edit self, index: Int, source: Buffer, first: Int, count: Int) {
+  proved require source.shape == @shape,
+    source.level == @level,
+    0 <= first,
+    first + count <= source.count
+  spec before = (old self).entries()
+  claim @entries() == before[..index] + source.entries()[first..first + count] + before[index..]
+
   entries = source.bytes[source.offset(first)..source.offset(first + count)]
   @open_gap(index, count)
   start = @offset(index)
@@ -172,7 +218,7 @@ pub fn divide(edit left: Buffer, edit right: Buffer, left_count: Int) {
   require left.count <= left.capacity(), right.count <= right.capacity()
 
   // No entry is lost, repeated, changed or moved out of order.
-  claim entries(left) + entries(right) == entries(old left) + entries(old right)
+  claim left.entries() + right.entries() == (old left).entries() + (old right).entries()
   claim left.count == left_count and left.count + right.count == old left.count + old right.count
 
   if left_count < left.count {

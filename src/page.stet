@@ -1,0 +1,56 @@
+// What a page's bytes mean, in the words that claims use. None of this is compiled. It spells the
+// layout out again, so that buffer.stet is proved against something other than itself.
+
+// The bytes from `start` to `end`, or no bytes if they aren't all there.
+pub spec fn cut(bytes: [u8], start: Int, end: Int) -> [u8] {
+  if 0 <= start <= end <= bytes.size { bytes[start..end] } else { [] }
+}
+
+// An entry is a key, and then either a value with its length, or a child.
+pub spec fn key_of(entry: [u8]) -> Int {
+  opaque
+
+  claim Int.min_value() <= result <= Int.max_value()
+
+  unsigned = little_endian(cut(entry, 0, 8))
+  if unsigned < 1 << 63 { unsigned } else { unsigned - (1 << 64) }
+}
+
+pub spec fn length_of(entry: [u8]) -> Int {
+  opaque
+  little_endian(cut(entry, 8, 10))
+}
+
+pub spec fn value_of(entry: [u8]) -> [u8] {
+  opaque
+  cut(entry, 10, 10 + length_of(entry))
+}
+
+pub spec fn child_of(entry: [u8]) -> Int {
+  opaque
+  little_endian(cut(entry, 8, 12))
+}
+
+pub spec fn entry_in(image: [u8], entry_size: Int, index: Int) -> [u8] {
+  opaque
+  cut(image, 8 + index * entry_size, 8 + index * entry_size + entry_size)
+}
+
+pub spec fn entries_in(image: [u8], entry_size: Int, count: Int) -> List<List<u8>> {
+  opaque
+
+  claim result.size == max(count, 0)
+  claim every i in 0..count { result[i] == entry_in(image, entry_size, i) }
+
+  range_list(0, count).map(i => entry_in(image, entry_size, i))
+}
+
+pub spec fn is_sorted(entries: [List<u8>]) -> Bool {
+  every j in 0..entries.size {
+    every i in 0..j { key_of(entries[i]) < key_of(entries[j]) }
+  }
+}
+
+pub spec fn has_key(entries: [List<u8>], key: Int) -> Bool {
+  any entry in entries { key_of(entry) == key }
+}
