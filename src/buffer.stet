@@ -10,7 +10,9 @@
 // branches and leaves are split and refilled by the same code.
 import crc
 import ./fill
-import ./page { child_of, entries_in, has_key, is_sorted, key_of, length_of, value_of }
+import ./page {
+  Page, checksum_in, child_of, entries_in, has_key, is_sorted, key_of, length_of, page_in, value_of,
+}
 import ./shape { Shape, key_size, page_header_size, value_length_size }
 
 // Pages are numbered from 1, and 0 ends the list of free pages.
@@ -44,6 +46,14 @@ pub spec fn Buffer.entries(self) -> List<List<u8>> {
   entries_in(@bytes, @shape.entry_size(@level), @count)
 }
 
+pub spec fn Buffer.page(self) -> Page {
+  if @is_free {
+    return Page { kind: :free, next_free: little_endian(@bytes[8..12]) }
+  }
+
+  Page { kind: :node, level: @level, entries: @entries() }
+}
+
 pub fn Buffer.new(name: BufferName, shape: Shape) -> Buffer {
   Buffer { name, shape, bytes: List.filled(shape.page_size, u8(0)) }
 }
@@ -73,7 +83,11 @@ pub fn Buffer.value(self, index: Int) -> [u8] {
   @bytes[start..start + @value_length(index)]
 }
 
-fn Buffer.value_length(self, index: Int) -> Int { @bytes.load_le16(@offset(index) + key_size) }
+fn Buffer.value_length(self, index: Int) -> Int {
+  claim if 0 <= index < @count { result == length_of(@entries()[index]) }
+
+  @bytes.load_le16(@offset(index) + key_size)
+}
 
 pub fn Buffer.child(self, index: Int) -> PageNumber {
   require not @is_leaf(), 0 <= index < @count
@@ -84,6 +98,7 @@ pub fn Buffer.child(self, index: Int) -> PageNumber {
 
 pub fn Buffer.next_free(self) -> PageNumber {
   require @is_free
+  claim result == @page().next_free
 
   @bytes.load_le32(page_header_size)
 }
@@ -124,6 +139,8 @@ pub fn Buffer.reset(edit self, number: PageNumber, level: u8) {
 }
 
 pub fn Buffer.make_free(edit self, next_free: PageNumber) {
+  claim @page() == Page { kind: :free, next_free } and @number == old @number
+
   @reset(@number, 0)
   @is_free = true
   @bytes.store_le32(page_header_size, next_free)
@@ -234,6 +251,8 @@ pub fn divide(edit left: Buffer, edit right: Buffer, left_count: Int) {
 
 // Completes the header, so that `bytes` is ready to be written.
 pub fn Buffer.seal(edit self) {
+  claim @page() == (old self).page() and page_in(@bytes, @number, @shape) == @page()
+
   @bytes[kind_at] = if @is_free { free_kind } else { node_kind }
   @bytes[level_at] = @level
   @bytes.store_le16(count_at, u16(@count))
@@ -241,7 +260,11 @@ pub fn Buffer.seal(edit self) {
 }
 
 // The checksum that the page had when it was last sealed or loaded.
-pub fn Buffer.checksum(self) -> u32 { @bytes.load_le32(0) }
+pub fn Buffer.checksum(self) -> u32 {
+  claim result == checksum_in(@bytes)
+
+  @bytes.load_le32(0)
+}
 
 fn Buffer.computed_checksum(self) -> u32 { crc.crc32c(@number, @bytes[kind_at..]) }
 
@@ -249,11 +272,20 @@ fn Buffer.computed_checksum(self) -> u32 { crc.crc32c(@number, @bytes[kind_at..]
 // of the page with this number.
 pub fn Buffer.load<E>(edit self, number: PageNumber, fetch: fn(edit [u8]) -> Int fails E) -> Bool {
   (@number, @count) = (number, 0)
-  if fetch(edit @bytes) != @bytes.size or @checksum() != @computed_checksum() { return false }
+  fetch(edit @bytes) == @bytes.size and @unseal()
+}
+
+// Reads the header, and returns whether the page is sound.
+fn Buffer.unseal(edit self) -> Bool {
+  proved require @count == 0
+  claim result == page_in(@bytes, @number, @shape).is_sound(@number, @shape)
+  claim if result { @page() == page_in(@bytes, @number, @shape) }
+
+  if @checksum() != @computed_checksum() { return false }
 
   (kind, count) = (@bytes[kind_at], @bytes.load_le16(count_at))
   (@is_free, @level) = (kind == free_kind, @bytes[level_at])
-  if @is_free { return @next_free() != number }
+  if @is_free { return @next_free() != @number }
   if kind != node_kind or @level >= level_limit or count > @capacity() { return false }
 
   @count = count
@@ -261,7 +293,14 @@ pub fn Buffer.load<E>(edit self, number: PageNumber, fetch: fn(edit [u8]) -> Int
 }
 
 fn Buffer.has_sound_entries(self) -> Bool {
+  claim if not @is_free and @level < level_limit { result == @page().is_sound(@number, @shape) }
+
   for i in 0..@count {
+    invariant is_sorted(@entries()[..i])
+    invariant if @is_leaf() {
+      every j in 0..i { length_of(@entries()[j]) <= @shape.value_size }
+    }
+
     if i > 0 and @key(i - 1) >= @key(i) { return false }
     if @is_leaf() and @value_length(i) > @shape.value_size { return false }
   }

@@ -1,5 +1,11 @@
 // What a page's bytes mean, in the words that claims use. None of this is compiled. It spells the
 // layout out again, so that buffer.stet is proved against something other than itself.
+import crc
+import ./shape { Shape }
+
+pub spec type Kind = node | free | damaged
+
+pub spec data Page { kind: Kind, level: Int = 0, entries: List<List<u8>> = [], next_free: Int = 0 }
 
 // The bytes from `start` to `end`, or no bytes if they aren't all there.
 pub spec fn cut(bytes: [u8], start: Int, end: Int) -> [u8] {
@@ -53,4 +59,37 @@ pub spec fn is_sorted(entries: [List<u8>]) -> Bool {
 
 pub spec fn has_key(entries: [List<u8>], key: Int) -> Bool {
   any entry in entries { key_of(entry) == key }
+}
+
+pub spec fn checksum_in(image: [u8]) -> Int { little_endian(cut(image, 0, 4)) }
+
+// What an image says, if it's whole and was written for the page with this number.
+pub spec fn page_in(image: [u8], number: u32, shape: Shape) -> Page {
+  opaque
+  damaged = Page { kind: :damaged }
+  if image.size != shape.page_size { return damaged }
+  if checksum_in(image) != crc.crc32c_of(number, image[4..]) { return damaged }
+  if image[4] == 2 {
+    return Page { kind: :free, next_free: little_endian(image[8..12]) }
+  }
+
+  (level, count) = (image[5], little_endian(image[6..8]))
+  entry_size = if level == 0 { 10 + shape.value_size } else { 12 }
+  if image[4] != 1 or 8 + count * entry_size > image.size { return damaged }
+  Page { kind: :node, level, entries: entries_in(image, entry_size, count) }
+}
+
+// Whether a page makes sense by itself.
+pub spec fn Page.is_sound(self, number: Int, shape: Shape) -> Bool {
+  match @kind {
+    :damaged => false
+    :free => @next_free != number
+    :node => 0 <= @level < 33
+      and is_sorted(@entries)
+      and if @level == 0 {
+        every entry in @entries { length_of(entry) <= shape.value_size }
+      } else {
+        @entries.size >= 2
+      }
+  }
 }
