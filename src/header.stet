@@ -145,3 +145,5 @@ pub proof fn counters_read_back(counters: Counters) {
 pub proof fn intent_reads_back(intent: Intent) {
   claim decode_intent(encode_intent(intent)) == intent
 }
+
+pub proof fn no_intent_reads_back() { claim decode_intent(no_intent) is none }

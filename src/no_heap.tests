@@ -2,6 +2,7 @@ import sim
 import ./fake_device { tiny }
 import ./pager { Pager }
 import ./shape { Shape }
+import ./header
 
 test "the engine runs on a fixed stretch of memory" {
   var flash = Flash { bytes: List.filled(4096, u8(0)) }

@@ -13,7 +13,9 @@ part recovery, traced
 import ./buffer { Buffer, PageNumber, no_page }
 import ./device { Device, Offset, Place, Progress }
 import ./header { ChangeKind, Counters, Intent, Step, max_steps }
+import ./page { page_in }
 import ./shape { Shape }
+import ./stored { File, block_start }
 
 // The file holds something that the engine didn't write there.
 pub type Damage = not_a_store | counters | page(PageNumber) | unfinished_change | totals
@@ -38,6 +40,9 @@ pub type Pager<D: Device> {
   pub readonly counters: Counters = Counters {},
 }
 
+pub spec fn Pager.is_ideal(self) -> Bool { D.is_ideal }
+pub spec fn Pager.file(self) -> File { File { bytes: @device.held_bytes(), shape: @shape } }
+
 pub fn Pager.new<D: Device>(take device: D) -> Pager<D> {
   var record = [u8(0); header.shape_size]
   _ = device.read(header.shape_at, edit record)  // A short record fails its checksum.
@@ -53,6 +58,9 @@ pub fn Pager.start(edit self, edit buffer: Buffer) {
 }
 
 fn Pager.read_counters(edit self) -> Counters? {
+  claim if @is_ideal() { succeeds and result == @file().counters() }
+  claim @file() == (old self).file()
+
   var record = [u8(0); header.counters_size]
   _ = @device.read(header.counters_at, edit record)
   header.decode_counters(record)
@@ -72,8 +80,14 @@ fn Pager.create_root(edit self, edit buffer: Buffer) {
   @commit(intent, edit buffer)
 }
 
+spec fn position_of(number: Int, place: Place) -> Int {
+  if place is :slot(slot) { slot } else { number + 2 }
+}
+
 // Slots and pages are aligned to their own size.
 fn offset(shape: Shape, number: PageNumber, place: Place) -> Offset {
+  claim result == block_start(shape, position_of(number, place))
+
   position = match place {
     :slot(slot) => slot
     :home => max_steps + Int(number) - 1
@@ -84,6 +98,16 @@ fn offset(shape: Shape, number: PageNumber, place: Place) -> Offset {
 
 // Every page that enters memory comes through here. Returns whether it's sound.
 fn Pager.read(edit self, edit buffer: Buffer, number: PageNumber, place: Place) -> Bool {
+  claim @file() == (old self).file() and buffer.number == number
+  claim if @is_ideal() and buffer.shape == @shape {
+    image = @file().block(position_of(number, place))
+    found = page_in(image, number, @shape)
+    succeeds
+      and result == found.is_sound(number, @shape)
+      and buffer.bytes == image
+      and (not result or buffer.page() == found)
+  }
+
   at = offset(@shape, number, place)
   is_sound = buffer.load(number, (edit bytes) => @device.read(at, edit bytes))
   @device.trace_buffer(buffer, :loaded(place, is_sound))
@@ -91,6 +115,19 @@ fn Pager.read(edit self, edit buffer: Buffer, number: PageNumber, place: Place) 
 }
 
 fn Pager.write(edit self, buffer: Buffer, place: Place) {
+  spec before = (old self).file()
+  spec target = position_of(buffer.number, place)
+  claim if fails { @file() == before }
+  claim if succeeds and @is_ideal() and buffer.shape == @shape {
+    @file().block(target) == buffer.bytes
+      and @file().has_header_of(before)
+      and every position: Int {
+        if position >= 0 and position != target {
+          @file().block(position) == before.block(position)
+        }
+      }
+  }
+
   @device.write(offset(@shape, buffer.number, place), buffer.bytes)
   @device.trace_buffer(buffer, :wrote(place))
 }
@@ -149,7 +186,7 @@ pub fn Pager.stage(edit self, edit intent: Intent, edit buffer: Buffer) {
 
 // Makes the change, and overwrites the buffer in doing so.
 pub fn Pager.commit(edit self, intent: Intent, edit buffer: Buffer) {
-  @device.write(header.intent_at, header.encode_intent(intent))
+  @write_intent(intent)
   @device.sync()
   @device.trace_intent(intent, :declared)
   @install(intent, edit buffer)
@@ -165,15 +202,50 @@ fn Pager.install(edit self, intent: Intent, edit buffer: Buffer) {
     }
   }
 
-  @device.write(header.counters_at, header.encode_counters(intent.counters))
+  @write_counters(intent.counters)
   @device.sync()
   @counters = intent.counters
   @clear(intent, :finished)
 }
 
+fn Pager.write_intent(edit self, intent: Intent) {
+  spec before = (old self).file()
+  claim if fails { @file() == before }
+  claim if succeeds and @is_ideal() {
+    @file().intent() == intent
+      and @file().counters() == before.counters()
+      and @file().has_blocks_of(before)
+  }
+
+  @device.write(header.intent_at, header.encode_intent(intent))
+  proof header.intent_reads_back(intent)
+}
+
+fn Pager.write_counters(edit self, counters: Counters) {
+  spec before = (old self).file()
+  claim if fails { @file() == before }
+  claim if succeeds and @is_ideal() {
+    @file().counters() == counters
+      and @file().intent() == before.intent()
+      and @file().has_blocks_of(before)
+  }
+
+  @device.write(header.counters_at, header.encode_counters(counters))
+  proof header.counters_read_back(counters)
+}
+
 // This needs no sync. If it's lost, recovery comes to the same end again.
 fn Pager.clear(edit self, intent: Intent, progress: Progress) {
+  spec before = (old self).file()
+  claim if fails { @file() == before }
+  claim if succeeds and @is_ideal() {
+    @file().intent() is none
+      and @file().counters() == before.counters()
+      and @file().has_blocks_of(before)
+  }
+
   @device.write(header.intent_at, header.no_intent)
+  proof header.no_intent_reads_back()
   @device.trace_intent(intent, progress)
 }
 

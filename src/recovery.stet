@@ -7,6 +7,9 @@ pub fn Pager.needs_recovery(edit self) -> Bool {
 }
 
 fn Pager.read_intent(edit self) -> Intent? {
+  claim if @is_ideal() { succeeds and result == @file().intent() }
+  claim @file() == (old self).file()
+
   var record = [u8(0); header.intent_size]
   _ = @device.read(header.intent_at, edit record)
   header.decode_intent(record)
@@ -65,5 +68,11 @@ fn Pager.is_installed(edit self, intent: Intent, edit buffer: Buffer) -> Bool {
 // After a failed sync, some file systems never save a newly added block, even if it's written
 // again. Cutting it off makes them start over.
 fn Pager.drop_new_pages(edit self, intent: Intent) {
+  spec before = (old self).file()
+  claim @file().has_header_of(before)
+  claim every position in 0..max_steps + intent.old_page_count {
+    @file().block(position) == before.block(position)
+  }
+
   @device.truncate(offset(@shape, intent.old_page_count, :home) + @shape.page_size)
 }

@@ -1,6 +1,6 @@
 // The engine as a watch would link it, with an export for each operation. test/stack.py builds this
 // to learn from the compiler how much stack each one takes, and how large a tree is.
-import /src/no_heap { Flash }
+import /src/flash { Flash }
 import /src/tree { Next, Order, Span, Tree }
 
 pub type Engine { tree: Tree<Flash> }
