@@ -81,6 +81,7 @@ pub spec fn page_in(image: [u8], number: u32, shape: Shape) -> Page {
 
 // Whether a page makes sense by itself.
 pub spec fn Page.is_sound(self, number: Int, shape: Shape) -> Bool {
+  opaque
   match @kind {
     :damaged => false
     :free => @next_free != number

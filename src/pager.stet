@@ -10,12 +10,14 @@
 // The tree isn't touched before step 3, and that step can be repeated from the intent alone.
 part recovery, traced
 
+import io
 import ./buffer { Buffer, PageNumber, no_page }
 import ./device { Device, Offset, Place, Progress }
 import ./header { ChangeKind, Counters, Intent, Step, max_steps }
-import ./page { page_in }
+import ./page { checksum_in, page_in }
+import ./snapshot { Snapshot }
 import ./shape { Shape }
-import ./stored { File, block_start }
+import ./stored { File, block_start, has_distinct_steps }
 
 // The file holds something that the engine didn't write there.
 pub type Damage = not_a_store | counters | page(PageNumber) | unfinished_change | totals
@@ -42,6 +44,17 @@ pub type Pager<D: Device> {
 
 pub spec fn Pager.is_ideal(self) -> Bool { D.is_ideal }
 pub spec fn Pager.file(self) -> File { File { bytes: @device.held_bytes(), shape: @shape } }
+pub spec fn Pager.snapshot(self) -> Snapshot { @file().snapshot(@counters) }
+
+// The device is ideal, and the file is between changes.
+pub spec fn Pager.is_at_rest(self) -> Bool {
+  @is_ideal() and @file().intent() is none and @file().counters() == @counters
+}
+
+// The device is ideal, and the file is in the middle of this change.
+spec fn Pager.is_making(self, intent: Intent) -> Bool {
+  @is_ideal() and @file().intent() == intent and @file().is_recoverable()
+}
 
 pub fn Pager.new<D: Device>(take device: D) -> Pager<D> {
   var record = [u8(0); header.shape_size]
@@ -52,6 +65,22 @@ pub fn Pager.new<D: Device>(take device: D) -> Pager<D> {
 
 // Makes the file ready for use. Call it first, and again after any failure.
 pub fn Pager.start(edit self, edit buffer: Buffer) {
+  spec before = (old self).file()
+
+  // Recovery finds no damage, and comes to the same pages however often it's killed.
+  claim if @is_ideal()
+      and buffer.shape == @shape
+      and before.is_recoverable()
+      and before.recovered().pages.size > 1 {
+    @file().is_recoverable()
+      and @file().recovered() == before.recovered()
+      and if succeeds {
+        @is_at_rest() and @snapshot() == before.recovered()
+      } else {
+        fails io.Error
+      }
+  }
+
   if @read_intent() is some(intent) { @recover(intent, edit buffer) }
   @counters = @read_counters() else fail Damage.counters
   if @counters.page_count == 0 { @create_root(edit buffer) }
@@ -186,26 +215,75 @@ pub fn Pager.stage(edit self, edit intent: Intent, edit buffer: Buffer) {
 
 // Makes the change, and overwrites the buffer in doing so.
 pub fn Pager.commit(edit self, intent: Intent, edit buffer: Buffer) {
+  spec planned = (old self).file().planned(intent)
+  spec is_expected = (old self).is_at_rest()
+    and old buffer.shape == old @shape
+    and intent.old_page_count == (old self).counters.page_count
+    and (old self).file().can_finish(intent)
+  claim if is_expected and succeeds { @is_at_rest() and @snapshot() == planned }
+
+  // After a kill, recovery gives all of the change or none of it.
+  claim if is_expected and fails {
+    fails io.Error
+      and @file().is_recoverable()
+      and (@file().recovered() == planned or @file().recovered() == (old self).snapshot())
+  }
+
   @write_intent(intent)
+  spec declared = @file()
+  prove if is_expected {
+    declared.planned(intent) == planned and declared.snapshot(@counters) == (old self).snapshot()
+  }
+
+  prove if is_expected { declared.is_recoverable() }
   @device.sync()
   @device.trace_intent(intent, :declared)
   @install(intent, edit buffer)
 }
 
 fn Pager.install(edit self, intent: Intent, edit buffer: Buffer) {
-  // Pages that lengthen the file go first, so that a full disk leaves the old tree untouched.
-  for is_new in [true, false] {
-    for slot, step in intent.steps[..intent.step_count] {
-      if (step.page > intent.old_page_count) != is_new { continue }
-      if not @read_image(edit buffer, step, :slot(slot)) { fail Damage.page(step.page) }
-      @write(buffer, :home)
+  spec before = (old self).file()
+  claim if (old self).is_making(intent) and buffer.shape == @shape {
+    if succeeds {
+      @is_at_rest() and @snapshot() == before.planned(intent)
+    } else {
+      fails io.Error and @file().is_further_on(before, intent)
     }
+  }
+
+  // Pages that lengthen the file go first, so that a full disk leaves the old tree untouched.
+  @copy_slots(intent, edit buffer, is_new: true)
+  spec halfway = @file()
+  @copy_slots(intent, edit buffer, is_new: false)
+  proof if (old self).is_making(intent) and buffer.shape == @shape {
+    stored.both_passes_install(before, halfway, @file(), intent)
   }
 
   @write_counters(intent.counters)
   @device.sync()
   @counters = intent.counters
   @clear(intent, :finished)
+}
+
+// Takes the steps for the pages that are new, or else for those that aren't.
+fn Pager.copy_slots(edit self, intent: Intent, edit buffer: Buffer, is_new: Bool) {
+  spec before = (old self).file()
+  spec is_expected = D.is_ideal and old buffer.shape == old @shape and before.is_staged(intent)
+  claim if is_expected {
+    (succeeds or fails io.Error) and @file().has_only_copied(before, intent, is_new)
+  }
+
+  claim if is_expected and succeeds { @file().has_copied(intent, is_new, intent.step_count) }
+
+  for slot, step in intent.steps[..intent.step_count] {
+    invariant if is_expected {
+      @file().has_only_copied(before, intent, is_new) and @file().has_copied(intent, is_new, slot)
+    }
+
+    if (step.page > intent.old_page_count) != is_new { continue }
+    if not @read_image(edit buffer, step, :slot(slot)) { fail Damage.page(step.page) }
+    @write(buffer, :home)
+  }
 }
 
 fn Pager.write_intent(edit self, intent: Intent) {

@@ -19,6 +19,12 @@ fn Pager.read_intent(edit self) -> Intent? {
 // never run. A change to the old tree does show it, because none is made before that sync returns.
 // So a change is finished if it has touched the old tree, and abandoned if it hasn't.
 fn Pager.recover(edit self, intent: Intent, edit buffer: Buffer) {
+  claim if (old self).is_making(intent) and buffer.shape == @shape {
+    @file().is_recoverable()
+      and @file().recovered() == (old self).file().recovered()
+      and if succeeds { @file().intent() is none } else { fails io.Error }
+  }
+
   @device.trace_intent(intent, :recovering)
   if @is_untouched(intent, edit buffer) {
     @drop_new_pages(intent)
@@ -37,10 +43,19 @@ fn Pager.recover(edit self, intent: Intent, edit buffer: Buffer) {
 
 // Whether the counters and pages from before the change are all still there.
 fn Pager.is_untouched(edit self, intent: Intent, edit buffer: Buffer) -> Bool {
+  spec is_expected = D.is_ideal and old buffer.shape == old @shape and has_distinct_steps(intent)
+  claim @file() == (old self).file()
+  claim if is_expected { succeeds and result == @file().looks_untouched(intent) }
+
   counters = @read_counters() else return false
   if counters.changes == intent.counters.changes { return false }
 
-  for step in intent.steps[..intent.step_count] {
+  for slot, step in intent.steps[..intent.step_count] {
+    invariant @file() == (old self).file()
+    invariant if is_expected {
+      every done in 0..slot { @file().is_untouched_by(intent, done) }
+    }
+
     if step.page > intent.old_page_count { continue }
     is_torn = not @read(edit buffer, step.page, :home)
     if is_torn or buffer.checksum() == step.checksum { return false }
@@ -50,6 +65,11 @@ fn Pager.is_untouched(edit self, intent: Intent, edit buffer: Buffer) -> Bool {
 }
 
 fn Pager.is_staged(edit self, intent: Intent, edit buffer: Buffer) -> Bool {
+  claim @file() == (old self).file()
+  claim if @is_ideal() and buffer.shape == @shape and @file().is_staged(intent) {
+    succeeds and result
+  }
+
   for slot, step in intent.steps[..intent.step_count] {
     if not @read_image(edit buffer, step, :slot(slot)) { return false }
   }
@@ -72,6 +92,12 @@ fn Pager.drop_new_pages(edit self, intent: Intent) {
   claim @file().has_header_of(before)
   claim every position in 0..max_steps + intent.old_page_count {
     @file().block(position) == before.block(position)
+  }
+
+  claim if (old self).is_making(intent) {
+    @is_making(intent)
+      and @file().recovered() == before.recovered()
+      and @file().looks_untouched(intent) == before.looks_untouched(intent)
   }
 
   @device.truncate(offset(@shape, intent.old_page_count, :home) + @shape.page_size)
