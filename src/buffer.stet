@@ -11,7 +11,8 @@
 import crc
 import ./fill
 import ./page {
-  Page, checksum_in, child_of, entries_in, has_key, is_sorted, key_of, length_of, page_in, value_of,
+  Page, checksum_in, child_of, entries_in, has_key, index_for, is_sorted, key_of, length_of,
+  page_in, value_of,
 }
 import ./shape { Shape, key_size, page_header_size, value_length_size }
 
@@ -124,10 +125,7 @@ pub fn Buffer.find(self, key: Int) -> Int? {
 // The index of the child that this key belongs under.
 pub fn Buffer.child_index(self, key: Int) -> Int {
   require @count > 0
-  claim 0 <= result < @count
-  claim if is_sorted(@entries()) {
-    every i in 1..@count { (key_of(@entries()[i]) <= key) == (i <= result) }
-  }
+  claim if is_sorted(@entries()) { result == index_for(@entries(), key) }
 
   (@count - 1).partition_point(i => @key(i + 1) <= key)
 }

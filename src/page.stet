@@ -94,3 +94,14 @@ pub spec fn Page.is_sound(self, number: Int, shape: Shape) -> Bool {
       }
   }
 }
+
+// The entry of a branch that a search for this key follows.
+pub spec fn index_for(entries: [List<u8>], key: Int) -> Int {
+  opaque
+
+  claim 0 <= result < max(entries.size, 1)
+  claim result == 0 or key_of(entries[result]) <= key
+  claim every i in result + 1..entries.size { key < key_of(entries[i]) }
+
+  entries.find_last_where(entry => key_of(entry) <= key) else 0
+}

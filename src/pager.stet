@@ -14,7 +14,7 @@ import io
 import ./buffer { Buffer, PageNumber, no_page }
 import ./device { Device, Offset, Place, Progress }
 import ./header { ChangeKind, Counters, Intent, Step, max_steps }
-import ./page { checksum_in, page_in }
+import ./page { page_in }
 import ./snapshot { Snapshot }
 import ./shape { Shape }
 import ./stored { File, block_start, has_distinct_steps }
@@ -167,12 +167,26 @@ fn Pager.load(edit self, edit buffer: Buffer, number: PageNumber) {
   }
 }
 
+pub spec fn Pager.can_load(self, number: Int, kind: page.Kind) -> Bool {
+  @is_ideal() and @snapshot().is_sound(@shape) and @snapshot().page(number).kind == kind
+}
+
 pub fn Pager.load_node(edit self, edit buffer: Buffer, number: PageNumber) {
+  claim @file() == (old self).file()
+  claim if @can_load(number, :node) and buffer.shape == @shape {
+    succeeds and buffer.number == number and buffer.page() == @snapshot().page(number)
+  }
+
   @load(edit buffer, number)
   if buffer.is_free { fail Damage.page(number) }
 }
 
 pub fn Pager.load_free(edit self, edit buffer: Buffer, number: PageNumber) {
+  claim @file() == (old self).file()
+  claim if @can_load(number, :free) and buffer.shape == @shape {
+    succeeds and buffer.number == number and buffer.page() == @snapshot().page(number)
+  }
+
   @load(edit buffer, number)
   if not buffer.is_free { fail Damage.page(number) }
 }

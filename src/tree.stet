@@ -9,10 +9,40 @@ import ./buffer { Buffer, PageNumber, divide, no_page }
 import ./device { Device }
 import ./fill
 import ./header
+import ./page { child_of, has_key, index_for, is_sorted, key_of, length_of, value_of }
 import ./pager { Damage, Pager }
+import ./shape { Shape }
+import ./snapshot { Snapshot }
 
 // Most work happens in `node`. `other` holds its sibling, or its parent during a scan.
 pub type Tree<D: Device> { pub pager: Pager<D>, node: Buffer, other: Buffer }
+
+pub spec fn Tree.pages(self) -> Snapshot { @pager.snapshot() }
+
+pub spec fn Tree.has_buffers(self) -> Bool {
+  @node.shape == @pager.shape and @other.shape == @pager.shape
+}
+
+// What the claims on operations start from: an ideal device, with a tree and no change under way.
+pub spec fn Tree.is_ready(self) -> Bool {
+  @has_buffers() and @pager.is_at_rest() and @pages().is_tree(@pager.shape)
+}
+
+// The buffer has this node, just as the file has it.
+spec fn holds(buffer: Buffer, pages: Snapshot, number: Int) -> Bool {
+  buffer.number == number and pages.is_node(number) and buffer.page() == pages.page(number)
+}
+
+// `node` has one of the nodes on the way to this key.
+spec fn Tree.is_on_way_to(self, key: Int) -> Bool {
+  holds(@node, @pages(), @node.number) and @pages().leads_to(@node.number, key)
+}
+
+spec fn Tree.has_only_read(self, before: Tree<D>) -> Bool {
+  @pager.file() == before.pager.file()
+    and @pager.counters == before.pager.counters
+    and @has_buffers() == before.has_buffers()
+}
 
 // The tree has to be started before it's used.
 pub fn Tree.new<D: Device>(take pager: Pager<D>) -> Tree<D> {
@@ -27,22 +57,88 @@ pub fn Tree.start(edit self) { @pager.start(edit @node) }
 
 // Lends the key's value to `use`, straight from the buffer. Returns false if there's no such key.
 pub fn Tree.get<D: Device, E>(edit self, key: Int, use: fn([u8]) fails E) -> Bool {
-  @load(@pager.counters.root)
-  while not @node.is_leaf() { @descend(@node.child_index(key)) }
-  index = @node.find(key) else return false
+  index = @locate(key) else return false
   use(@node.value(index))
   true
 }
 
-fn Tree.load(edit self, number: PageNumber) { @pager.load_node(edit @node, number) }
+// Loads the key's leaf, and returns the key's index there.
+fn Tree.locate(edit self, key: Int) -> Int? {
+  claim @has_only_read(old self)
+  claim if (old self).is_ready() {
+    succeeds and every value: List<u8> {
+      @pages().has_record(key, value)
+        == (result is some(index)
+          and 0 <= index < @node.count
+          and value == value_of(@node.entries()[index]))
+    }
+  }
+
+  claim if (old self).is_ready() and succeeds and result is some(index) {
+    0 <= index < @node.count and length_of(@node.entries()[index]) <= @pager.shape.value_size
+  }
+
+  @load(@pager.counters.root)
+  while not @node.is_leaf() {
+    invariant @has_only_read(old self)
+    invariant if (old self).is_ready() { @is_on_way_to(key) }
+
+    proof if (old self).is_ready() { snapshot.search_goes_down(@pages(), @node.number, key) }
+    @descend(@node.child_index(key))
+  }
+
+  proof if (old self).is_ready() {
+    snapshot.search_ends_at_the_record(@pages(), @node.number, key)
+  }
+
+  @node.find(key)
+}
+
+fn Tree.load(edit self, number: PageNumber) {
+  claim @has_only_read(old self)
+  claim if (old self).is_ready() and @pages().is_node(number) {
+    succeeds and holds(@node, @pages(), number) and is_sorted(@node.entries())
+  }
+
+  @pager.load_node(edit @node, number)
+}
 
 // Replaces the branch in `node` with one of its children.
 fn Tree.descend(edit self, index: Int) {
+  claim @has_only_read(old self)
+  claim if (old self).is_ready()
+      and holds(old @node, @pages(), old @node.number)
+      and old @node.level > 0
+      and 0 <= index < old @node.count {
+    succeeds
+      and holds(@node, @pages(), child_of((old @node).entries()[index]))
+      and @node.level == old @node.level - 1
+      and is_sorted(@node.entries())
+  }
+
+  proof if @is_ready() and @pages().is_node(@node.number) and @pages().level(@node.number) != 0 {
+    snapshot.children_are_nodes(@pages(), @node.number)
+  }
+
   load_child(edit @pager, edit @node, @node.child(index), @node.level - 1)
+}
+
+spec fn is_child(pages: Snapshot, shape: Shape, number: Int, level: Int) -> Bool {
+  pages.is_tree(shape)
+    and pages.is_node(number)
+    and number != pages.root
+    and pages.level(number) == level
 }
 
 // Checking the level means that every descent ends, even in a damaged file.
 fn load_child<D: Device>(edit pager: Pager<D>, edit buffer: Buffer, number: PageNumber, level: u8) {
+  claim pager.file() == (old pager).file()
+  claim if pager.is_ideal()
+      and buffer.shape == pager.shape
+      and is_child(pager.snapshot(), pager.shape, number, level) {
+    succeeds and holds(buffer, pager.snapshot(), number)
+  }
+
   pager.load_node(edit buffer, number)
   if buffer.level != level or buffer.count < fill.minimum(buffer.capacity()) {
     fail Damage.page(number)
