@@ -27,7 +27,7 @@ const node_kind: u8 = 1
 const free_kind: u8 = 2
 
 // Every branch has two children or more, so page numbers run out before a tree is this tall.
-const level_limit = 33
+pub const level_limit = 33
 
 pub type BufferName = a | b
 

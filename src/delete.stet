@@ -8,13 +8,31 @@ pub fn Tree.delete(edit self, key: Int) -> Bool {
     lowest_safe = @look_for_safe_node(top, key)
     index = @node.find(key) else return false
     if lowest_safe == @node.number {
-      @node.remove(index)
-      @commit_leaf(:delete, -1)
+      @remove_record(index)
       return true
     }
 
     top = @refill_child(lowest_safe, key)
   }
+}
+
+fn Tree.remove_record(edit self, index: Int) {
+  spec before = (old self).pages()
+  spec key = key_of((old @node).entries().get(index) else [])
+  spec is_expected = (old self).is_at_leaf_of(key)
+    and 0 <= index < old @node.count
+    and before.can_spare(old @node.number, old @pager.shape)
+  claim if is_expected and succeeds { @is_ready() and only_sets(key, none, before, @pages()) }
+  claim if is_expected and fails {
+    not fails Damage.page(_) and (@recovers_as(before) or @recovers_with(before, key, none))
+  }
+
+  @node.remove(index)
+  proof if is_expected {
+    snapshot.edit_sets_one_record(before, @pager.shape, @node.number, @node.page(), key, none)
+  }
+
+  @commit_leaf(:delete, -1)
 }
 
 // Descends to the key's leaf, and returns the lowest node on the way that the deletion can't

@@ -23,7 +23,22 @@ pub fn Tree.put(edit self, key: Int, value: [u8]) {
     top = if lowest_with_room is some(parent) { @split_child(parent, key) } else { @grow(key) }
   }
 
+  @add_record(key, value)
+}
+
+fn Tree.add_record(edit self, key: Int, value: [u8]) {
+  spec before = (old self).pages()
+  spec is_expected = (old self).is_at_leaf_of(key) and not has_key((old @node).entries(), key)
+  claim if is_expected and succeeds { @is_ready() and only_sets(key, value, before, @pages()) }
+  claim if is_expected and fails {
+    not fails Damage.page(_) and (@recovers_as(before) or @recovers_with(before, key, value))
+  }
+
   @node.insert_record(@node.position(key), key, value)
+  proof if is_expected {
+    snapshot.edit_sets_one_record(before, @pager.shape, @node.number, @node.page(), key, value)
+  }
+
   @commit_leaf(:put, 1)
 }
 
@@ -40,10 +55,26 @@ fn Tree.look_for_room(edit self, top: PageNumber, key: Int) -> PageNumber? {
 }
 
 fn Tree.replace_value(edit self, index: Int, value: [u8]) {
+  spec before = (old self).pages()
+  spec key = key_of((old @node).entries().get(index) else [])
+  spec is_expected = (old self).is_at_leaf_of(key) and 0 <= index < old @node.count
+  claim if is_expected and succeeds { @is_ready() and only_sets(key, value, before, @pages()) }
+  claim if is_expected and fails {
+    not fails Damage.page(_) and (@recovers_as(before) or @recovers_with(before, key, value))
+  }
+
+  proof if is_expected {
+    snapshot.search_ends_at_the_record(before, @node.number, key)
+  }
+
   // Recovery tells a page's old image from its new one by the checksum, so they have to differ.
   if @node.value(index) == value { return }
 
   @node.set_value(index, value)
+  proof if is_expected {
+    snapshot.edit_sets_one_record(before, @pager.shape, @node.number, @node.page(), key, value)
+  }
+
   @commit_leaf(:put, 0)
 }
 

@@ -105,3 +105,18 @@ pub spec fn index_for(entries: [List<u8>], key: Int) -> Int {
 
   entries.find_last_where(entry => key_of(entry) <= key) else 0
 }
+
+// In a leaf, the key now has this value, or none, and every other entry is as it was.
+pub spec fn leaf_only_sets(
+  key: Int,
+  value: List<u8>?,
+  before: [List<u8>],
+  after: [List<u8>],
+) -> Bool {
+  opaque
+  (every entry in before { key_of(entry) == key or after.has(entry) })
+    and (every entry in after {
+      if key_of(entry) == key { value == value_of(entry) } else { before.has(entry) }
+    })
+    and (value is none or has_key(after, key))
+}

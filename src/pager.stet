@@ -11,10 +11,10 @@
 part recovery, traced
 
 import io
-import ./buffer { Buffer, PageNumber, no_page }
+import ./buffer { Buffer, PageNumber, level_limit, no_page }
 import ./device { Device, Offset, Place, Progress }
 import ./header { ChangeKind, Counters, Intent, Step, max_steps }
-import ./page { page_in }
+import ./page { Page, page_in }
 import ./snapshot { Snapshot }
 import ./shape { Shape }
 import ./stored { File, block_start, has_distinct_steps }
@@ -191,6 +191,13 @@ pub fn Pager.load_free(edit self, edit buffer: Buffer, number: PageNumber) {
   if not buffer.is_free { fail Damage.page(number) }
 }
 
+// The file is at rest, and this intent describes what has been staged since `begin`.
+pub spec fn Pager.is_drafting(self, intent: Intent) -> Bool {
+  @is_at_rest()
+    and @file().has_images_for(intent)
+    and intent.old_page_count == @counters.page_count <= intent.counters.page_count
+}
+
 // Starts a change. Nothing that's done with the intent takes effect until it's committed.
 pub fn Pager.begin(self, kind: ChangeKind) -> Intent {
   counters = Counters { ..@counters, changes: @counters.changes +% 1 }
@@ -199,6 +206,35 @@ pub fn Pager.begin(self, kind: ChangeKind) -> Intent {
 
 // Puts an empty node in the buffer, on a free page if there is one.
 pub fn Pager.allocate(edit self, edit intent: Intent, edit buffer: Buffer, level: u8) {
+  spec before = old intent.counters
+  claim @file() == (old self).file()
+  claim if succeeds {
+    buffer.page() == Page { kind: :node, level } and level < level_limit
+  }
+
+  claim if @is_ideal()
+      and buffer.shape == @shape
+      and (before.first_free == no_page or @can_load(before.first_free, :free)) {
+    succeeds or fails OutOfPageNumbers
+  }
+
+  // The file grows only when no page is free.
+  claim if succeeds and before.first_free == no_page {
+    buffer.number == intent.counters.page_count == before.page_count + 1
+      and intent.counters.first_free == no_page
+  }
+
+  claim if succeeds and before.first_free != no_page {
+    buffer.number == before.first_free and intent.counters.page_count == before.page_count
+  }
+
+  claim if succeeds and buffer.shape == @shape and @can_load(before.first_free, :free) {
+    intent.counters.first_free == @snapshot().page(before.first_free).next_free
+  }
+
+  // Only a forged file is this tall, but a taller root couldn't be loaded again.
+  if level >= level_limit { fail OutOfPageNumbers {} }
+
   edit counters = intent.counters
   if counters.first_free == no_page {
     counters.page_count = counters.page_count.checked_add(1) else fail OutOfPageNumbers {}
@@ -220,6 +256,27 @@ pub fn Pager.release(edit self, edit intent: Intent, edit buffer: Buffer) {
 // Adds the buffer's page to the change, after which the buffer can be used for another.
 pub fn Pager.stage(edit self, edit intent: Intent, edit buffer: Buffer) {
   require intent.step_count < max_steps
+  spec slot = old intent.step_count
+  spec before = (old self).file()
+  spec is_expected = (old self).is_drafting(old intent) and old buffer.shape == old @shape
+  claim buffer.page() == (old buffer).page()
+
+  // The tree isn't touched, whether or not this is cut short.
+  claim if is_expected {
+    @is_at_rest() and @snapshot() == (old self).snapshot() and (succeeds or fails io.Error)
+  }
+
+  claim if succeeds {
+    intent.step_count == slot + 1
+      and intent.steps[slot].page == buffer.number
+      and every earlier in 0..slot { intent.steps[earlier] == (old intent).steps[earlier] }
+  }
+
+  claim if is_expected and succeeds {
+    @is_drafting(intent)
+      and @file().staged(intent, slot) == buffer.page()
+      and every earlier in 0..slot { @file().slot(earlier) == before.slot(earlier) }
+  }
 
   buffer.seal()
   @write(buffer, :slot(intent.step_count))

@@ -55,6 +55,12 @@ test "a free page is used again before the file grows" {
   expect pager.last_keys() == [8, 8, 7, 8] and pager.counters.first_free == no_page
 }
 
+test "no node is made at a level that couldn't be loaded again" {
+  var pager = started(FakeDevice(tiny)), buffer = Buffer(:a, tiny), intent = pager.begin(:grow)
+  expect pager.allocate(edit intent, edit buffer, 32) succeeds
+  expect pager.allocate(edit intent, edit buffer, 33) fails OutOfPageNumbers {}
+}
+
 test "a file that isn't a store is refused" {
   expect Pager(FakeDevice {
     bytes: copy each("", "twobuf 1, or so it seems").bytes,

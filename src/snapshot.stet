@@ -1,5 +1,7 @@
 // The pages of a file at one moment, in the words that claims use. None of this is compiled.
-import ./page { Page, child_of, has_key, index_for, is_sorted, key_of, value_of }
+part changes
+
+import ./page { Page, child_of, has_key, index_for, is_sorted, key_of, leaf_only_sets, value_of }
 import ./shape { Shape }
 
 // Pages are listed by number, so the first item is never used.
@@ -7,6 +9,14 @@ pub spec data Snapshot { root: Int, first_free: Int, pages: List<Page> }
 
 pub spec fn Snapshot.page(self, number: Int) -> Page {
   if 1 <= number < @pages.size { @pages[number] } else { Page { kind: :damaged } }
+}
+
+pub spec fn Snapshot.with_page(self, number: Int, page: Page) -> Snapshot {
+  if 1 <= number < @pages.size {
+    Snapshot { ..self, pages: @pages.with_item_at(number, page) }
+  } else {
+    self
+  }
 }
 
 pub spec fn Snapshot.is_sound(self, shape: Shape) -> Bool {
@@ -130,6 +140,10 @@ pub spec fn Snapshot.is_filled(self, shape: Shape) -> Bool {
   }
 }
 
+pub spec fn Snapshot.can_spare(self, number: Int, shape: Shape) -> Bool {
+  number == @root or @entries(number).size > minimum(shape, @level(number))
+}
+
 pub spec fn Snapshot.is_tree(self, shape: Shape) -> Bool {
   @is_sound(shape) and @is_filled(shape) and @has_free_list() and @is_search_tree()
 }
@@ -173,5 +187,23 @@ pub proof fn search_ends_at_the_record(pages: Snapshot, leaf: Int, key: Int) {
   claim every value: List<u8> {
     pages.has_record(key, value)
       == any entry in pages.entries(leaf) { key_of(entry) == key and value_of(entry) == value }
+  }
+}
+
+pub spec fn same_records(before: Snapshot, after: Snapshot) -> Bool {
+  every key: Int {
+    every value: List<u8> {
+      after.has_record(key, value) == before.has_record(key, value)
+    }
+  }
+}
+
+// The key now has this value, or none, and every other record is as it was.
+pub spec fn only_sets(key: Int, value: List<u8>?, before: Snapshot, after: Snapshot) -> Bool {
+  every other_key: Int {
+    every other: List<u8> {
+      after.has_record(other_key, other)
+        == if other_key == key { value == other } else { before.has_record(other_key, other) }
+    }
   }
 }

@@ -131,6 +131,9 @@ pub spec fn File.looks_untouched(self, intent: Intent) -> Bool {
 // The file is at rest, or is somewhere in the middle of a change that can be finished.
 pub spec fn File.is_recoverable(self) -> Bool {
   opaque
+
+  claim if @intent() is none and @counters() is not none { result }
+
   counters = @counters() else return false
   intent = @intent() else return true
   @can_finish(intent)
@@ -140,6 +143,9 @@ pub spec fn File.is_recoverable(self) -> Bool {
 // The pages that the next run will find, once it has recovered the file.
 pub spec fn File.recovered(self) -> Snapshot {
   opaque
+
+  claim if @intent() is none and @counters() is some(counters) { result == @snapshot(counters) }
+
   if @intent() is some(intent) and not @looks_untouched(intent) { return @planned(intent) }
   @snapshot(@counters() else Counters {})
 }

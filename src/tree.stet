@@ -5,6 +5,7 @@
 // so it never has to go back up.
 part insert, delete, scan, check
 
+import io
 import ./buffer { Buffer, PageNumber, divide, no_page }
 import ./device { Device }
 import ./fill
@@ -12,7 +13,7 @@ import ./header
 import ./page { child_of, has_key, index_for, is_sorted, key_of, length_of, value_of }
 import ./pager { Damage, Pager }
 import ./shape { Shape }
-import ./snapshot { Snapshot }
+import ./snapshot { Snapshot, only_sets, same_records }
 
 // Most work happens in `node`. `other` holds its sibling, or its parent during a scan.
 pub type Tree<D: Device> { pub pager: Pager<D>, node: Buffer, other: Buffer }
@@ -36,6 +37,10 @@ spec fn holds(buffer: Buffer, pages: Snapshot, number: Int) -> Bool {
 // `node` has one of the nodes on the way to this key.
 spec fn Tree.is_on_way_to(self, key: Int) -> Bool {
   holds(@node, @pages(), @node.number) and @pages().leads_to(@node.number, key)
+}
+
+spec fn Tree.is_at_leaf_of(self, key: Int) -> Bool {
+  @is_ready() and @is_on_way_to(key) and @node.level == 0
 }
 
 spec fn Tree.has_only_read(self, before: Tree<D>) -> Bool {
@@ -145,10 +150,44 @@ fn load_child<D: Device>(edit pager: Pager<D>, edit buffer: Buffer, number: Page
   }
 }
 
+// The next run will find a tree, with the same records as these pages.
+pub spec fn Tree.recovers_as(self, before: Snapshot) -> Bool {
+  file = @pager.file()
+  file.is_recoverable()
+    and file.recovered().is_tree(file.shape)
+    and same_records(before, file.recovered())
+}
+
+// The same, but with the key set to this value, or to none.
+pub spec fn Tree.recovers_with(self, before: Snapshot, key: Int, value: List<u8>?) -> Bool {
+  file = @pager.file()
+  file.is_recoverable()
+    and file.recovered().is_tree(file.shape)
+    and only_sets(key, value, before, file.recovered())
+}
+
 // Commits the leaf in `node`, which now has this many more records.
 fn Tree.commit_leaf(edit self, kind: header.ChangeKind, added: Int) {
+  spec before = (old self).pages()
+  spec after = before.with_page(old @node.number, (old @node).page())
+  claim if (old self).is_ready()
+      and before.is_node(old @node.number)
+      and after.is_tree(@pager.shape) {
+    if succeeds {
+      @is_ready() and @pages() == after
+    } else {
+      not fails Damage.page(_)
+        and @pager.file().is_recoverable()
+        and (@pager.file().recovered() == before or @pager.file().recovered() == after)
+    }
+  }
+
   var intent = @pager.begin(kind)
   intent.counters.records = Size.of(intent.counters.records + added) else fail Damage.counters
   @pager.stage(edit intent, edit @node)
+  prove if (old self).is_ready() and before.is_node(@node.number) {
+    @pager.file().planned(intent) == after
+  }
+
   @pager.commit(intent, edit @node)
 }
