@@ -12,11 +12,26 @@ fn Halves.page_for(self, key: Int) -> PageNumber {
 
 // Adds the record, or replaces the key's value. It's committed when this returns.
 pub fn Tree.put(edit self, key: Int, value: [u8]) {
+  spec before = (old self).pages()
+  spec is_expected = (old self).is_ready()
+
+  // The key has this value, and every other record is as it was.
+  claim if is_expected and succeeds { @is_ready() and only_sets(key, value, before, @pages()) }
+
+  // If it's killed at any step, recovery gives that or the records from before.
+  claim if is_expected and fails {
+    not fails Damage.page(_) and (@recovers_as(before) or @recovers_with(before, key, value))
+  }
+
   limit = @pager.shape.value_size
   if value.size > limit { fail ValueTooLong { limit } }
 
   var top = @pager.counters.root
   loop {
+    invariant if is_expected {
+      @is_ready() and same_records(before, @pages()) and @pages().leads_to(top, key)
+    }
+
     lowest_with_room = @look_for_room(top, key)
     if @node.find(key) is some(index) { return @replace_value(index, value) }
     if not @node.is_full() { break }
@@ -44,10 +59,28 @@ fn Tree.add_record(edit self, key: Int, value: [u8]) {
 
 // Descends to the key's leaf, and returns the lowest branch on the way that isn't full.
 fn Tree.look_for_room(edit self, top: PageNumber, key: Int) -> PageNumber? {
+  spec pages = (old self).pages()
+  spec is_expected = (old self).is_ready() and pages.leads_to(top, key)
+  claim @has_only_read(old self)
+  claim if is_expected {
+    succeeds and @is_at_leaf_of(key) and is_sorted(@node.entries())
+  }
+
+  claim if is_expected and succeeds and result is some(parent) {
+    pages.leads_to(parent, key) and pages.level(parent) != 0
+  }
+
   var lowest: PageNumber? = none
   @load(top)
   while not @node.is_leaf() {
+    invariant @has_only_read(old self)
+    invariant if is_expected { @is_on_way_to(key) and is_sorted(@node.entries()) }
+    invariant if is_expected and lowest is some(parent) {
+      pages.leads_to(parent, key) and pages.level(parent) != 0
+    }
+
     if not @node.is_full() { lowest = @node.number }
+    proof if is_expected { snapshot.search_goes_down(pages, @node.number, key) }
     @descend(@node.child_index(key))
   }
 
@@ -80,6 +113,15 @@ fn Tree.replace_value(edit self, index: Int, value: [u8]) {
 
 // Splits the full child that the key belongs under, and returns the half that it then belongs in.
 fn Tree.split_child(edit self, parent: PageNumber, key: Int) -> PageNumber {
+  spec before = (old self).pages()
+  spec is_expected =
+    (old self).is_ready() and before.leads_to(parent, key) and before.level(parent) != 0
+  claim if is_expected and succeeds {
+    @is_ready() and same_records(before, @pages()) and @pages().leads_to(result, key)
+  }
+
+  claim if is_expected and fails { not fails Damage.page(_) and @recovers_as(before) }
+
   var intent = @pager.begin(:split)
   @load(parent)
   index = @node.child_index(key)
@@ -90,12 +132,29 @@ fn Tree.split_child(edit self, parent: PageNumber, key: Int) -> PageNumber {
   @load(parent)
   @node.insert_child(index + 1, halves.separator, halves.right)
   @pager.stage(edit intent, edit @node)
+  proof if is_expected {
+    snapshot.children_are_nodes(before, parent)
+    after = @pager.file().planned(intent)
+    prove has_distinct_steps(intent)
+    prove after.page(parent) == @node.page()
+    prove snapshot.differ_only_in(before, after, parent, halves.left, halves.right)
+    snapshot.split_keeps_records(before, after, @pager.shape, parent, key)
+  }
+
   @pager.commit(intent, edit @node)
   halves.page_for(key)
 }
 
 // Splits the full root under a new one, and returns the half that the key belongs in.
 fn Tree.grow(edit self, key: Int) -> PageNumber {
+  spec before = (old self).pages()
+  spec is_expected = (old self).is_ready()
+  claim if is_expected and succeeds {
+    @is_ready() and same_records(before, @pages()) and @pages().leads_to(result, key)
+  }
+
+  claim if is_expected and fails { not fails Damage.page(_) and @recovers_as(before) }
+
   var intent = @pager.begin(:grow)
   @load(intent.counters.root)
   halves = @stage_halves(edit intent, key)
@@ -105,13 +164,44 @@ fn Tree.grow(edit self, key: Int) -> PageNumber {
   @node.insert_child(1, halves.separator, halves.right)
   intent.counters.root = @node.number
   @pager.stage(edit intent, edit @node)
+  proof if is_expected {
+    after = @pager.file().planned(intent)
+    prove has_distinct_steps(intent)
+    prove after.page(after.root) == @node.page()
+    prove snapshot.differ_only_in(before, after, after.root, halves.left, halves.right)
+    snapshot.growth_keeps_records(before, after, @pager.shape, key)
+  }
+
   @pager.commit(intent, edit @node)
   halves.page_for(key)
+}
+
+spec fn supply_of(intent: header.Intent) -> snapshot.Supply {
+  snapshot.Supply { first_free: intent.counters.first_free, end: intent.counters.page_count + 1 }
 }
 
 // Moves the upper part of `node` to a new page, and stages both.
 fn Tree.stage_halves(edit self, edit intent: header.Intent, key: Int) -> Halves {
   require @node.is_full()
+  spec before = (old self).pages()
+  spec left = old @node.number
+  spec is_expected = (old self).is_ready()
+    and holds(old @node, before, left)
+    and old intent == (old @pager).begin(old intent.kind)
+  claim if is_expected { @is_ready() and @pages() == before and not fails Damage }
+  claim if is_expected and succeeds {
+    (lower, upper) = (@pager.file().staged(intent, 0), @pager.file().staged(intent, 1))
+    @pager.is_drafting(intent)
+      and intent.step_count == 2
+      and intent.counters.root == before.root
+      and result.left == intent.steps[0].page == left
+      and result.right == intent.steps[1].page == before.supply().next()
+      and not before.is_node(result.right)
+      and supply_of(intent) == before.supply().rest(before)
+      and snapshot.are_halves(lower, upper, @pager.shape, before.level(left), before.entries(left))
+      and result.separator == upper.first_key()
+      and @node.level == before.level(left)
+  }
 
   is_append = key >= @node.key(@node.count - 1)
   @pager.allocate(edit intent, edit @other, @node.level)

@@ -51,6 +51,8 @@ pub spec fn entries_in(image: [u8], entry_size: Int, count: Int) -> List<List<u8
   range_list(0, count).map(i => entry_in(image, entry_size, i))
 }
 
+pub spec fn Page.first_key(self) -> Int { key_of(@entries.first() else []) }
+
 pub spec fn is_sorted(entries: [List<u8>]) -> Bool {
   every j in 0..entries.size {
     every i in 0..j { key_of(entries[i]) < key_of(entries[j]) }

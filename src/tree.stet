@@ -14,6 +14,7 @@ import ./page { child_of, has_key, index_for, is_sorted, key_of, length_of, valu
 import ./pager { Damage, Pager }
 import ./shape { Shape }
 import ./snapshot { Snapshot, only_sets, same_records }
+import ./stored { has_distinct_steps }
 
 // Most work happens in `node`. `other` holds its sibling, or its parent during a scan.
 pub type Tree<D: Device> { pub pager: Pager<D>, node: Buffer, other: Buffer }
