@@ -59,7 +59,12 @@ pub fn Buffer.new(name: BufferName, shape: Shape) -> Buffer {
   Buffer { name, shape, bytes: List.filled(shape.page_size, u8(0)) }
 }
 
-pub fn Buffer.capacity(self) -> fill.Capacity { @shape.capacity(@level) }
+pub fn Buffer.capacity(self) -> fill.Capacity {
+  claim result == page.capacity(@shape, @level)
+
+  @shape.capacity(@level)
+}
+
 pub fn Buffer.is_leaf(self) -> Bool { @level == 0 }
 pub fn Buffer.is_full(self) -> Bool { @count >= @capacity() }
 pub fn Buffer.is_thin(self) -> Bool { @count <= fill.minimum(@capacity()) }

@@ -247,3 +247,296 @@ proof fn growth_divides(before: Snapshot, after: Snapshot, shape: Shape, ranges:
     not after.is_node(number) or after.has_place_for(number, new_ranges)
   }
 }
+
+// The search for this key goes through the parent's child at this index, or the one before it.
+pub spec fn Snapshot.is_pair_for(self, parent: Int, right_index: Int, key: Int) -> Bool {
+  @leads_to(parent, key)
+    and @level(parent) != 0
+    and 1 <= right_index < @entries(parent).size
+    and right_index - 1 <= index_for(@entries(parent), key) <= right_index
+}
+
+// Two siblings shared out their entries, and their parent moved the boundary between them.
+pub spec fn is_borrow(
+  before: Snapshot,
+  after: Snapshot,
+  shape: Shape,
+  parent: Int,
+  right_index: Int,
+) -> Bool {
+  (links, new_links) = (before.entries(parent), after.entries(parent))
+  if not (1 <= right_index < links.size and new_links.size == links.size) { return false }
+
+  (left, right) = (before.child(parent, right_index - 1), before.child(parent, right_index))
+  differ_only_in(before, after, parent, left, right)
+    and after.root == before.root
+    and after.supply() == before.supply()
+    and are_halves(
+      after.page(left),
+      after.page(right),
+      shape,
+      before.level(left),
+      before.entries(left) + before.entries(right),
+    )
+    and after.is_node(parent)
+    and after.level(parent) == before.level(parent)
+    and new_links == links.with_item_at(right_index, new_links[right_index])
+    and is_link(new_links[right_index], after.page(right).first_key(), right)
+}
+
+pub proof fn borrow_keeps_records(
+  before: Snapshot,
+  after: Snapshot,
+  shape: Shape,
+  parent: Int,
+  right_index: Int,
+) {
+  require before.is_tree(shape), before.is_node(parent), before.level(parent) != 0
+  require is_borrow(before, after, shape, parent, right_index)
+  claim after.is_tree(shape) and same_records(before, after)
+
+  siblings_differ(before, parent, right_index)
+  prove every ranges: Ranges {
+    if before.is_divided_by(ranges) { after.is_search_tree() }
+  } by {
+    borrow_divides(before, after, shape, parent, right_index, ranges)
+  }
+
+  prove after.has_free_list()
+  prove after.is_filled(shape)
+  prove after.is_sound(shape)
+  prove same_records(before, after)
+}
+
+pub proof fn borrower_keeps_key(
+  before: Snapshot,
+  after: Snapshot,
+  shape: Shape,
+  parent: Int,
+  right_index: Int,
+  key: Int,
+) {
+  require before.is_pair_for(parent, right_index, key),
+    is_borrow(before, after, shape, parent, right_index)
+
+  spec child = before.child_for(parent, key)
+
+  require after.entries(child).size > before.entries(child).size
+
+  claim after.leads_to(child, key)
+
+  prove every ranges: Ranges {
+    if before.is_divided_by(ranges) and ranges.at(parent).has(key) { after.leads_to(child, key) }
+  } by {
+    siblings_are_in_order(before, ranges, parent, right_index)
+    borrow_divides(before, after, shape, parent, right_index, ranges)
+    prove before.has_place_for(parent, ranges) and ranges.at(child).has(key)
+  }
+}
+
+pub proof fn siblings_differ(pages: Snapshot, parent: Int, right_index: Int) {
+  require pages.is_search_tree(), pages.is_node(parent), pages.level(parent) != 0
+  require 1 <= right_index < pages.entries(parent).size
+
+  spec (left, right) = (pages.child(parent, right_index - 1), pages.child(parent, right_index))
+  claim left != right
+    and pages.is_node(left)
+    and pages.is_node(right)
+    and left != pages.root
+    and right != pages.root
+  claim pages.level(left) == pages.level(right) == pages.level(parent) - 1
+  claim is_sorted(pages.entries(left) + pages.entries(right))
+
+  children_are_nodes(pages, parent)
+  prove every ranges: Ranges {
+    if pages.is_divided_by(ranges) {
+      left != right and is_sorted(pages.entries(left) + pages.entries(right))
+    }
+  } by {
+    siblings_are_in_order(pages, ranges, parent, right_index)
+  }
+}
+
+proof fn siblings_are_in_order(pages: Snapshot, ranges: Ranges, parent: Int, right_index: Int) {
+  require pages.is_divided_by(ranges), pages.is_node(parent), pages.level(parent) != 0
+  require 1 <= right_index < pages.entries(parent).size
+
+  spec (left, right) = (pages.child(parent, right_index - 1), pages.child(parent, right_index))
+  claim left != right and pages.has_place_for(left, ranges) and pages.has_place_for(right, ranges)
+  claim ranges.at(left).high == ranges.at(right).low
+  claim is_sorted(pages.entries(left) + pages.entries(right))
+}
+
+proof fn borrow_divides(
+  before: Snapshot,
+  after: Snapshot,
+  shape: Shape,
+  parent: Int,
+  right_index: Int,
+  ranges: Ranges,
+) {
+  require before.is_divided_by(ranges), before.is_node(parent), before.level(parent) != 0
+  require is_borrow(before, after, shape, parent, right_index)
+
+  spec (left, right) = (before.child(parent, right_index - 1), before.child(parent, right_index))
+  spec new_ranges = ranges.divided(
+    left,
+    right,
+    ranges.at(left).low,
+    after.page(right).first_key(),
+    ranges.at(right).high,
+  )
+  claim after.is_divided_by(new_ranges)
+
+  has_one_parent(before, ranges, parent, right_index - 1)
+  has_one_parent(before, ranges, parent, right_index)
+  siblings_are_in_order(before, ranges, parent, right_index)
+  prove before.has_place_for(parent, ranges)
+  prove ranges.at(left).low < after.page(right).first_key() < ranges.at(right).high
+  prove after.has_place_for(left, new_ranges)
+  prove after.has_place_for(right, new_ranges)
+  prove after.has_place_for(parent, new_ranges)
+  prove every number in 1..after.pages.size {
+    not after.is_node(number) or after.has_place_for(number, new_ranges)
+  }
+}
+
+// The left sibling took all of the right one's entries, and the right one's page was freed.
+pub spec fn are_joined(before: Snapshot, after: Snapshot, parent: Int, right_index: Int) -> Bool {
+  (left, right) = (before.child(parent, right_index - 1), before.child(parent, right_index))
+  differ_only_in(before, after, parent, left, right)
+    and after.pages.size == before.pages.size
+    and after.page(left) == Page {
+      kind: :node,
+      level: before.level(left),
+      entries: before.entries(left) + before.entries(right),
+    }
+    and after.page(right) == Page { kind: :free, next_free: before.first_free }
+}
+
+pub spec fn is_merge(before: Snapshot, after: Snapshot, parent: Int, right_index: Int) -> Bool {
+  1 <= right_index < before.entries(parent).size
+    and are_joined(before, after, parent, right_index)
+    and after.root == before.root
+    and after.first_free == before.child(parent, right_index)
+    and after.is_node(parent)
+    and after.level(parent) == before.level(parent)
+    and after.entries(parent) == before.entries(parent).without(right_index)
+}
+
+pub proof fn merge_keeps_records(
+  before: Snapshot,
+  after: Snapshot,
+  shape: Shape,
+  parent: Int,
+  right_index: Int,
+) {
+  require before.is_tree(shape), before.is_node(parent), before.level(parent) != 0
+  require before.can_spare(parent, shape), before.entries(parent).size > 2
+  require is_merge(before, after, parent, right_index)
+  claim after.is_tree(shape) and same_records(before, after)
+
+  siblings_differ(before, parent, right_index)
+  prove every ranges: Ranges {
+    if before.is_divided_by(ranges) { after.is_search_tree() }
+  } by {
+    merge_divides(before, after, parent, right_index, ranges)
+  }
+
+  prove after.has_free_list()
+  prove after.is_filled(shape)
+  prove after.is_sound(shape)
+  prove same_records(before, after)
+}
+
+pub proof fn merged_node_has_key(
+  before: Snapshot,
+  after: Snapshot,
+  parent: Int,
+  right_index: Int,
+  key: Int,
+) {
+  require before.is_pair_for(parent, right_index, key), is_merge(before, after, parent, right_index)
+
+  spec left = before.child(parent, right_index - 1)
+  claim after.leads_to(left, key)
+
+  prove every ranges: Ranges {
+    if before.is_divided_by(ranges) and ranges.at(parent).has(key) { after.leads_to(left, key) }
+  } by {
+    merge_divides(before, after, parent, right_index, ranges)
+    prove before.has_place_for(parent, ranges)
+  }
+}
+
+proof fn merge_divides(
+  before: Snapshot,
+  after: Snapshot,
+  parent: Int,
+  right_index: Int,
+  ranges: Ranges,
+) {
+  require before.is_divided_by(ranges), before.is_node(parent), before.level(parent) != 0
+  require is_merge(before, after, parent, right_index)
+
+  spec (left, right) = (before.child(parent, right_index - 1), before.child(parent, right_index))
+  spec new_ranges = ranges.with_range(left, ranges.at(left).low, ranges.at(right).high)
+  claim after.is_divided_by(new_ranges)
+
+  has_one_parent(before, ranges, parent, right_index - 1)
+  has_one_parent(before, ranges, parent, right_index)
+  siblings_are_in_order(before, ranges, parent, right_index)
+  prove before.has_place_for(parent, ranges)
+  prove after.has_place_for(left, new_ranges)
+  prove after.has_place_for(parent, new_ranges)
+  prove every number in 1..after.pages.size {
+    not after.is_node(number) or after.has_place_for(number, new_ranges)
+  }
+}
+
+// The root's only two children were joined and took its place, and its page was freed too.
+pub spec fn is_shrink(before: Snapshot, after: Snapshot) -> Bool {
+  (left, right) = (before.child(before.root, 0), before.child(before.root, 1))
+  before.level(before.root) != 0
+    and before.entries(before.root).size == 2
+    and are_joined(before, after, before.root, 1)
+    and after.root == left
+    and after.first_free == before.root
+    and after.page(before.root) == Page { kind: :free, next_free: right }
+}
+
+pub proof fn shrink_keeps_records(before: Snapshot, after: Snapshot, shape: Shape) {
+  require before.is_tree(shape), is_shrink(before, after)
+  claim after.is_tree(shape) and same_records(before, after)
+
+  siblings_differ(before, before.root, 1)
+  prove every ranges: Ranges {
+    if before.is_divided_by(ranges) { after.is_search_tree() }
+  } by {
+    shrink_divides(before, after, ranges)
+  }
+
+  prove after.has_free_list()
+  prove after.is_filled(shape)
+  prove after.is_sound(shape)
+  prove same_records(before, after)
+}
+
+proof fn shrink_divides(before: Snapshot, after: Snapshot, ranges: Ranges) {
+  require before.is_divided_by(ranges), is_shrink(before, after)
+
+  spec left = before.child(before.root, 0)
+  spec new_ranges = ranges.with_range(left, every_key().low, every_key().high)
+  claim after.is_divided_by(new_ranges)
+
+  siblings_are_in_order(before, ranges, before.root, 1)
+  prove before.has_place_for(before.root, ranges)
+  prove every number in 1..after.pages.size {
+    number == left or not after.is_node(number) or after.level(number) < after.level(left)
+  }
+
+  prove after.has_place_for(left, new_ranges)
+  prove every number in 1..after.pages.size {
+    not after.is_node(number) or after.has_place_for(number, new_ranges)
+  }
+}

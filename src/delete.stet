@@ -3,11 +3,37 @@ part of tree
 
 // Returns whether the key was there. The deletion is committed when this returns.
 pub fn Tree.delete(edit self, key: Int) -> Bool {
+  spec before = (old self).pages()
+  spec is_expected = (old self).is_ready()
+
+  // The key has no record, and every other record is as it was.
+  claim if is_expected and succeeds { @is_ready() and only_sets(key, none, before, @pages()) }
+  claim if is_expected and succeeds {
+    result == any value: List<u8> { before.has_record(key, value) }
+  }
+
+  // If it's killed at any step, recovery gives that or the records from before.
+  claim if is_expected and fails {
+    not fails Damage.page(_) and (@recovers_as(before) or @recovers_with(before, key, none))
+  }
+
   var top = @pager.counters.root
   loop {
+    invariant if is_expected {
+      @is_ready()
+        and same_records(before, @pages())
+        and @pages().leads_to(top, key)
+        and @pages().can_spare(top, @pager.shape)
+    }
+
     lowest_safe = @look_for_safe_node(top, key)
+    proof if is_expected {
+      snapshot.search_ends_at_the_record(@pages(), @node.number, key)
+    }
+
     index = @node.find(key) else return false
     if lowest_safe == @node.number {
+      prove if is_expected { before.has_record(key, value_of(@node.entries()[index])) }
       @remove_record(index)
       return true
     }
@@ -35,13 +61,55 @@ fn Tree.remove_record(edit self, index: Int) {
   @commit_leaf(:delete, -1)
 }
 
+// The safe node is the one in `node`, or else its child is underfilled just if that one loses an
+// entry.
+spec fn Tree.has_found_safe_node(self, safe: Int, key: Int) -> Bool {
+  (pages, shape) = (@pages(), @pager.shape)
+  if safe == @node.number { return pages.can_spare(safe, shape) }
+
+  @can_refill_under(safe, key)
+    and pages.level(safe) > @node.level
+    and pages.would_underfill(pages.child_for(safe, key), key, shape)
+      == pages.would_lose_entry(@node.number, key, shape)
+}
+
+spec fn Tree.can_refill_under(self, parent: Int, key: Int) -> Bool {
+  (pages, shape) = (@pages(), @pager.shape)
+  pages.leads_to(parent, key)
+    and pages.level(parent) > 0
+    and not pages.can_spare(pages.child_for(parent, key), shape)
+    and (pages.can_spare(parent, shape) or not pages.would_merge_child(parent, key, shape))
+}
+
 // Descends to the key's leaf, and returns the lowest node on the way that the deletion can't
 // underfill. That's one with an entry to spare, or one that won't lose any because its thin child
 // can borrow. `top` has to be the root or have an entry to spare.
 fn Tree.look_for_safe_node(edit self, top: PageNumber, key: Int) -> PageNumber {
+  spec pages = (old self).pages()
+  spec shape = old @pager.shape
+  spec is_expected =
+    (old self).is_ready() and pages.leads_to(top, key) and pages.can_spare(top, shape)
+  claim @has_only_read(old self)
+  claim if is_expected {
+    succeeds
+      and @is_at_leaf_of(key)
+      and is_sorted(@node.entries())
+      and @has_found_safe_node(result, key)
+  }
+
   var lowest = top
   @load(top)
   while not @node.is_leaf() {
+    invariant @has_only_read(old self)
+    invariant if is_expected {
+      @is_on_way_to(key) and is_sorted(@node.entries()) and @has_found_safe_node(lowest, key)
+    }
+
+    proof if is_expected {
+      snapshot.search_goes_down(pages, @node.number, key)
+      snapshot.children_are_nodes(pages, @node.number)
+    }
+
     parent = @node.number
     index = @node.child_index(key)
     sibling = @node.child(sibling_index(@node, index))
@@ -65,6 +133,18 @@ fn sibling_index(parent: Buffer, index: Int) -> Int {
 
 // Refills the thin child that the key belongs under, and returns the page that then has the key.
 fn Tree.refill_child(edit self, parent: PageNumber, key: Int) -> PageNumber {
+  spec before = (old self).pages()
+  spec is_expected = (old self).is_ready() and (old self).can_refill_under(parent, key)
+  claim if is_expected and succeeds {
+    @is_ready()
+      and same_records(before, @pages())
+      and @pages().leads_to(result, key)
+      and @pages().can_spare(result, @pager.shape)
+  }
+
+  claim if is_expected and fails { not fails Damage.page(_) and @recovers_as(before) }
+
+  proof if is_expected { snapshot.children_are_nodes(before, parent) }
   @load(parent)
   index = @node.child_index(key)
   right_index = max(index, sibling_index(@node, index))
@@ -74,23 +154,65 @@ fn Tree.refill_child(edit self, parent: PageNumber, key: Int) -> PageNumber {
   @descend(right_index - 1)
   load_child(edit @pager, edit @other, right, @node.level)
   is_left_thin = index < right_index
+  prove if is_expected { @has_siblings(parent, right_index) }
 
   total = @node.count + @other.count
   sibling_count = if is_left_thin { @other.count } else { @node.count }
   refilled = fill.refilled_count(@node.capacity(), sibling_count)
   if refilled < total {
     @borrow(parent, right_index, if is_left_thin { refilled } else { total - refilled })
+    proof if is_expected {
+      snapshot.borrower_keeps_key(before, @pages(), @pager.shape, parent, right_index, key)
+    }
+
     return if is_left_thin { left } else { right }
   }
 
-  if is_last_pair { @shrink() } else { @merge(parent, right_index) }
+  prove if is_expected {
+    before.would_merge_child(parent, key, @pager.shape) and before.can_spare(parent, @pager.shape)
+  }
+
+  prove if is_expected { is_last_pair or before.entries(parent).size > 2 }
+  if is_last_pair {
+    @shrink()
+    proof if is_expected { snapshot.search_starts_at_root(@pages(), key) }
+  } else {
+    @merge(parent, right_index)
+    proof if is_expected {
+      snapshot.merged_node_has_key(before, @pages(), parent, right_index, key)
+    }
+  }
+
   left
 }
 
 // The three ways to refill start with the left sibling in `node` and the right one in `other`.
+spec fn Tree.has_siblings(self, parent: Int, right_index: Int) -> Bool {
+  pages = @pages()
+  @is_ready()
+    and pages.is_node(parent)
+    and pages.level(parent) != 0
+    and 1 <= right_index < pages.entries(parent).size
+    and holds(@node, pages, pages.child(parent, right_index - 1))
+    and holds(@other, pages, pages.child(parent, right_index))
+}
 
 // Shares out the siblings' entries, and moves the boundary between them in their parent.
 fn Tree.borrow(edit self, parent: PageNumber, right_index: Int, left_count: Int) {
+  spec before = (old self).pages()
+  spec minimum = page.minimum(old @pager.shape, old @node.level)
+  spec is_expected = (old self).has_siblings(parent, right_index)
+    and minimum <= left_count <= old @node.count + old @other.count - minimum
+  claim if is_expected and succeeds {
+    @is_ready()
+      and same_records(before, @pages())
+      and snapshot.is_borrow(before, @pages(), @pager.shape, parent, right_index)
+      and @pages().entries(old @node.number).size == left_count
+  }
+
+  claim if is_expected and fails { not fails Damage.page(_) and @recovers_as(before) }
+
+  proof if is_expected { snapshot.siblings_differ(before, parent, right_index) }
   var intent = @pager.begin(:borrow)
   divide(edit @node, edit @other, left_count)
   @pager.stage(edit intent, edit @node)
@@ -99,28 +221,75 @@ fn Tree.borrow(edit self, parent: PageNumber, right_index: Int, left_count: Int)
   @load(parent)
   @node.set_key(right_index, @other.key(0))
   @pager.stage(edit intent, edit @node)
+  proof if is_expected {
+    after = @pager.file().planned(intent)
+    prove has_distinct_steps(intent)
+    prove after.page(parent) == @node.page()
+    prove snapshot.differ_only_in(before, after, parent, old @node.number, @other.number)
+    snapshot.borrow_keeps_records(before, after, @pager.shape, parent, right_index)
+  }
+
   @pager.commit(intent, edit @node)
 }
 
 // Joins the siblings, and removes the right one from their parent.
 fn Tree.merge(edit self, parent: PageNumber, right_index: Int) {
+  spec before = (old self).pages()
+  spec is_expected = (old self).has_siblings(parent, right_index)
+    and before.can_spare(parent, old @pager.shape)
+    and before.entries(parent).size > 2
+  claim if is_expected and succeeds {
+    @is_ready()
+      and same_records(before, @pages())
+      and snapshot.is_merge(before, @pages(), parent, right_index)
+  }
+
+  claim if is_expected and fails { not fails Damage.page(_) and @recovers_as(before) }
+
+  proof if is_expected { snapshot.siblings_differ(before, parent, right_index) }
   var intent = @pager.begin(:merge)
   @stage_joined(edit intent)
 
   @load(parent)
   @node.remove(right_index)
   @pager.stage(edit intent, edit @node)
+  proof if is_expected {
+    after = @pager.file().planned(intent)
+    prove has_distinct_steps(intent)
+    prove after.page(parent) == @node.page()
+    prove snapshot.differ_only_in(before, after, parent, old @node.number, @other.number)
+    snapshot.merge_keeps_records(before, after, @pager.shape, parent, right_index)
+  }
+
   @pager.commit(intent, edit @node)
 }
 
 // Joins the root's only two children, which take its place.
 fn Tree.shrink(edit self) {
+  spec before = (old self).pages()
+  spec is_expected =
+    (old self).has_siblings(before.root, 1) and before.entries(before.root).size == 2
+  claim if is_expected and succeeds {
+    @is_ready() and same_records(before, @pages()) and @pages().root == old @node.number
+  }
+
+  claim if is_expected and fails { not fails Damage.page(_) and @recovers_as(before) }
+
+  proof if is_expected { snapshot.siblings_differ(before, before.root, 1) }
   var intent = @pager.begin(:shrink)
   @stage_joined(edit intent)
 
   @other.reset(intent.counters.root, 0)
   @pager.release(edit intent, edit @other)
   intent.counters.root = @node.number
+  proof if is_expected {
+    after = @pager.file().planned(intent)
+    prove has_distinct_steps(intent)
+    prove after.page(before.root) == @other.page()
+    prove snapshot.differ_only_in(before, after, before.root, @node.number, old @other.number)
+    snapshot.shrink_keeps_records(before, after, @pager.shape)
+  }
+
   @pager.commit(intent, edit @node)
 }
 

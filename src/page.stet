@@ -29,6 +29,9 @@ pub spec fn length_of(entry: [u8]) -> Int {
 
 pub spec fn value_of(entry: [u8]) -> [u8] {
   opaque
+
+  claim result.size < 1 << 16
+
   cut(entry, 10, 10 + length_of(entry))
 }
 
@@ -62,6 +65,17 @@ pub spec fn is_sorted(entries: [List<u8>]) -> Bool {
 pub spec fn has_key(entries: [List<u8>], key: Int) -> Bool {
   any entry in entries { key_of(entry) == key }
 }
+
+// How many entries fit in a node of this level.
+pub spec fn capacity(shape: Shape, level: Int) -> Int {
+  opaque
+
+  claim 4 <= result <= 65536
+
+  (shape.page_size - 8) / if level == 0 { 10 + shape.value_size } else { 12 }
+}
+
+pub spec fn minimum(shape: Shape, level: Int) -> Int { max(2, capacity(shape, level) / 4) }
 
 pub spec fn checksum_in(image: [u8]) -> Int { little_endian(cut(image, 0, 4)) }
 

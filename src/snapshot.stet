@@ -1,7 +1,10 @@
 // The pages of a file at one moment, in the words that claims use. None of this is compiled.
-part changes
+part changes, needs
 
-import ./page { Page, child_of, has_key, index_for, is_sorted, key_of, leaf_only_sets, value_of }
+import ./page {
+  Page, capacity, child_of, has_key, index_for, is_sorted, key_of, leaf_only_sets, minimum,
+  value_of,
+}
 import ./shape { Shape }
 
 // Pages are listed by number, so the first item is never used.
@@ -68,7 +71,7 @@ pub spec fn child_range(entries: [List<u8>], index: Int, range: Range) -> Range 
 pub spec fn Snapshot.has_place_for(self, number: Int, ranges: Ranges) -> Bool {
   opaque
   (range, level, entries) = (ranges.at(number), @level(number), @entries(number))
-  range.low < range.high
+  every_key().low <= range.low < range.high <= every_key().high
     and 0 <= level
     and (number == @root or level < @level(@root))
     and is_sorted(entries)
@@ -120,16 +123,6 @@ pub spec fn Snapshot.has_free_list(self) -> Bool {
   }
 }
 
-pub spec fn capacity(shape: Shape, level: Int) -> Int {
-  opaque
-
-  claim 4 <= result <= 65536
-
-  shape.capacity(if level == 0 { 0 } else { 1 })
-}
-
-pub spec fn minimum(shape: Shape, level: Int) -> Int { max(2, capacity(shape, level) / 4) }
-
 // Every node but the root is at least a quarter full, and has at least two entries.
 pub spec fn Snapshot.is_filled(self, shape: Shape) -> Bool {
   opaque
@@ -156,9 +149,12 @@ pub spec fn Snapshot.is_search_tree(self) -> Bool {
   any ranges: Ranges { @is_divided_by(ranges) }
 }
 
+pub spec fn Snapshot.child(self, number: Int, index: Int) -> Int {
+  if 0 <= index < @entries(number).size { child_of(@entries(number)[index]) } else { 0 }
+}
+
 pub spec fn Snapshot.child_for(self, number: Int, key: Int) -> Int {
-  entries = @entries(number)
-  if entries.is_empty() { 0 } else { child_of(entries[index_for(entries, key)]) }
+  @child(number, index_for(@entries(number), key))
 }
 
 pub proof fn search_starts_at_root(pages: Snapshot, key: Int) {

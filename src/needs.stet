@@ -1,0 +1,31 @@
+// When an operation needs a node to be prepared, in the words that claims use.
+part of snapshot
+
+// The key's child of this branch would merge if it were refilled, and so take an entry from the
+// branch.
+pub spec fn Snapshot.would_merge_child(self, parent: Int, key: Int, shape: Shape) -> Bool {
+  index = index_for(@entries(parent), key)
+  sibling = @child(parent, if index + 1 < @entries(parent).size { index + 1 } else { index - 1 })
+  level = @level(parent) - 1
+  @entries(sibling).size
+    <= max(minimum(shape, level), capacity(shape, level) * 3 / 4 - minimum(shape, level))
+}
+
+// Deleting the key would take an entry from this node: the record, or a child that has to merge.
+pub spec fn Snapshot.would_lose_entry(self, number: Int, key: Int, shape: Shape) -> Bool {
+  opaque
+
+  decreases max(@level(number), 0)
+
+  if @level(number) <= 0 { return has_key(@entries(number), key) }
+
+  child = @child_for(number, key)
+  @level(child) < @level(number)
+    and not @can_spare(child, shape)
+    and @would_lose_entry(child, key, shape)
+    and @would_merge_child(number, key, shape)
+}
+
+pub spec fn Snapshot.would_underfill(self, number: Int, key: Int, shape: Shape) -> Bool {
+  not @can_spare(number, shape) and @would_lose_entry(number, key, shape)
+}
