@@ -17,6 +17,16 @@ pub fn Tree.delete(edit self, key: Int) -> Bool {
     not fails Damage.page(_) and (@recovers_as(before) or @recovers_with(before, key, none))
   }
 
+  // A node is refilled only if it would be underfilled.
+  claim never uses divide except [Tree.refill_child]
+  claim before Tree<D>.refill_child(tree, parent, sought) {
+    if is_expected {
+      sought == key
+        and tree.pages().leads_to(parent, key)
+        and tree.pages().would_underfill(tree.pages().child_for(parent, key), key, tree.pager.shape)
+    }
+  }
+
   var top = @pager.counters.root
   loop {
     invariant if is_expected {

@@ -10,6 +10,10 @@ fn Halves.page_for(self, key: Int) -> PageNumber {
   if key < @separator { @left } else { @right }
 }
 
+spec fn Tree.would_overflow(self, number: Int, key: Int) -> Bool {
+  @pages().leads_to(number, key) and @pages().would_overflow(number, key, @pager.shape)
+}
+
 // Adds the record, or replaces the key's value. It's committed when this returns.
 pub fn Tree.put(edit self, key: Int, value: [u8]) {
   spec before = (old self).pages()
@@ -23,6 +27,12 @@ pub fn Tree.put(edit self, key: Int, value: [u8]) {
     not fails Damage.page(_) and (@recovers_as(before) or @recovers_with(before, key, value))
   }
 
+  // A node is split only if it would overflow.
+  claim never uses divide except [Tree.stage_halves]
+  claim before Tree<D>.stage_halves(tree, _, _) {
+    if is_expected { tree.would_overflow(tree.node.number, key) }
+  }
+
   limit = @pager.shape.value_size
   if value.size > limit { fail ValueTooLong { limit } }
 
@@ -30,6 +40,10 @@ pub fn Tree.put(edit self, key: Int, value: [u8]) {
   loop {
     invariant if is_expected {
       @is_ready() and same_records(before, @pages()) and @pages().leads_to(top, key)
+    }
+
+    invariant if is_expected {
+      top == @pages().root or not @pages().is_full(top, @pager.shape)
     }
 
     lowest_with_room = @look_for_room(top, key)
@@ -57,6 +71,12 @@ fn Tree.add_record(edit self, key: Int, value: [u8]) {
   @commit_leaf(:put, 1)
 }
 
+// If the node in `node` overflows, so do all those above it, up to the lowest with room.
+spec fn Tree.overflows_together(self, top: Int, lowest_with_room: PageNumber?, key: Int) -> Bool {
+  highest = if lowest_with_room is some(parent) { @pages().child_for(parent, key) } else { top }
+  @would_overflow(highest, key) == @would_overflow(@node.number, key)
+}
+
 // Descends to the key's leaf, and returns the lowest branch on the way that isn't full.
 fn Tree.look_for_room(edit self, top: PageNumber, key: Int) -> PageNumber? {
   spec pages = (old self).pages()
@@ -70,6 +90,8 @@ fn Tree.look_for_room(edit self, top: PageNumber, key: Int) -> PageNumber? {
     pages.leads_to(parent, key) and pages.level(parent) != 0
   }
 
+  claim if is_expected and succeeds { @overflows_together(top, result, key) }
+
   var lowest: PageNumber? = none
   @load(top)
   while not @node.is_leaf() {
@@ -78,6 +100,8 @@ fn Tree.look_for_room(edit self, top: PageNumber, key: Int) -> PageNumber? {
     invariant if is_expected and lowest is some(parent) {
       pages.leads_to(parent, key) and pages.level(parent) != 0
     }
+
+    invariant if is_expected { @overflows_together(top, lowest, key) }
 
     if not @node.is_full() { lowest = @node.number }
     proof if is_expected { snapshot.search_goes_down(pages, @node.number, key) }
@@ -121,6 +145,12 @@ fn Tree.split_child(edit self, parent: PageNumber, key: Int) -> PageNumber {
   }
 
   claim if is_expected and fails { not fails Damage.page(_) and @recovers_as(before) }
+  claim if is_expected and succeeds { not @pages().is_full(result, @pager.shape) }
+  claim before Tree<D>.stage_halves(tree, _, _) {
+    if is_expected {
+      tree.has_only_read(old self) and tree.node.number == before.child_for(parent, key)
+    }
+  }
 
   var intent = @pager.begin(:split)
   @load(parent)
@@ -154,6 +184,12 @@ fn Tree.grow(edit self, key: Int) -> PageNumber {
   }
 
   claim if is_expected and fails { not fails Damage.page(_) and @recovers_as(before) }
+  claim if is_expected and succeeds { not @pages().is_full(result, @pager.shape) }
+  claim before Tree<D>.stage_halves(tree, _, _) {
+    if is_expected {
+      tree.has_only_read(old self) and tree.node.number == before.root
+    }
+  }
 
   var intent = @pager.begin(:grow)
   @load(intent.counters.root)
@@ -199,6 +235,8 @@ fn Tree.stage_halves(edit self, edit intent: header.Intent, key: Int) -> Halves 
       and not before.is_node(result.right)
       and supply_of(intent) == before.supply().rest(before)
       and snapshot.are_halves(lower, upper, @pager.shape, before.level(left), before.entries(left))
+      and max(lower.entries.size, upper.entries.size)
+        < page.capacity(@pager.shape, before.level(left))
       and result.separator == upper.first_key()
       and @node.level == before.level(left)
   }

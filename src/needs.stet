@@ -1,6 +1,23 @@
 // When an operation needs a node to be prepared, in the words that claims use.
 part of snapshot
 
+pub spec fn Snapshot.is_full(self, number: Int, shape: Shape) -> Bool {
+  @entries(number).size >= capacity(shape, @level(number))
+}
+
+// This node is full, and putting the key would add an entry to it: a record, or half of a child.
+pub spec fn Snapshot.would_overflow(self, number: Int, key: Int, shape: Shape) -> Bool {
+  opaque
+
+  decreases max(@level(number), 0)
+
+  if not @is_full(number, shape) { return false }
+  if @level(number) <= 0 { return not has_key(@entries(number), key) }
+
+  child = @child_for(number, key)
+  @level(child) < @level(number) and @would_overflow(child, key, shape)
+}
+
 // The key's child of this branch would merge if it were refilled, and so take an entry from the
 // branch.
 pub spec fn Snapshot.would_merge_child(self, parent: Int, key: Int, shape: Shape) -> Bool {
