@@ -147,3 +147,5 @@ pub proof fn intent_reads_back(intent: Intent) {
 }
 
 pub proof fn no_intent_reads_back() { claim decode_intent(no_intent) is none }
+
+pub proof fn shape_reads_back(shape: Shape) { claim decode_shape(encode_shape(shape)) == shape }

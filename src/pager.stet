@@ -48,7 +48,10 @@ pub spec fn Pager.snapshot(self) -> Snapshot { @file().snapshot(@counters) }
 
 // The device is ideal, and the file is between changes.
 pub spec fn Pager.is_at_rest(self) -> Bool {
-  @is_ideal() and @file().intent() is none and @file().counters() == @counters
+  @is_ideal()
+    and @file().states_its_shape()
+    and @file().intent() is none
+    and @file().counters() == @counters
 }
 
 // The device is ideal, and the file is in the middle of this change.
@@ -57,6 +60,13 @@ spec fn Pager.is_making(self, intent: Intent) -> Bool {
 }
 
 pub fn Pager.new<D: Device>(take device: D) -> Pager<D> {
+  claim if succeeds { result.device.held_bytes() == device.held_bytes() }
+  claim every shape: Shape {
+    if D.is_ideal and File { bytes: device.held_bytes(), shape }.states_its_shape() {
+      succeeds and result.shape == shape
+    }
+  }
+
   var record = [u8(0); header.shape_size]
   _ = device.read(header.shape_at, edit record)  // A short record fails its checksum.
   shape = header.decode_shape(record) else fail Damage.not_a_store
@@ -81,6 +91,18 @@ pub fn Pager.start(edit self, edit buffer: Buffer) {
       }
   }
 
+  // A new file gets its root, or is still new.
+  claim if @is_ideal()
+      and buffer.shape == @shape
+      and before.is_recoverable()
+      and before.recovered().is_blank() {
+    if succeeds {
+      @is_at_rest() and @snapshot().is_empty_tree()
+    } else {
+      @file().is_blank_or_empty()
+    }
+  }
+
   if @read_intent() is some(intent) { @recover(intent, edit buffer) }
   @counters = @read_counters() else fail Damage.counters
   if @counters.page_count == 0 { @create_root(edit buffer) }
@@ -98,14 +120,32 @@ fn Pager.read_counters(edit self) -> Counters? {
 // Writes every slot once, so that staging never needs more room on the disk, and adds an empty
 // leaf.
 fn Pager.create_root(edit self, edit buffer: Buffer) {
+  spec is_expected =
+    (old self).is_at_rest() and old buffer.shape == old @shape and (old self).snapshot().is_blank()
+  claim if is_expected {
+    if succeeds {
+      @is_at_rest() and @snapshot().is_empty_tree()
+    } else {
+      @file().is_blank_or_empty()
+    }
+  }
+
   @device.truncate(header.size)
   buffer.reset(no_page, 0)
-  for slot in 0..max_steps { @write(buffer, :slot(slot)) }
+  for slot in 0..max_steps {
+    invariant if is_expected { @is_at_rest() }
+
+    @write(buffer, :slot(slot))
+  }
 
   var intent = @begin(:create)
   @allocate(edit intent, edit buffer, 0)
   intent.counters.root = buffer.number
   @stage(edit intent, edit buffer)
+  prove if is_expected {
+    @file().planned(intent).is_empty_tree() and @file().can_finish(intent)
+  }
+
   @commit(intent, edit buffer)
 }
 

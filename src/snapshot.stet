@@ -203,3 +203,22 @@ pub spec fn only_sets(key: Int, value: List<u8>?, before: Snapshot, after: Snaps
     }
   }
 }
+
+// A new file has no pages until it's first opened.
+pub spec fn Snapshot.is_blank(self) -> Bool { @pages.size == 1 and @first_free == 0 }
+
+pub spec fn Snapshot.is_empty_tree(self) -> Bool {
+  @pages.size == 2 and @root == 1 and @first_free == 0 and @page(1) == Page { kind: :node }
+}
+
+pub proof fn empty_tree_is_a_tree(pages: Snapshot, shape: Shape) {
+  require pages.is_empty_tree()
+  claim pages.is_tree(shape)
+  claim every key: Int {
+    every value: List<u8> { not pages.has_record(key, value) }
+  }
+
+  prove pages.is_divided_by(
+    Ranges { of: SpecMap() }.with_range(1, every_key().low, every_key().high)
+  )
+}

@@ -20,6 +20,12 @@ pub spec fn File.block(self, position: Int) -> [u8] {
 pub spec fn File.slot(self, slot: Int) -> [u8] { @block(slot) }
 pub spec fn File.home(self, number: Int) -> [u8] { @block(number + 2) }
 
+// The file's first record says what shape it has.
+pub spec fn File.states_its_shape(self) -> Bool {
+  opaque
+  @bytes.size >= header.shape_size and header.decode_shape(@bytes[..header.shape_size]) == @shape
+}
+
 pub spec fn File.counters(self) -> Counters? {
   opaque
   if @bytes.size < header.intent_at { return none }
@@ -33,13 +39,15 @@ pub spec fn File.intent(self) -> Intent? {
 }
 
 pub spec fn File.has_blocks_of(self, other: File) -> Bool {
-  every position: Int {
+  @states_its_shape() == other.states_its_shape() and every position: Int {
     if position >= 0 { @block(position) == other.block(position) }
   }
 }
 
 pub spec fn File.has_header_of(self, other: File) -> Bool {
-  @counters() == other.counters() and @intent() == other.intent()
+  @states_its_shape() == other.states_its_shape()
+    and @counters() == other.counters()
+    and @intent() == other.intent()
 }
 
 pub spec fn File.page(self, number: Int) -> Page {
@@ -132,8 +140,10 @@ pub spec fn File.looks_untouched(self, intent: Intent) -> Bool {
 pub spec fn File.is_recoverable(self) -> Bool {
   opaque
 
-  claim if @intent() is none and @counters() is not none { result }
+  claim if @intent() is none and @counters() is not none { result == @states_its_shape() }
+  claim if result { @states_its_shape() }
 
+  if not @states_its_shape() { return false }
   counters = @counters() else return false
   intent = @intent() else return true
   @can_finish(intent)
@@ -155,6 +165,7 @@ pub spec fn File.recovered(self) -> Snapshot {
 pub spec fn File.is_further_on(self, earlier: File, intent: Intent) -> Bool {
   opaque
   @shape == earlier.shape
+    and @states_its_shape()
     and @intent() == intent
     and (@counters() == earlier.counters() or @counters() == intent.counters)
     and (every slot in 0..max_steps { @slot(slot) == earlier.slot(slot) })
@@ -233,4 +244,9 @@ pub proof fn both_passes_install(before: File, halfway: File, after: File, inten
     prove before.planned(intent).pages[number].is_sound(number, before.shape)
     prove before.planned_page(intent, number).kind != :damaged
   }
+}
+
+// What a kill can leave of a file that's being created.
+pub spec fn File.is_blank_or_empty(self) -> Bool {
+  @is_recoverable() and (@recovered().is_blank() or @recovered().is_empty_tree())
 }

@@ -1,0 +1,114 @@
+// The proof that I get back what I stored, wherever the engine is killed. Each function here is a
+// story that starts and ends with a ready tree, so they cover any run of them, from a new file on.
+//
+// The stories run the real engine on an ideal device, whose steps happen whole or not at all. Like
+// all claims, they say nothing about a call that panics or never ends.
+import io
+import ./flash { Flash }
+import ./pager { Pager }
+import ./shape { Shape }
+import ./snapshot { only_sets, same_records }
+import ./stored { File }
+import ./tree { Tree }
+import ./header
+
+// Starts again from the device's bytes alone. Each attempt but the last is killed after that many
+// steps.
+fn restart(take flash: Flash, shape: ProofOnly<Shape>, kills: [Size]) -> Tree<Flash> {
+  spec file = File { bytes: (old flash).bytes, shape }
+  claim if file.is_recoverable() and file.recovered().is_tree(shape) {
+    if succeeds { result.is_ready() and result.pages() == file.recovered() } else { fails io.Error }
+  }
+
+  claim if succeeds and file.is_blank_or_empty() {
+    result.is_ready() and result.pages().is_empty_tree()
+  }
+
+  var bytes = take flash.bytes
+  for steps in kills {
+    invariant if file.is_recoverable() and file.recovered().is_tree(shape) {
+      File { bytes, shape }.is_recoverable()
+        and File { bytes, shape }.recovered() == file.recovered()
+    }
+
+    invariant if file.is_blank_or_empty() { File { bytes, shape }.is_blank_or_empty() }
+
+    var victim = Tree(Pager(Flash { bytes, steps_left: steps }))
+    victim.start() catch _ {}
+    bytes = victim.pager.device.bytes
+  }
+
+  var tree = Tree(Pager(Flash { bytes }))
+  tree.start()
+  proof if tree.pages().is_empty_tree() { snapshot.empty_tree_is_a_tree(tree.pages(), shape) }
+  tree
+}
+
+pub fn create(shape: Shape, size: Size, kills: [Size]) -> Tree<Flash> {
+  require size >= header.size
+
+  // A new file is a tree with no records, however often its creation is killed.
+  claim if succeeds {
+    result.is_ready() and every key: Int {
+      every value: List<u8> { not result.pages().has_record(key, value) }
+    }
+  }
+
+  var bytes = List.filled(size, u8(0))
+  bytes[..header.size].copy_from(header.new_file(shape))
+  proof {
+    header.shape_reads_back(shape)
+    header.counters_read_back(header.Counters {})
+    header.no_intent_reads_back()
+  }
+
+  prove File { bytes, shape }.is_blank_or_empty()
+  restart(Flash { bytes }, proof_only(shape), kills)
+}
+
+// Sets the key's value, or deletes the key, and is killed after `steps`. Returns whether it was
+// acknowledged first.
+pub fn change(
+  edit tree: Tree<Flash>,
+  key: Int,
+  value: List<u8>?,
+  steps: Size,
+  kills: [Size],
+) -> Bool {
+  spec before = (old tree).pages()
+
+  // A change that was acknowledged is there. Any other is made completely or not at all. Either
+  // way, no other record is lost, changed or added.
+  claim if (old tree).is_ready() and succeeds {
+    tree.is_ready()
+      and (only_sets(key, value, before, tree.pages())
+        or (not result and same_records(before, tree.pages())))
+  }
+
+  // Recovery never finds the file damaged.
+  claim if (old tree).is_ready() and fails { fails io.Error }
+
+  tree.pager.device.steps_left = steps
+  is_acknowledged = {
+    if value is some(bytes) { tree.put(key, bytes) } else { _ = tree.delete(key) }
+    true
+  } catch _ {
+    false
+  }
+
+  tree = restart(copy tree.pager.device, proof_only(tree.pager.shape), kills)
+  is_acknowledged
+}
+
+pub fn look_up(edit tree: Tree<Flash>, key: Int) -> List<u8>? {
+  // A lookup gives the key's value if it has one, and changes nothing.
+  claim if (old tree).is_ready() {
+    succeeds
+      and tree.is_ready()
+      and tree.pages() == (old tree).pages()
+      and every value: List<u8> { (result == value) == tree.pages().has_record(key, value) }
+  }
+
+  var found = List<u8>()
+  if tree.get(key, value => found.extend(value)) { found } else { none }
+}
