@@ -93,6 +93,7 @@ test "mistakes are refused, and change nothing" with scenarios {
     expect run_command("put log 1 12345")
       == refused(2, "the value has 5 bytes, and this file allows 4")
     expect run_command("put log 1 'a\nb'") == refused(2, "a value can't have a line break")
+    expect run_command("put log 1 'a\rb'") == refused(2, "a value can't have a line break")
     expect run_command("put log 9223372036854775808 a").exit_code == 2
     expect run_command("create log") == refused(3, "log: it already exists")
     expect output("scan log") == "1 v1\n"
@@ -155,6 +156,20 @@ test "two commands at once act as if one ran after the other" (
       busy: ["it's busy"],
     ),
   )
+}
+
+test "a command gives up on a busy file after --wait" with scenarios {
+  (option, limit) = each(("", 10s), ("--wait 2s ", 2s))
+  with_log(1, () => {
+    batch = scenarios.start_command("batch log")
+    scenarios.wait(1s)
+    started = Clock.now()
+    expect run_command("{option}get log 1") == refused(3, "log: it's busy")
+    expect limit <= Clock.now() - started < limit + 1s
+
+    batch.close_input()
+    expect batch.wait_for_exit(1s) == 0 and output("get log 1") == "v1\n"
+  })
 }
 
 test "a batch acknowledges each line, or all of them at the end" with scenarios {

@@ -118,3 +118,12 @@ test "a damaged slot is never copied over a page" {
   device.bytes[offset(tiny, 1, :slot(each(0, 1, 2))) + 10] ^= 1
   expect started(device) fails Damage.unfinished_change
 }
+
+test "a change isn't taken as finished just because its counters were written" {
+  var device = killed_after(4)
+  finished = started(killed_after(7)).device.bytes
+  counters = finished[header.counters_at..header.intent_at]
+  device.bytes[header.counters_at..header.intent_at].copy_from(counters)
+  device.bytes[offset(tiny, 1, :slot(0)) + 10] ^= 1
+  expect started(device) fails Damage.unfinished_change
+}

@@ -179,6 +179,18 @@ test "deleting removes just that record, down to an empty root" {
   expect tree.path(0).size == 1
 }
 
+test "a deleted value is in no page, not even a free one" {
+  var tree = tree_of([])
+  for key in shuffled(60, 14) { tree.put(key, "<{key}>") }
+  for key in shuffled(60, 15) {
+    expect tree.delete(key)
+    expect not tree.pager.device.bytes[128 + 3 * 64..].contains("<{key}>")
+  }
+
+  // A page that's freed keeps nothing but its link.
+  tree.each_page(page => if page.is_free { expect page.bytes[12..].all(byte => byte == 0) })
+}
+
 test "deleting a missing key writes nothing, even where every node is thin" {
   var tree = tree_of(numbers(0, 60).map(key => 2 * key))
   before = copy tree.pager.device.bytes
@@ -251,6 +263,7 @@ fn check_forged(number: PageNumber, change: fn(edit Buffer)) -> Census {
 
 test "a check finds a tree that's wrong, though each page is sound" {
   expect check_forged(2, (edit leaf) => leaf.set_key(1, 5)) fails Damage.page(2)
+  expect check_forged(2, (edit leaf) => leaf.set_key(0, 2)) fails Damage.page(2)
   expect check_forged(2, (edit leaf) => leaf.remove(0)) fails Damage.page(2)
   expect check_forged(2, (edit leaf) => leaf.make_free(no_page)) fails Damage.page(2)
   expect check_forged(4, (edit leaf) => leaf.remove(0)) fails Damage.totals
