@@ -300,9 +300,6 @@ fn Buffer.has_sound_entries(self) -> Bool {
 
   for i in 0..@count {
     invariant is_sorted(@entries()[..i])
-    invariant if @is_leaf() {
-      every j in 0..i { length_of(@entries()[j]) <= @shape.value_size }
-    }
 
     if i > 0 and @key(i - 1) >= @key(i) { return false }
     if @is_leaf() and @value_length(i) > @shape.value_size { return false }

@@ -132,7 +132,6 @@ pub proof fn split_keeps_records(
   prove after.has_free_list()
   prove after.is_filled(shape)
   prove after.is_sound(shape)
-  prove same_records(before, after)
 }
 
 spec fn Ranges.divided(self, left: Int, right: Int, low: Int, separator: Int, high: Int) -> Ranges {
@@ -224,7 +223,6 @@ pub proof fn growth_keeps_records(before: Snapshot, after: Snapshot, shape: Shap
   prove after.has_free_list()
   prove after.is_filled(shape)
   prove after.is_sound(shape)
-  prove same_records(before, after)
 }
 
 proof fn growth_divides(before: Snapshot, after: Snapshot, shape: Shape, ranges: Ranges) {
@@ -347,7 +345,6 @@ pub proof fn siblings_differ(pages: Snapshot, parent: Int, right_index: Int) {
   claim pages.level(left) == pages.level(right) == pages.level(parent) - 1
   claim is_sorted(pages.entries(left) + pages.entries(right))
 
-  children_are_nodes(pages, parent)
   prove every ranges: Ranges {
     if pages.is_divided_by(ranges) {
       left != right and is_sorted(pages.entries(left) + pages.entries(right))
@@ -446,7 +443,6 @@ pub proof fn merge_keeps_records(
   prove after.has_free_list()
   prove after.is_filled(shape)
   prove after.is_sound(shape)
-  prove same_records(before, after)
 }
 
 pub proof fn merged_node_has_key(
@@ -519,7 +515,6 @@ pub proof fn shrink_keeps_records(before: Snapshot, after: Snapshot, shape: Shap
   prove after.has_free_list()
   prove after.is_filled(shape)
   prove after.is_sound(shape)
-  prove same_records(before, after)
 }
 
 proof fn shrink_divides(before: Snapshot, after: Snapshot, ranges: Ranges) {

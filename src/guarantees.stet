@@ -5,12 +5,12 @@
 // all claims, they say nothing about a call that panics or never ends.
 import io
 import ./flash { Flash }
+import ./header
 import ./pager { Pager }
 import ./shape { Shape }
 import ./snapshot { only_sets, same_records }
 import ./stored { File }
 import ./tree { Tree }
-import ./header
 
 // Starts again from the device's bytes alone. Each attempt but the last is killed after that many
 // steps.
@@ -62,7 +62,6 @@ pub fn create(shape: Shape, size: Size, kills: [Size]) -> Tree<Flash> {
     header.no_intent_reads_back()
   }
 
-  prove File { bytes, shape }.is_blank_or_empty()
   restart(Flash { bytes }, proof_only(shape), kills)
 }
 

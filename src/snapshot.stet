@@ -68,6 +68,8 @@ pub spec fn child_range(entries: [List<u8>], index: Int, range: Range) -> Range 
   Range { low: key_of(entries[index]), high }
 }
 
+// The node's keys are in its range, and its children are one level down and have their shares of
+// it.
 pub spec fn Snapshot.has_place_for(self, number: Int, ranges: Ranges) -> Bool {
   opaque
   (range, level, entries) = (ranges.at(number), @level(number), @entries(number))
@@ -137,6 +139,7 @@ pub spec fn Snapshot.can_spare(self, number: Int, shape: Shape) -> Bool {
   number == @root or @entries(number).size > minimum(shape, @level(number))
 }
 
+// All that the engine relies on in a file, and that every change keeps true.
 pub spec fn Snapshot.is_tree(self, shape: Shape) -> Bool {
   @is_sound(shape) and @is_filled(shape) and @has_free_list() and @is_search_tree()
 }

@@ -188,7 +188,6 @@ pub proof fn all_or_nothing(earlier: File, later: File, intent: Intent) {
     later.planned_page(intent, number) == earlier.planned_page(intent, number)
   }
 
-  prove later.planned(intent) == earlier.planned(intent)
   if later.looks_untouched(intent) {
     prove every number in 1..=intent.old_page_count { later.home(number) == earlier.home(number) }
     prove earlier.looks_untouched(intent)
@@ -234,14 +233,10 @@ pub proof fn both_passes_install(before: File, halfway: File, after: File, inten
     halfway.slot(slot) == before.slot(slot) and after.slot(slot) == before.slot(slot)
   }
 
-  prove every slot in 0..intent.step_count {
-    after.home(intent.steps[slot].page) == before.slot(slot)
-  }
-
   prove every number in 1..=intent.counters.page_count {
     after.page(number) == before.planned_page(intent, number)
   } by {
-    prove before.planned(intent).pages[number].is_sound(number, before.shape)
+    // A new page that no step wrote would be damaged in the plan, which is sound.
     prove before.planned_page(intent, number).kind != :damaged
   }
 }

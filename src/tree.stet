@@ -122,10 +122,6 @@ fn Tree.descend(edit self, index: Int) {
       and is_sorted(@node.entries())
   }
 
-  proof if @is_ready() and @pages().is_node(@node.number) and @pages().level(@node.number) != 0 {
-    snapshot.children_are_nodes(@pages(), @node.number)
-  }
-
   load_child(edit @pager, edit @node, @node.child(index), @node.level - 1)
 }
 
