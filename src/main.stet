@@ -16,7 +16,7 @@ claim before Buffer.new(_, _) { Buffer.new.calls.size < 2 }
 // The file is read once for each load, by the function that traces it (traced.stet), and otherwise
 // only for the header's three records.
 claim never uses Buffer.load except [pager.Pager.read]
-claim never uses io.File.read_at except [FileDevice.read]
+claim never uses Fs.read except [FileDevice.read, io.each_stdin_line]
 
 claim before FileDevice.read(_, _, _) inside pager.Pager.read,
   pager.Pager.new,
@@ -29,6 +29,7 @@ spec fn is_synced() -> Bool {
   after FileDevice.write returned _ { FileDevice.sync returned _ }
 }
 
+claim never uses Disk.write_at except [FileDevice.write, io.save_new]
 claim before pager.Pager.install(_, _, _) { is_synced() }
 claim before pager.Pager.clear(_, _, _) { is_synced() }
 
