@@ -5,6 +5,12 @@
   such as a timestamp, and a short value whose largest size is chosen when the file is created.
 - **Does "a kill" include a flat battery?** On a watch it must, so a power cut that tears a write is
   treated like a kill. That costs two syncs for each change.
+- **Must a power cut be survived even if two images of a page have the same checksum?** Recovery
+  tells them apart by their CRC-32C. If a change leaves a page's checksum as it was, and a power cut
+  saves its intent but not its slot, the file is then reported as damaged and can't be opened.
+  That's one in four billion by chance, but a value can be crafted to do it. A kill can't cause it.
+  Ruling it out would take a third sync for each change, or a new file format, so it's left as it
+  is.
 - **How strict is "could overflow or underfill"?** It's read in the strictest way. A full branch
   isn't split merely because an insert passes through it, but only if a split below would reach it.
   The price is a read-only look down the path before anything is prepared. That look judges the tree

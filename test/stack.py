@@ -15,9 +15,9 @@ for path in sorted(project.glob("src/**/*.stet")):
     assert not re.search(r"\barrays\b", code), f"{path.name} makes an array"
 
 # The target is fixed so that every machine gets the same numbers.
-build = ["stet", "build", "--lib", "c", "--target", "x86_64-linux-gnu", "-o", pathlib.Path.cwd() / "firmware"]
-subprocess.run([*build, "test/firmware.stet"], cwd=project, check=True)
-library = pathlib.Path("firmware")
+library = pathlib.Path.cwd() / "firmware"
+build = ["stet", "build", "test/firmware.stet", "--lib", "c", "--target", "x86_64-linux-gnu"]
+subprocess.run([*build, "-o", library], cwd=project, check=True)
 
 assert "_stet_tests_stack 0" in (library / "firmware_rt.h").read_text(), "the engine recurses"
 
