@@ -1,4 +1,5 @@
 // These tests cut the power on a simulated disk, which then loses or garbles unsynced writes.
+import crc
 import sim
 import system { FakeDisk }
 import ./fake_device { tiny }
@@ -55,6 +56,37 @@ test "power cuts during changes and their recovery lose no committed record" {
   found = checked_keys()
   expect found == keys_after(toggles[..committed])
     or found == keys_after(toggles.first_items(committed + 1))
+}
+
+// A reading as a sensor might send it, which ends with a checksum of its own.
+fn packet(reading: Str) -> List<u8> { concat([reading, crc.crc32c(0, reading).le_bytes()]) }
+
+// Cuts the power while one value replaces another, and expects to find either of them whole.
+fn replace_despite_power_cut(shape: Shape, before: [u8], after: [u8]) {
+  {
+    // The last change is to another leaf, so that the slot has no image of this one.
+    var tree = create("log", shape)
+    for key in 1..=shape.capacity(0) + 1 { tree.put(key, before) }
+  }
+
+  Disk.power_loss_after = each(0..10)
+  open("log", :write).put(1, after) catch io.Error(_) {}
+  Disk.restart(each(0..40))
+
+  Disk.power_loss_after = -1
+  expect open("log", :read).get(1, value => { expect value == before or value == after })
+}
+
+test "a power cut doesn't cost the file when values end with their own CRC-32C" {
+  shape = Shape { page_size: 512, value_size: 32 }
+  replace_despite_power_cut(shape, packet("pulse 71"), packet("pulse 74"))
+}
+
+test "a power cut doesn't mix two values that end with their own CRC-32C" {
+  // The note fills the page's first sector, so that the packet is alone in the second.
+  before = concat(["Monday".pad_end(494), packet("pulse 71")])
+  after = concat(["Tuesday".pad_end(494), packet("pulse 74")])
+  replace_despite_power_cut(Shape { page_size: 4096, value_size: 1000 }, before, after)
 }
 
 test "records that are committed after a failed write or sync survive a power cut" {
