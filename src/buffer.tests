@@ -1,3 +1,5 @@
+import xxh
+
 const five_records = Shape { page_size: 80, value_size: 4 }
 
 fn leaf_of(number: PageNumber, keys: [Int]) -> Buffer {
@@ -13,8 +15,8 @@ fn Buffer.text(self) -> Text {
   words.join(" ")
 }
 
-fn reloaded(number: PageNumber, image: [u8]) -> Buffer? {
-  var buffer = Buffer(:b, five_records)
+fn reloaded(number: PageNumber, image: [u8], shape: Shape = five_records) -> Buffer? {
+  var buffer = Buffer(:b, shape)
   is_sound = buffer.load(number, (edit bytes) => {
     bytes[..image.size].copy_from(image)
     image.size
@@ -80,6 +82,51 @@ test "a change to any byte is noticed" {
   var image = image_of(leaf_of(3, [1, 2]))
   image[each(0..80)] ^= 0x10
   expect reloaded(3, image) is none
+}
+
+// The checksums that a value's own format might put after a field.
+type Trailer = absent | sum | xor | crc32 | crc32c | crc64 | xxh32 | xxh64
+
+fn with_trailer(field: [u8], trailer: Trailer) -> List<u8> {
+  check: List<u8> = match trailer {
+    :absent => []
+    :sum => [u8.wrap(-field.sum(byte => Int(byte)))]
+    :xor => [field[0] ^ field[1] ^ field[2] ^ field[3]]
+    :crc32 => crc.crc32(0, field).le_bytes().list()
+    :crc32c => crc.crc32c(0, field).le_bytes().list()
+    :crc64 => crc.crc64(0, field).le_bytes().list()
+    :xxh32 => xxh.xxh32(field).le_bytes().list()
+    :xxh64 => xxh.xxh64(field).le_bytes().list()
+  }
+
+  concat([field, check])
+}
+
+const two_fields = Shape { page_size: 144, value_size: 24 }
+
+fn image_with_fields(first: u32, second: u32, trailers: (Trailer, Trailer)) -> List<u8> {
+  var leaf = Buffer(:a, two_fields)
+  leaf.reset(3, 0)
+  value = with_trailer(first.le_bytes(), trailers.0) + with_trailer(second.le_bytes(), trailers.1)
+  leaf.insert_record(0, 1, value)
+  image_of(leaf)
+}
+
+// Recovery relies on both of these, since it knows an image only by its checksum.
+test "whatever values hold, two images differ in their checksums, and no mix of them loads" (
+  old_fields: (u32, u32),
+  new_fields: (u32, u32),
+  trailers: (Trailer, Trailer),
+) {
+  before = image_with_fields(old_fields.0, old_fields.1, trailers)
+  after = image_with_fields(new_fields.0, new_fields.1, trailers)
+  expect before == after or before[..kind_at] != after[..kind_at]
+
+  for tear in 0..before.size {
+    for torn in [concat([before[..tear], after[tear..]]), concat([after[..tear], before[tear..]])] {
+      expect torn == before or torn == after or reloaded(3, torn, two_fields) is none
+    }
+  }
 }
 
 test "nonsense is refused even with a good checksum" {
