@@ -6,11 +6,11 @@
 - **Does "a kill" include a flat battery?** On a watch it must, so a power cut that tears a write is
   treated like a kill. That costs two syncs for each change.
 - **Must a power cut be survived even if two images of a page have the same checksum?** Recovery
-  tells them apart by their CRC-32C. If a change leaves a page's checksum as it was, and a power cut
-  saves its intent but not its slot, the file is then reported as damaged and can't be opened.
-  That's one in four billion by chance, but a value can be crafted to do it. A kill can't cause it.
-  Ruling it out would take a third sync for each change, or a new file format, so it's left as it
-  is.
+  tells them apart by 32 bits of a hash. If a change leaves a page's checksum as it was, and a power
+  cut saves its intent but not its slot, the file is then reported as damaged and can't be opened.
+  That's one in four billion by chance, but someone could search for a value that does it. A kill
+  can't cause it. Ruling it out would take more syncs for each change, or a longer checksum that
+  leaves less room for records, so it's left as it is.
 - **How strict is "could overflow or underfill"?** It's read in the strictest way. A full branch
   isn't split merely because an insert passes through it, but only if a split below would reach it.
   The price is a read-only look down the path before anything is prepared. That look judges the tree
@@ -42,4 +42,6 @@
   and keeps those before it.
 - Reading a file that needs recovery takes permission to write it.
 - On a full disk, an insert that needs a new page fails. Reads, deletes and other puts go on.
+- Pages that an older build sealed with a CRC-32C can still be read, and get the hash when they next
+  change. An older build reports such a changed page as damaged.
 - `create` never replaces a file. If it's killed, the file is either missing or usable.

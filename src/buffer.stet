@@ -1,7 +1,7 @@
 // A page buffer, and the layout of the page that it holds.
 //
 //     0  checksum of the rest, seeded with the page's number (4 bytes)
-//     4  1 for a node, or 2 for a free page
+//     4  1 for a node, or 2 for a free page, plus 128 if the checksum is a hash
 //     5  the node's level
 //     6  its number of entries (2 bytes)
 //     8  its entries in key order, or the number of the next free page
@@ -9,6 +9,7 @@
 // Each entry of a branch has the lowest key that its child may hold, including the first entry. So
 // branches and leaves are split and refilled by the same code.
 import crc
+import xxh
 import ./fill
 import ./page {
   Page, checksum_in, child_of, entries_in, has_key, index_for, is_sorted, key_of, length_of,
@@ -25,6 +26,7 @@ const level_at = 5
 const count_at = 6
 const node_kind: u8 = 1
 const free_kind: u8 = 2
+const hashed_flag: u8 = 128
 
 // Every branch has two children or more, so page numbers run out before a tree is this tall.
 pub const level_limit = 33
@@ -256,7 +258,7 @@ pub fn divide(edit left: Buffer, edit right: Buffer, left_count: Int) {
 pub fn Buffer.seal(edit self) {
   claim @page() == (old self).page() and page_in(@bytes, @number, @shape) == @page()
 
-  @bytes[kind_at] = if @is_free { free_kind } else { node_kind }
+  @bytes[kind_at] = hashed_flag + if @is_free { free_kind } else { node_kind }
   @bytes[level_at] = @level
   @bytes.store_le16(count_at, u16(@count))
   @bytes.store_le32(0, @computed_checksum())
@@ -269,7 +271,16 @@ pub fn Buffer.checksum(self) -> u32 {
   @bytes.load_le32(0)
 }
 
-fn Buffer.computed_checksum(self) -> u32 { crc.crc32c(@number, @bytes[kind_at..]) }
+// Recovery knows an image by its checksum, and a CRC can't tell apart two values that each end with
+// their own. So pages are sealed with a hash, and only those from older builds have a CRC.
+fn Buffer.computed_checksum(self) -> u32 {
+  rest = @bytes[kind_at..]
+  if rest[0] >= hashed_flag {
+    u32.wrap(xxh.xxh64(rest, @number))
+  } else {
+    crc.crc32c(@number, rest)
+  }
+}
 
 // Has `fetch` fill the buffer and say how many bytes it got. Returns whether they're a sound image
 // of the page with this number.
@@ -286,7 +297,7 @@ fn Buffer.unseal(edit self) -> Bool {
 
   if @checksum() != @computed_checksum() { return false }
 
-  (kind, count) = (@bytes[kind_at], @bytes.load_le16(count_at))
+  (kind, count) = (@bytes[kind_at] % hashed_flag, @bytes.load_le16(count_at))
   (@is_free, @level) = (kind == free_kind, @bytes[level_at])
   if @is_free { return @next_free() != @number }
   if kind != node_kind or @level >= level_limit or count > @capacity() { return false }

@@ -1,4 +1,5 @@
 import xxh
+import ./fake_device { reseal }
 
 const five_records = Shape { page_size: 80, value_size: 4 }
 
@@ -133,8 +134,12 @@ test "nonsense is refused even with a good checksum" {
   // An unknown kind, too high a level, too many entries, keys out of order and too long a value.
   (at, byte) =
     each((kind_at, u8(3)), (level_at, u8(33)), (count_at, u8(6)), (8, u8(2)), (16, u8(5)))
+  is_hashed = each(true, false)
   var image = image_of(leaf_of(3, [1, 2]))
+  reseal(edit image, 3, is_hashed)
+  expect reloaded(3, image) is not none
+
   image[at] = byte
-  image.store_le32(0, crc.crc32c(3, image[kind_at..]))
+  reseal(edit image, 3, is_hashed)
   expect reloaded(3, image) is none
 }

@@ -1,5 +1,7 @@
 // A device in memory that records what the engine does with it, and can be killed at any write.
+import crc
 import io
+import xxh
 import ./buffer { Buffer, BufferName, PageNumber }
 import ./device { Device, Event, Offset, Progress }
 import ./header { ChangeKind, Intent }
@@ -7,6 +9,14 @@ import ./shape { Shape }
 
 // Four entries fill a leaf or a branch, so a few dozen records make a tall tree.
 pub const tiny = Shape { page_size: 64, value_size: 4 }
+
+// Gives a forged image a good checksum: a hash, or else the CRC that older builds wrote.
+pub fn reseal(edit image: [u8], number: PageNumber, is_hashed: Bool) {
+  image[4] = image[4] % 128 + if is_hashed { 128 } else { 0 }
+  rest = image[4..]
+  checksum = if is_hashed { u32.wrap(xxh.xxh64(rest, number)) } else { crc.crc32c(number, rest) }
+  image.store_le32(0, checksum)
+}
 
 pub data FakeDevice {
   bytes: List<u8>,

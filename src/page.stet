@@ -1,6 +1,7 @@
 // What a page's bytes mean, in the words that claims use. None of this is compiled. It spells the
 // layout out again, so that buffer.stet is proved against something other than itself.
 import crc
+import xxh
 import ./shape { Shape }
 
 pub spec type Kind = node | free | damaged
@@ -84,14 +85,17 @@ pub spec fn page_in(image: [u8], number: u32, shape: Shape) -> Page {
   opaque
   damaged = Page { kind: :damaged }
   if image.size != shape.page_size { return damaged }
-  if checksum_in(image) != crc.crc32c_of(number, image[4..]) { return damaged }
-  if image[4] == 2 {
+
+  (is_hashed, kind, rest) = (image[4] >= 128, image[4] % 128, image[4..])
+  if is_hashed and checksum_in(image) != xxh.xxh64(rest, number) % (1 << 32) { return damaged }
+  if not is_hashed and checksum_in(image) != crc.crc32c_of(number, rest) { return damaged }
+  if kind == 2 {
     return Page { kind: :free, next_free: little_endian(image[8..12]) }
   }
 
   (level, count) = (image[5], little_endian(image[6..8]))
   entry_size = if level == 0 { 10 + shape.value_size } else { 12 }
-  if image[4] != 1 or 8 + count * entry_size > image.size { return damaged }
+  if kind != 1 or 8 + count * entry_size > image.size { return damaged }
   Page { kind: :node, level, entries: entries_in(image, entry_size, count) }
 }
 

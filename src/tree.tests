@@ -1,7 +1,7 @@
-import crc
+import codec
 import io
 import random
-import ./fake_device { FakeDevice, tiny }
+import ./fake_device { FakeDevice, reseal, tiny }
 import ./shape { Shape }
 
 type TestTree = Tree<FakeDevice>
@@ -400,10 +400,44 @@ test "a kill at any write of any change loses no record and no page" {
   expect kinds.size == header.ChangeKind.all.size
 }
 
+// A build that sealed pages with a CRC wrote this, and was killed as it put the key 8.
+const older_file = """
+  74776f62756620314000000004000000bdf51f75030000000400000002000000
+  0d0000000700000000000000f138b1f301010000040000000300000004000000
+  020000000d00000007000000000000000400000011b845cf0000000000000000
+  0000000000000000a862e16e0000000000000000000000000000000000000000
+  11b845cf01000400050000000000000002007635000006000000000000000200
+  7636000007000000000000000200763700000800000000000000020076380000
+  31050b5a02000000000000000000000000000000000000000000000000000000
+  0000000000000000000000000000000000000000000000000000000000000000
+  6eb4ccd301010200000000000000008001000000050000000000000004000000
+  0000000000000000000000000000000000000000000000000000000000000000
+  bbd0b29201000300020000000000000002007632000003000000000000000200
+  7633000004000000000000000200763400000000000000000000000000000000
+  31050b5a02000000000000000000000000000000000000000000000000000000
+  0000000000000000000000000000000000000000000000000000000000000000
+  6eb4ccd301010200000000000000008001000000050000000000000004000000
+  0000000000000000000000000000000000000000000000000000000000000000
+  11b845cf01000400050000000000000002007635000006000000000000000200
+  7636000007000000000000000200763700000800000000000000020076380000
+  """
+
+test "a file from an older build is recovered, read and changed" {
+  bytes = codec.from_hex(older_file.replace("\n", "")) else panic("it's hex")
+  var tree = started(FakeDevice { bytes })
+  expect tree.records() == numbers(2, 9).map(key => (key, "v{key}"))
+
+  // This takes the old free page, and leaves one old leaf as it is.
+  tree.put(9, "v9")
+  expect tree.check() == Census { levels: 2, records: 8, leaves: 3, branches: 1, free_pages: 0 }
+  expect tree.records() == numbers(2, 10).map(key => (key, "v{key}"))
+}
+
 test "a forged page with a good checksum never causes a panic or a hang" (
   page: u8,
   at: u8,
   byte: u8,
+  is_hashed: Bool,
 ) {
   var tree = tree_of(shuffled(30, 13))
   for key in 0..10 { _ = tree.delete(key) }
@@ -412,7 +446,7 @@ test "a forged page with a good checksum never causes a panic or a hang" (
   start = 128 + (2 + Int(number)) * 64
   edit image = tree.pager.device.bytes[start..start + 64]
   image[at % 64] = byte
-  image.store_le32(0, crc.crc32c(number, image[4..]))
+  reseal(edit image, number, is_hashed)
 
   _ = tree.check() catch Damage(_) {}
   _ = tree.keys() catch Damage(_) { [] }
