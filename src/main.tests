@@ -198,6 +198,22 @@ test "a batch stops at a bad line, and keeps the ones before it" with scenarios 
   })
 }
 
+test "a batch that meets a full disk syncs and acknowledges the lines before" with scenarios {
+  option = each("", " --sync-once")
+  with_log(4, () => {
+    // There's room for the two pages that the key 5 needs, but not for the one that 7 does.
+    scenarios.main_host().edit_disk((edit disk) => disk.free_bytes = 128)
+    result = run_command("batch log{option}", input: "put 5 v5\nput 6 v6\nput 7 v7\nput 8 v8\n")
+    expect result.exit_code == 3 and result.stderr == "twobuf: log: the disk is full\n"
+
+    // This power cut keeps some of the unsynced writes, and loses others.
+    seed = each(1..20)
+    scenarios.main_host().edit_disk((edit disk) => disk.restart(seed))
+    expect output("scan log --to 4") == "1 v1\n2 v2\n3 v3\n4 v4\n"
+    expect output("scan log --from 5") == "5 v5\n6 v6\n" and result.stdout.ends_with("ok 2\n")
+  })
+}
+
 test "whatever fails, a batch keeps each line that it acknowledged" with scenarios {
   with_log(4, () => {
     result = simulate(() => run_command("batch log", input: "put 5 v5\ndelete 1\ndelete 2\n"))
