@@ -32,6 +32,7 @@ spec fn is_synced() -> Bool {
 claim never uses Disk.write_at except [FileDevice.write, io.save_new]
 claim before pager.Pager.install(_, _, _) { is_synced() }
 claim before pager.Pager.clear(_, _, _) { is_synced() }
+claim never uses FileDevice.defer_syncs except [run_batch]
 
 // Keeps ordered records in a crash-safe file, using only two page buffers.
 data Arguments {
@@ -135,6 +136,12 @@ const max_line_bytes = 1 << 16
 
 // Prints "ok N" once the first N lines are durable, and stops at a line that it has to refuse.
 fn run_batch(take tree: FileTree, batch: Batch) {
+  // Only --sync-once defers syncs. However it ends, it tries to sync everything that it wrote.
+  claim if not batch.sync_once { FileDevice.defer_syncs never called }
+  claim if batch.sync_once {
+    after FileDevice.write returned _ { io.File.sync called }
+  }
+
   if batch.sync_once { tree.pager.device.defer_syncs() }
 
   var done = 0, refusal: Refusal? = none
