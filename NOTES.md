@@ -38,8 +38,8 @@
   stay in a staging slot until that's used again.
 - Putting the value that a key already has, or deleting a missing key, succeeds and changes nothing.
 - A command that fails with exit code 3 or is killed may still have made its change.
-- A batch isn't one transaction. It stops at the first line that it refuses, including a blank one,
-  and keeps those before it.
+- A batch isn't one transaction. It stops at the first line that fails or that it refuses, including
+  a blank one, and keeps and acknowledges those before it.
 - Reading a file that needs recovery takes permission to write it.
 - On a full disk, an insert that needs a new page fails. Reads, deletes and other puts go on.
 - Pages that an older build sealed with a CRC-32C can still be read, and get the hash when they next

@@ -134,7 +134,8 @@ fn put(edit tree: FileTree, key: Int, value: [u8]) {
 // This is far more than any value that fits in a page, and only keeps the line's memory bounded.
 const max_line_bytes = 1 << 16
 
-// Prints "ok N" once the first N lines are durable, and stops at a line that it has to refuse.
+// Prints "ok N" once the first N lines are durable, and stops at a line that it refuses or that
+// fails.
 fn run_batch(take tree: FileTree, batch: Batch) {
   // Only --sync-once defers syncs. However it ends, it tries to sync everything that it wrote.
   claim if not batch.sync_once { FileDevice.defer_syncs never called }
@@ -144,26 +145,31 @@ fn run_batch(take tree: FileTree, batch: Batch) {
 
   if batch.sync_once { tree.pager.device.defer_syncs() }
 
-  var done = 0, refusal: Refusal? = none
+  var done = 0
   io.each_stdin_line(max_line_bytes, line => {
     apply(edit tree, line)
     done += 1
-    if not batch.sync_once { io.write_stdout("ok {done}\n") }
+    if not batch.sync_once { acknowledge(done) }
   }) catch failure {
+    if batch.sync_once { sync_and_acknowledge(tree, done) }
     match failure {
-      Refusal(refused) => refusal = refused
-      io.Error(error) if error.line_number > 0 => refusal = bad_input("it's too long")
+      Refusal(refusal) => fail bad_line(done + 1, refusal.message)
+      io.Error(error) if error.line_number > 0 => fail bad_line(done + 1, "it's too long")
       else => fail failure
     }
   }
 
-  if batch.sync_once {
-    tree.pager.device.flush()
-    io.write_stdout("ok {done}\n")
-  }
-
-  if refusal is some(refused) { fail bad_input("line {done + 1}: {refused.message}") }
+  if batch.sync_once { sync_and_acknowledge(tree, done) }
 }
+
+fn acknowledge(lines: Int) { io.write_stdout("ok {lines}\n") }
+
+fn sync_and_acknowledge(tree: FileTree, lines: Int) {
+  tree.pager.device.flush()
+  acknowledge(lines)
+}
+
+fn bad_line(number: Int, message: Str) -> Refusal { bad_input("line {number}: {message}") }
 
 fn apply(edit tree: FileTree, line: [u8]) {
   match edits.parse(line) {
