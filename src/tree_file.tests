@@ -127,6 +127,18 @@ test "readers share the file, and a writer waits for them" {
   expect reader.check().records == 0
 }
 
+test "a reader that had to recover the file still shares it" {
+  // The power cut undoes the clearing of the put's intent.
+  create("log", tiny).put(1, "a")
+  Disk.restart(0)
+
+  impatient = Options { lock_wait: 1s }
+  var reader = open("log", :read)
+  expect open("log", :read, impatient) succeeds
+  expect open("log", :write, impatient) fails io.Error { reason: :busy, .. }
+  expect reader.check().records == 1
+}
+
 test "repeating a put whose sync was deferred makes it durable" {
   for defers_syncs in [true, false] {
     var tree = if defers_syncs { create("log", tiny) } else { open("log", :write) }
