@@ -2,6 +2,7 @@
 import crc
 import sim
 import system { FakeDisk }
+import tasks
 import ./fake_device { tiny }
 import ./pager { Damage }
 import ./tree { Next, Span }
@@ -137,6 +138,25 @@ test "a reader that had to recover the file still shares it" {
   expect open("log", :read, impatient) succeeds
   expect open("log", :write, impatient) fails io.Error { reason: :busy, .. }
   expect reader.check().records == 1
+}
+
+// Keeps the file for longer than the others will wait for it, and counts its records meanwhile.
+fn count_slowly() -> Int {
+  var tree = open("log", :read, Options { lock_wait: 1m })
+  _ = tasks.sleep(1h)
+  tree.check().records
+}
+
+test "readers that start together share the file, wherever its last change was cut short" {
+  _ = create("log", tiny)
+  var committed = 0
+  toggle([1, 2, 3, 4], edit committed)
+  Disk.failing_changes = [each(0..20)]
+  toggle([5], edit committed) catch io.Error(_) {}
+  Disk.failing_changes = []
+
+  counts = simulate(only: [], () => tasks.map_index(3, _ => count_slowly()))
+  expect counts == List.filled(3, checked_keys().size) and counts[0] >= committed
 }
 
 test "repeating a put whose sync was deferred makes it durable" {
