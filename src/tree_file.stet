@@ -59,26 +59,56 @@ pub fn create(path: Path, shape: Shape, options: Options = Options {}) -> Tree<F
 
 // Recovers the file if it needs that, which takes permission to write even for a reader.
 pub fn open(path: Path, access: Access, options: Options = Options {}) -> Tree<FileDevice> {
-  var pager = open_pager(path, access, options)
+  file = if access is :read { io.open(path) } else { io.open_to_write(path, create: false) }
+  var pager = locked_pager(file, access, options)
   if pager.needs_recovery() {
     if access is :read {
-      pager.device.file.unlock()
-      pager = open_pager(path, :write, options)
+      pager = locked_pager(io.open_to_write(path, create: false), :read, options)
     }
 
     io.sync_parent(path)  // `create` may have been killed before the file's name was durable.
   }
 
-  // A killed run may have deferred its syncs, and repeating one of its puts writes nothing.
-  if access is :write { pager.device.flush() }
-
   var tree = Tree(pager)
+  match access {
+    // A killed run may have deferred its syncs, and repeating one of its puts writes nothing.
+    :write => tree.pager.device.flush()
+    :read => recover_and_share(edit tree)
+  }
+
   tree.start()
   tree
 }
 
-fn open_pager(path: Path, access: Access, options: Options) -> Pager<FileDevice> {
-  file = if access is :read { io.open(path) } else { io.open_to_write(path, create: false) }
+fn locked_pager(take file: io.File, access: Access, options: Options) -> Pager<FileDevice> {
   file.lock(options.lock_wait, shared: access is :read)
   Pager(FileDevice { file, options })
+}
+
+// A reader waits no longer than this to have the file alone before it looks again, since another
+// reader may have recovered the file and be sharing it.
+const recovery_wait = 50ms
+
+// Has the file alone only while it recovers it. A writer may get in whenever the lock changes, and
+// be killed too, so this ends with a look under the shared lock.
+fn recover_and_share(edit tree: Tree<FileDevice>) {
+  lock_wait = tree.pager.device.options.lock_wait
+  started = Clock.monotonic()
+  while tree.pager.needs_recovery() {
+    tree.pager.device.file.unlock()
+    if tree.pager.device.try_lock(min(lock_wait, recovery_wait)) {
+      tree.start()
+      tree.pager.device.sync()
+    } else if Clock.monotonic() - started >= lock_wait {
+      fail tree.pager.device.file.error(:busy)
+    }
+
+    tree.pager.device.file.lock(lock_wait, shared: true)
+  }
+}
+
+// Returns whether it got the file alone in time.
+fn FileDevice.try_lock(self, wait: Duration) -> Bool {
+  @file.lock(wait) catch io.Error { reason: :busy, .. } { return false }
+  true
 }

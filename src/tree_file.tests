@@ -143,7 +143,7 @@ test "a reader that had to recover the file still shares it" {
 // Keeps the file for longer than the others will wait for it, and counts its records meanwhile.
 fn count_slowly() -> Int {
   var tree = open("log", :read, Options { lock_wait: 1m })
-  _ = tasks.sleep(1h)
+  _ = tasks.sleep(2m)
   tree.check().records
 }
 
@@ -157,6 +157,38 @@ test "readers that start together share the file, wherever its last change was c
 
   counts = simulate(only: [], () => tasks.map_index(3, _ => count_slowly()))
   expect counts == List.filled(3, checked_keys().size) and counts[0] >= committed
+}
+
+test "a writer that fails while readers recover the file leaves them no half of a change" {
+  _ = create("log", tiny)
+  var committed = 0
+  toggle([1, 2, 3, 4], edit committed)
+  Disk.restart(0)
+
+  cut = each(0..12)
+  (_, counts) = simulate(
+    only: [],
+    () => tasks.all(
+      () => {
+        var writer = open("log", :write)
+        Disk.failing_changes = [cut]
+        expect writer.put(5, "5") fails io.Error(_)
+      },
+      () => tasks.map_index(2, _ => count_slowly()),
+    ),
+  )
+
+  expect counts == [4, 4]
+}
+
+test "a reader gives up on recovery if another program keeps a shared lock" {
+  create("log", tiny).put(1, "a")
+  Disk.restart(0)
+
+  _lock = io.lock("log", shared: true)
+  started = Clock.monotonic()
+  expect open("log", :read, Options { lock_wait: 1s }) fails io.Error { reason: :busy, .. }
+  expect 1s <= Clock.monotonic() - started < 2s
 }
 
 test "repeating a put whose sync was deferred makes it durable" {
