@@ -233,7 +233,7 @@ test "the trace shows every page that's read from the disk, in order" with Stder
   _ = create("log", tiny, tracing)
 
   // Recovery has to be traced too, even when a reader does it.
-  Disk.failing_changes = [Disk.changes_tried + each(0..130)]
+  Disk.failing_changes = [each(0..150)]
   var committed = 0
   toggle(toggles[..12], edit committed, tracing) catch io.Error(_) {}
   Disk.failing_changes = []
