@@ -59,6 +59,8 @@ pub fn create(path: Path, shape: Shape, options: Options = Options {}) -> Tree<F
 
 // Recovers the file if it needs that, which takes permission to write even for a reader.
 pub fn open(path: Path, access: Access, options: Options = Options {}) -> Tree<FileDevice> {
+  claim if succeeds { not result.pager.device.defers_syncs }
+
   file = if access is :read { io.open(path) } else { io.open_to_write(path, create: false) }
   var pager = locked_pager(file, access, options)
   if pager.needs_recovery() {
