@@ -11,6 +11,11 @@
   That's one in four billion by chance, but someone could search for a value that does it. A kill
   can't cause it. Ruling it out would take more syncs for each change, or a longer checksum that
   leaves less room for records, so it's left as it is.
+- **Should a batch refuse a last line that has no line break?** It runs it, as most tools do. But if
+  the program that feeds it dies halfway through `delete 1700000060`, the key 17 is deleted instead,
+  and a cut-off `put` stores half a value. Refusing it would break `printf 'put 1 a'`.
+- **Must a deleted value be gone from the whole file?** It's erased from its page, but may stay in
+  a staging slot until that's used again. Erasing the slots would cost more writes for each change.
 - **How strict is "could overflow or underfill"?** It's read in the strictest way. A full branch
   isn't split merely because an insert passes through it, but only if a split below would reach it.
   The price is a read-only look down the path before anything is prepared. That look judges the tree
@@ -34,8 +39,7 @@
 - A split divides a node in half, but leaves three quarters behind if the new key is past its end.
 - A thin node merges with its sibling if the sibling is thin too, or if they fit in three quarters
   of a page. Otherwise they share their entries evenly.
-- The file doesn't shrink when records are deleted. A deleted value is erased from its page, but may
-  stay in a staging slot until that's used again.
+- The file doesn't shrink when records are deleted.
 - Putting the value that a key already has, or deleting a missing key, succeeds and changes nothing.
 - A command that fails with exit code 3 or is killed may still have made its change.
 - A batch isn't one transaction. It stops at the first line that fails or that it refuses, including
@@ -44,4 +48,6 @@
 - On a full disk, an insert that needs a new page fails. Reads, deletes and other puts go on.
 - Pages that an older build sealed with a CRC-32C can still be read, and get the hash when they next
   change. An older build reports such a changed page as damaged.
+- A writer fails with exit code 3 if its file is removed or replaced. It doesn't notice a program
+  that ignores the lock and writes into the file, as `cp` does, and the file may then be damaged.
 - `create` never replaces a file. If it's killed, the file is either missing or usable.
