@@ -198,6 +198,35 @@ test "a batch stops at a bad line, and keeps the ones before it" with scenarios 
   })
 }
 
+test "a batch takes a line of 64 KB with its line break, and no longer" with scenarios {
+  ending = each("\n", "\r\n")
+  key = "1".pad_start(65_536 - "put  a".size - ending.size, '0')
+  with_log(0, () => {
+    expect run_command("batch log", input: "put {key} a{ending}put 0{key} b{ending}")
+      == CommandResult { ..refused(2, "line 2: it's too long"), stdout: "ok 1\n" }
+    expect output("scan log") == "1 a\n"
+  })
+}
+
+test "a batch refuses a line that's too long without waiting for its end" with scenarios {
+  with_log(0, () => {
+    batch = scenarios.start_command("batch log")
+    batch.type_text("x".repeat(65_537))
+    expect batch.wait_for_exit(1s) == 2 and batch.stderr() == "twobuf: line 1: it's too long\n"
+  })
+}
+
+test "a batch skips a byte-order mark, but only at the start of its input" with scenarios {
+  with_log(0, () => {
+    expect run_command("batch log", input: "\u{feff}put 1 a\n\u{feff}put 2 b\n") == CommandResult {
+      ..refused(2, "line 2: expected put KEY VALUE or delete KEY"),
+      stdout: "ok 1\n",
+    }
+
+    expect output("scan log") == "1 a\n"
+  })
+}
+
 test "a batch that meets a full disk syncs and acknowledges the lines before" with scenarios {
   option = each("", " --sync-once")
   with_log(4, () => {
