@@ -198,6 +198,31 @@ test "a batch stops at a bad line, and keeps the ones before it" with scenarios 
   })
 }
 
+fn unfinished(line_number: Int, stdout: Str) -> CommandResult {
+  message = "line {line_number}: it's unfinished, since the input ended before its line break"
+  CommandResult { ..refused(2, message), stdout }
+}
+
+test "a batch refuses the half of a line that a dead feeder leaves" with scenarios {
+  scenarios.run(main, autostart: false, () => {
+    (batch, sync_once) = ("batch pulse.db", "batch pulse.db --sync-once")
+    expect output("create pulse.db") == ""
+    expect run_command(batch, input: "put 17 keep\nput 1700000060 pulse 74\n")
+      == CommandResult { stdout: "ok 1\nok 2\n" }
+
+    expect run_command(batch, input: "delete 17") == unfinished(1, "")
+    expect run_command(batch, input: "put 5\nput 1700000120 pulse 69\r\nput 1700000060 pulse 7")
+      == unfinished(3, "ok 1\nok 2\n")
+    expect run_command(sync_once, input: "put 1700000180 pulse 72\nput 1702369")
+      == unfinished(2, "ok 1\n")
+    expect run_command(sync_once, input: "delete 1700000120\r") == unfinished(1, "ok 0\n")
+    expect run_command(sync_once, input: "") == CommandResult { stdout: "ok 0\n" }
+
+    expect output("scan pulse.db")
+      == "5 \n17 keep\n1700000060 pulse 74\n1700000120 pulse 69\n1700000180 pulse 72\n"
+  })
+}
+
 test "a batch takes a line of 64 KB with its line break, and no longer" with scenarios {
   ending = each("\n", "\r\n")
   key = "1".pad_start(65_536 - "put  a".size - ending.size, '0')
