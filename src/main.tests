@@ -3,6 +3,7 @@ import server/scenarios {
   CommandResult, check_all_or_nothing, check_concurrent, power_loss, read_file_bytes, run_command,
   write_file,
 }
+import sim
 
 fn output(arguments: Str) -> Text {
   result = run_command(arguments)
@@ -220,6 +221,68 @@ test "a batch refuses the half of a line that a dead feeder leaves" with scenari
 
     expect output("scan pulse.db")
       == "5 \n17 keep\n1700000060 pulse 74\n1700000120 pulse 69\n1700000180 pulse 72\n"
+  })
+}
+
+// A line as its feeder means it. With no value, it's a delete. Half of a key or a value is often
+// another that's valid.
+data FedLine { key: FedKey, value: FedValue?, has_carriage_return: Bool }
+type FedKey = Int where 1 <= it <= 12
+type FedValue = Int where 0 <= it <= 9999
+type Feed = List<FedLine> where 1 <= it.size <= 6
+
+fn FedLine.text(self) -> Text {
+  edit_text: Text = if @value is some(value) { "put {@key} {value}" } else { "delete {@key}" }
+  edit_text + (if @has_carriage_return { "\r\n" } else { "\n" })
+}
+
+// What a scan prints once these lines have been run on `with_log(2)`.
+fn scan_after(lines: [FedLine]) -> Text {
+  var records = Map<Int, Text>.of_pairs([(1, "v1"), (2, "v2")])
+  for line in lines {
+    if line.value is some(value) {
+      records[line.key] = "{value}"
+    } else {
+      _ = records.swap_remove(line.key)
+    }
+  }
+
+  records.keys().sorted().map(key => "{key} {records[key]}\n").join("")
+}
+
+fn each_acknowledged(lines: Int) -> Text {
+  List.filled_by(lines, index => "ok {index + 1}\n").join("")
+}
+
+test "wherever its input pauses or is cut off, a batch runs just the whole lines" (
+  feed: Feed,
+  syncs_once: Bool,
+) with scenarios {
+  meant = feed.map(line => line.text()).join("")
+  input = meant[..Sim.below(meant.size + 1)]
+  with_log(2, () => {
+    batch = scenarios.start_command(if syncs_once { "batch log --sync-once" } else { "batch log" })
+    var sent = 0
+    while sent < input.size {
+      piece = input[sent..][..1 + Sim.below(input.size - sent)]
+      batch.type_text(piece)
+      sent += piece.size
+      scenarios.wait(1s)
+      expect batch.stdout()
+        == each_acknowledged(if syncs_once { 0 } else { input[..sent].count("\n") })
+    }
+
+    batch.close_input()
+    exit_code = batch.wait_for_exit(1s) else panic("the batch ends with its input")
+    power_loss()
+
+    whole = input.count("\n")
+    expect output("scan log") == scan_after(feed[..whole])
+
+    stdout: Text = if syncs_once { "ok {whole}\n" } else { each_acknowledged(whole) }
+    is_cut_in_a_line = not input.is_empty() and not input.ends_with("\n")
+    expect CommandResult { exit_code, stdout: batch.stdout(), stderr: batch.stderr() }
+      == (if is_cut_in_a_line { unfinished(whole + 1, stdout) } else { CommandResult { stdout } })
   })
 }
 
