@@ -11,9 +11,6 @@
   That's one in four billion by chance, but someone could search for a value that does it. A kill
   can't cause it. Ruling it out would take more syncs for each change, or a longer checksum that
   leaves less room for records, so it's left as it is.
-- **Should a batch refuse a last line that has no line break?** It runs it, as most tools do. But if
-  the program that feeds it dies halfway through `delete 1700000060`, the key 17 is deleted instead,
-  and a cut-off `put` stores half a value. Refusing it would break `printf 'put 1 a'`.
 - **Must a deleted value be gone from the whole file?** It's erased from its page, but may stay in
   a staging slot until that's used again. Erasing the slots would cost more writes for each change.
 - **How strict is "could overflow or underfill"?** It's read in the strictest way. A full branch
@@ -33,6 +30,9 @@
 5. No page is ever lost or used twice, and the file grows only when no page is free.
 6. The trace shows every buffer load.
 7. A damaged page is reported, and never passed off as my records.
+8. Wherever a batch's input is cut off, the file ends up with just the changes of the whole lines
+   before the cut.
+9. Every line that a batch acknowledged is durable, however the batch ends.
 
 ## Other rules that a user would notice
 - Every node but the root is at least a quarter full, and has at least two entries.
@@ -43,7 +43,11 @@
 - Putting the value that a key already has, or deleting a missing key, succeeds and changes nothing.
 - A command that fails with exit code 3 or is killed may still have made its change.
 - A batch isn't one transaction. It stops at the first line that fails or that it refuses, including
-  a blank one, and keeps and acknowledges those before it.
+  a blank one, and keeps and acknowledges those before it. With `--sync-once`, its one `ok N`
+  counts only those, even if that's 0.
+- A batch's line of more than 65,536 bytes, counting its line break, is refused as too long, even if
+  it's also unfinished.
+- A batch skips a UTF-8 byte-order mark at the start of its input.
 - Reading a file that needs recovery takes permission to write it.
 - On a full disk, an insert that needs a new page fails. Reads, deletes and other puts go on.
 - Pages that an older build sealed with a CRC-32C can still be read, and get the hash when they next

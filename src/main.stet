@@ -1,6 +1,7 @@
 // The twobuf command: its arguments, its output and its exit codes.
 import cli
 import io
+import streams
 import system
 import ./buffer { Buffer }
 import ./edits
@@ -16,7 +17,7 @@ claim before Buffer.new(_, _) { Buffer.new.calls.size < 2 }
 // The file is read once for each load, by the function that traces it (traced.stet), and otherwise
 // only for the header's three records.
 claim never uses Buffer.load except [pager.Pager.read]
-claim never uses Fs.read except [FileDevice.read, io.each_stdin_line]
+claim never uses Fs.read except [FileDevice.read, io.read_stdin_chunk]
 
 claim before FileDevice.read(_, _, _) inside pager.Pager.read,
   pager.Pager.new,
@@ -134,6 +135,22 @@ fn put(edit tree: FileTree, key: Int, value: [u8]) {
 // This is far more than any value that fits in a page, and only keeps the line's memory bounded.
 const max_line_bytes = 1 << 16
 
+const byte_order_mark = "\u{feff}"
+
+// Passes on each line of standard input, without its line break, once that has arrived. A pipe ends
+// the same way whether its writer finished or died, so anything after the last one is refused.
+fn each_whole_line<E>(handle: fn([u8]) fails E | Refusal | io.Error) {
+  var lines = streams.LineReader.new_fail_fast(max_line_bytes)
+  while lines.next(() => io.read_stdin_chunk()) {
+    if not lines.line_with_ending().ends_with("\n") {
+      fail bad_input("it's unfinished, since the input ended before its line break")
+    }
+
+    line = lines.line()
+    handle(if lines.number == 1 { line.strip_prefix(byte_order_mark) else line } else { line })
+  }
+}
+
 // Prints "ok N" once the first N lines are durable, and stops at a line that it refuses or that
 // fails.
 fn run_batch(take tree: FileTree, batch: Batch) {
@@ -146,7 +163,7 @@ fn run_batch(take tree: FileTree, batch: Batch) {
   if batch.sync_once { tree.pager.device.defer_syncs() }
 
   var done = 0
-  io.each_stdin_line(max_line_bytes, line => {
+  each_whole_line(line => {
     apply(edit tree, line)
     done += 1
     if not batch.sync_once { acknowledge(done) }
@@ -154,7 +171,7 @@ fn run_batch(take tree: FileTree, batch: Batch) {
     if batch.sync_once { sync_and_acknowledge(tree, done) }
     match failure {
       Refusal(refusal) => fail bad_line(done + 1, refusal.message)
-      io.Error(error) if error.line_number > 0 => fail bad_line(done + 1, "it's too long")
+      streams.LineTooLong(_) => fail bad_line(done + 1, "it's too long")
       else => fail failure
     }
   }

@@ -176,7 +176,7 @@ test "a command gives up on a busy file after --wait" with scenarios {
 test "a batch acknowledges each line, or all of them at the end" with scenarios {
   (option, acknowledged) = each(("", "ok 1\nok 2\nok 3\n"), (" --sync-once", "ok 3\n"))
   with_log(2, () => {
-    expect run_command("batch log{option}", input: "put 3 a b\r\ndelete 1\nput 4")
+    expect run_command("batch log{option}", input: "put 3 a b\r\ndelete 1\nput 4\n")
       == CommandResult { stdout: acknowledged }
     power_loss()
     expect output("scan log") == "2 v2\n3 a b\n4 \n"

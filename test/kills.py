@@ -29,7 +29,7 @@ for _ in range(60):
         for _ in range(5000)
     ]
     with open("lines", "w") as file:
-        file.write("\n".join(lines))
+        file.write("\n".join(lines) + "\n")
 
     with open("lines") as file:
         batch = subprocess.Popen([program, "batch", "log"], stdin=file, stdout=subprocess.PIPE)
