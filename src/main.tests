@@ -332,8 +332,9 @@ test "a batch that meets a full disk syncs and acknowledges the lines before" wi
 }
 
 test "whatever fails, a batch keeps each line that it acknowledged" with scenarios {
+  input = "put 5 v5\ndelete 1\ndelete 2\n" + each("", "delete 3")
   with_log(4, () => {
-    result = simulate(() => run_command("batch log", input: "put 5 v5\ndelete 1\ndelete 2\n"))
+    result = simulate(() => run_command("batch log", input))
     states = ["1 2 3 4", "1 2 3 4 5", "2 3 4 5", "3 4 5"]
     keys = output("scan log").lines().map(line => line.cut(' ').0).join(" ")
     expect states[result.stdout.lines().size..].first_items(2).has(keys)

@@ -24,3 +24,13 @@ expect 'page 1 (leaf, 2/12 full) -10 30' pages data/log
 odd=$(printf 'a\377b')
 expect '' put data/log 40 "$odd"
 expect "$odd" get data/log 40
+
+# This feeder pauses inside its first line, and is killed partway through "delete 400".
+status=0
+sh -c 'printf "put 50 pul"; sleep 0.1; printf "se 74\ndelete 40"; kill -9 $$' |
+  "$PROGRAM" batch data/log > acknowledged 2> errors || status=$?
+[ "$status" = 2 ]
+[ "$(cat acknowledged)" = 'ok 1' ]
+grep -q 'line 2: .*unfinished' errors
+expect 'pulse 74' get data/log 50
+expect "$odd" get data/log 40
