@@ -1,32 +1,17 @@
 # Notes
 
 ## Open questions about the spec
-- **What is a record?** The spec only says "ordered records". Here a record is a signed 64-bit key,
-  such as a timestamp, and a short value whose largest size is chosen when the file is created.
-- **Does "a kill" include a flat battery?** On a watch it must, so a power cut that tears a write is
-  treated like a kill. That costs two syncs for each change.
-- **Must a power cut be survived even if two images of a page have the same checksum?** Recovery
-  tells them apart by 32 bits of a hash. If a change leaves a page's checksum as it was, and a power
-  cut saves its intent but not its slot, the file is then reported as damaged and can't be opened.
-  That's one in four billion by chance, but someone could search for a value that does it. A kill
-  can't cause it. Ruling it out would take more syncs for each change, or a longer checksum that
-  leaves less room for records, so it's left as it is.
-- **Must a deleted value be gone from the whole file?** It's erased from its page, but may stay in
-  a staging slot until that's used again. Erasing the slots would cost more writes for each change.
-- **How strict is "could overflow or underfill"?** It's read in the strictest way. A full branch
-  isn't split merely because an insert passes through it, but only if a split below would reach it.
-  The price is a read-only look down the path before anything is prepared. That look judges the tree
-  as it stands. Refilling a branch can give its thin child a richer sibling, so that the merge which
-  the branch was prepared for becomes a borrow.
+None.
 
 ## Rules that must always hold
 1. No operation, including a scan, a check or recovery, holds more than two pages in memory.
-2. A record that was reported as stored is still there after a kill or a power cut at any moment,
-   even during recovery. A change that was cut short happens completely or not at all. Only
+2. A record that was reported as stored is still there after a kill at any moment, even during
+   recovery. A power cut counts as a kill, even if it tears a write, within README.md's limit on the
+   32-bit hash. A change that was cut short happens completely or not at all. Only
    `batch --sync-once` gives this up, for power cuts, until its syncs have been made.
 3. I get back exactly the records that I stored and haven't deleted, in key order.
 4. A node is split only if this insert would overflow it, and refilled only if this delete would
-   underfill it.
+   underfill it. That's judged on the tree as it stands before the operation.
 5. No page is ever lost or used twice, and the file grows only when no page is free.
 6. The trace shows every buffer load.
 7. A damaged page is reported, and never passed off as my records.
@@ -35,6 +20,11 @@
 9. Every line that a batch acknowledged is durable, however the batch ends.
 
 ## Other rules that a user would notice
+- A record is a signed 64-bit key and a short value, whose largest size is chosen when the file is
+  created.
+- A deleted or replaced value is erased from its page, but may stay in a staging slot.
+- A full branch is split only if a split below would reach it. A branch may be refilled for a merge
+  that then becomes a borrow, since the refill can give its thin child a richer sibling.
 - Every node but the root is at least a quarter full, and has at least two entries.
 - A split divides a node in half, but leaves three quarters behind if the new key is past its end.
 - A thin node merges with its sibling if the sibling is thin too, or if they fit in three quarters
