@@ -4,32 +4,47 @@
 None.
 
 ## Rules that must always hold
-1. No operation, including a scan, a check or recovery, holds more than two pages in memory.
+1. No operation, including a scan, a check, a drop or recovery, holds more than two pages in memory,
+   or a list of pages or keys.
 2. A record that was reported as stored is still there after a kill at any moment, even during
    recovery. A power cut counts as a kill, even if it tears a write, within README.md's limit on the
    32-bit hash. A change that was cut short happens completely or not at all. Only
    `batch --sync-once` gives this up, for power cuts, until its syncs have been made.
-3. I get back exactly the records that I stored and haven't deleted, in key order.
+3. I get back exactly the records that I stored and haven't deleted or dropped, in key order.
 4. A node is split only if this insert would overflow it, and refilled only if this delete would
-   underfill it. That's judged on the tree as it stands before the operation.
+   underfill it. That's judged on the tree as it stands before the operation. A drop splits nothing,
+   and refills a node only if what it's about to remove would underfill it.
 5. No page is ever lost or used twice, and the file grows only when no page is free.
 6. The trace shows every buffer load.
 7. A damaged page is reported, and never passed off as my records.
 8. Wherever a batch's input is cut off, the file ends up with just the changes of the whole lines
    before the cut.
 9. Every line that a batch acknowledged is durable, however the batch ends.
+10. Unless damage stops it, a drop removes all of its range or none of it, wherever it or its
+    recovery is killed. If a page that holds part of the range is damaged, it removes nothing.
+11. A drop never loses or changes a record outside its range, or one that's stored after it. Even if
+    damage stops it, I can still read every record outside its range that I could read before.
+12. A drop never lengthens the file, and its work grows only with the pages in its range and the
+    height of the tree.
 
 ## Other rules that a user would notice
 - A record is a signed 64-bit key and a short value, whose largest size is chosen when the file is
   created.
-- A deleted or replaced value is erased from its page, but may stay in a staging slot.
+- A deleted, dropped or replaced value is erased from its page, but may stay in a staging slot.
 - A full branch is split only if a split below would reach it. A branch may be refilled for a merge
   that then becomes a borrow, since the refill can give its thin child a richer sibling.
 - Every node but the root is at least a quarter full, and has at least two entries.
 - A split divides a node in half, but leaves three quarters behind if the new key is past its end.
 - A thin node merges with its sibling if the sibling is thin too, or if they fit in three quarters
   of a page. Otherwise they share their entries evenly.
-- The file doesn't shrink when records are deleted.
+- A drop frees a leaf that's wholly in its range without refilling it. A leaf at either end gives up
+  what it can spare, and is refilled only if it still has records to lose.
+- A page holds part of a drop's range if a scan of that range would load it, even if none of its
+  records is in the range. `--dry-run` reports damage to those pages too.
+- A drop that damage stops is over. The command that was running or recovering it exits with 4 and
+  does nothing more, even if it's a reader, and later commands don't take it up again.
+- An old file that has no room for a drop still takes `--dry-run`, and a drop that finds no records.
+- The file doesn't shrink when records are deleted or dropped.
 - Putting the value that a key already has, or deleting a missing key, succeeds and changes nothing.
 - A command that fails with exit code 3 or is killed may still have made its change.
 - A batch isn't one transaction. It stops at the first line that fails or that it refuses, including
@@ -39,9 +54,10 @@ None.
   it's also unfinished.
 - A batch skips a UTF-8 byte-order mark at the start of its input.
 - Reading a file that needs recovery takes permission to write it.
-- On a full disk, an insert that needs a new page fails. Reads, deletes and other puts go on.
+- On a full disk, an insert that needs a new page fails. Reads, deletes, drops and other puts go on.
 - Pages that an older build sealed with a CRC-32C can still be read, and get the hash when they next
   change. An older build reports such a changed page as damaged.
+- An older build can't open a file that this one created, or one with a drop under way.
 - A writer fails with exit code 3 if its file is removed or replaced. It doesn't notice a program
   that ignores the lock and writes into the file, as `cp` does, and the file may then be damaged.
 - `create` never replaces a file. If it's killed, the file is either missing or usable.
