@@ -5,9 +5,10 @@ import streams
 import system
 import ./buffer { Buffer }
 import ./edits
+import ./key_span { Span }
 import ./pager { Damage, OutOfPageNumbers }
 import ./shape { PageSize, Shape, ValueSize }
-import ./tree { Next, Order, Span, Tree, ValueTooLong }
+import ./tree { Next, Order, Tree, ValueTooLong }
 import ./tree_file { FileDevice }
 import ./wording
 

@@ -5,7 +5,8 @@
 //
 // The claim doesn't see arrays or recursion, which take no heap. test/stack.py checks for those.
 import ./flash { Flash }
-import ./tree { Next, Order, Span, Tree }
+import ./key_span { Span }
+import ./tree { Next, Order, Tree }
 
 pub fn run_every_operation(
   edit tree: Tree<Flash>,

@@ -4,11 +4,6 @@
 // when that runs out of children, it descends from the root to the next key that it hasn't covered.
 part of tree
 
-// The keys from `first` to `last`, including both.
-pub data Span { first: Int = Int.min_value(), last: Int = Int.max_value() }
-
-fn Span.has(self, key: Int) -> Bool { @first <= key <= @last }
-
 pub type Order = ascending | descending
 pub type Next = go_on | stop
 

@@ -10,6 +10,7 @@ import ./buffer { Buffer, PageNumber, divide, no_page }
 import ./device { Device }
 import ./fill
 import ./header
+import ./key_span { Span }
 import ./page { child_of, has_key, index_for, is_sorted, key_of, length_of, value_of }
 import ./pager { Damage, Pager }
 import ./shape { Shape }

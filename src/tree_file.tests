@@ -4,8 +4,9 @@ import sim
 import system { FakeDisk }
 import tasks
 import ./fake_device { tiny }
+import ./key_span { Span }
 import ./pager { Damage }
-import ./tree { Next, Span }
+import ./tree { Next }
 
 with Fs, Disk, FileInfo, FileControl = FakeDisk.new()
 

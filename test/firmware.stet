@@ -1,7 +1,8 @@
 // The engine as a watch would link it, with an export for each operation. test/stack.py builds this
 // to learn from the compiler how much stack each one takes, and how large a tree is.
 import /src/flash { Flash }
-import /src/tree { Next, Order, Span, Tree }
+import /src/key_span { Span }
+import /src/tree { Next, Order, Tree }
 
 pub type Engine { tree: Tree<Flash> }
 
