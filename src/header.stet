@@ -1,7 +1,8 @@
-// The three small records at the start of the file. Each ends with a checksum, and is encoded in an
+// The four small records at the start of the file. Each ends with a checksum, and is encoded in an
 // array so that it needs no heap.
 import crc
 import ./buffer { PageNumber, no_page }
+import ./key_span { Span }
 import ./shape { PageSize, Shape, ValueSize }
 
 pub const shape_at = 0
@@ -10,9 +11,22 @@ pub const counters_at = shape_at + shape_size
 pub const counters_size = 28
 pub const intent_at = counters_at + counters_size
 pub const intent_size = 60
-pub const size = intent_at + intent_size
+pub const drop_at = intent_at + intent_size
+pub const drop_size = 20
+pub const size = drop_at + drop_size
 
-const magic = "twobuf 1"
+const magic = "twobuf 2"
+
+// This marks a short header, which ends where the drop's record begins.
+const older_magic = "twobuf 1"
+
+// How many pages' worth of the file the header takes, with its padding.
+pub fn block_count(shape: Shape) -> Int {
+  if shape.page_size >= (if shape.has_short_header { drop_at } else { size }) { 1 } else { 2 }
+}
+
+// A short header keeps the drop's record in its padding, unless its pages have 108 to 127 bytes.
+pub fn has_room_for_drop(shape: Shape) -> Bool { block_count(shape) * shape.page_size >= size }
 
 // All that the engine remembers between operations.
 pub data Counters {
@@ -21,7 +35,11 @@ pub data Counters {
   first_free: PageNumber = no_page,
   changes: u32 = 0,  // It wraps, since it only has to tell a change from the one before.
   records: Size = 0,
+  is_dropping: Bool = false,  // The keys in the drop's record are being removed.
 }
+
+// It's kept in the top bit of the number of records.
+const dropping_flag: u64 = 1 << 63
 
 pub type ChangeKind = create | put | delete | split | grow | borrow | merge | shrink
 
@@ -51,7 +69,7 @@ fn is_sealed(record: [u8]) -> Bool {
 
 pub fn encode_shape(shape: Shape) -> [u8; shape_size] {
   var record = [u8(0); shape_size]
-  record[..8].copy_from(magic.bytes)
+  record[..8].copy_from((if shape.has_short_header { older_magic } else { magic }).bytes)
   record.store_le32(8, u32(shape.page_size))
   record.store_le32(12, u32(shape.value_size))
   seal(edit record)
@@ -59,8 +77,11 @@ pub fn encode_shape(shape: Shape) -> [u8; shape_size] {
 }
 
 pub fn decode_shape(record: [u8; shape_size]) -> Shape? {
-  if not record.starts_with(magic) or not is_sealed(record) { return none }
-  Shape.of(try PageSize.of(record.load_le32(8)), try ValueSize.of(record.load_le32(12)))
+  has_short_header = record.starts_with(older_magic)
+  if not (has_short_header or record.starts_with(magic)) or not is_sealed(record) { return none }
+
+  sizes = try Shape.of(try PageSize.of(record.load_le32(8)), try ValueSize.of(record.load_le32(12)))
+  Shape { ..sizes, has_short_header }
 }
 
 fn store_counters(edit bytes: [u8], counters: Counters) {
@@ -68,7 +89,7 @@ fn store_counters(edit bytes: [u8], counters: Counters) {
   bytes.store_le32(4, counters.page_count)
   bytes.store_le32(8, counters.first_free)
   bytes.store_le32(12, counters.changes)
-  bytes.store_le64(16, u64(counters.records))
+  bytes.store_le64(16, u64(counters.records) + if counters.is_dropping { dropping_flag } else { 0 })
 }
 
 fn load_counters(bytes: [u8]) -> Counters? {
@@ -77,7 +98,8 @@ fn load_counters(bytes: [u8]) -> Counters? {
     page_count: bytes.load_le32(4),
     first_free: bytes.load_le32(8),
     changes: bytes.load_le32(12),
-    records: try Size.of(bytes.load_le64(16)),
+    records: try Size.of(bytes.load_le64(16) % dropping_flag),
+    is_dropping: bytes.load_le64(16) >= dropping_flag,
   }
 }
 
@@ -130,6 +152,23 @@ pub fn decode_intent(record: [u8; intent_size]) -> Intent? {
   }
 }
 
+// The range of the latest drop. It means nothing unless the counters say that one is under way.
+pub fn encode_drop(range: Span) -> [u8; drop_size] {
+  var record = [u8(0); drop_size]
+  record.store_le64(0, u64.wrap(range.first))
+  record.store_le64(8, u64.wrap(range.last))
+  seal(edit record)
+  record
+}
+
+pub fn decode_drop(record: [u8; drop_size]) -> Span? {
+  if is_sealed(record) {
+    Span { first: try record.le_i64(0), last: try record.le_i64(8) }
+  } else {
+    none
+  }
+}
+
 // The whole of a new file. It has no pages until it's first opened.
 pub fn new_file(shape: Shape) -> [u8; size] {
   var bytes = [u8(0); size]
@@ -149,3 +188,5 @@ pub proof fn intent_reads_back(intent: Intent) {
 pub proof fn no_intent_reads_back() { claim decode_intent(no_intent) is none }
 
 pub proof fn shape_reads_back(shape: Shape) { claim decode_shape(encode_shape(shape)) == shape }
+
+pub proof fn drop_reads_back(range: Span) { claim decode_drop(encode_drop(range)) == range }

@@ -1,7 +1,8 @@
-test "each record reads back as it was written" (shape: Shape, intent: Intent) {
+test "each record reads back as it was written" (shape: Shape, intent: Intent, range: Span) {
   expect decode_shape(encode_shape(shape)) == shape
   expect decode_counters(encode_counters(intent.counters)) == intent.counters
   expect decode_intent(encode_intent(intent)) == intent
+  expect decode_drop(encode_drop(range)) == range
 }
 
 test "a record with a changed byte is refused" (shape: Shape, intent: Intent, at: u8) {
@@ -18,10 +19,26 @@ test "a record with a changed byte is refused" (shape: Shape, intent: Intent, at
   expect decode_intent(intent_record) is none
 }
 
+test "a drop's record with a changed byte is refused" (range: Span, at: u8) {
+  var record = encode_drop(range)
+  record[at % drop_size] ^= 1
+  expect decode_drop(record) is none
+}
+
 expect decode_intent(no_intent) is none
 
 // Files that people have saved depend on these numbers.
 expect ChangeKind.all.map(kind => kind.name).join(" ")
   == "create put delete split grow borrow merge shrink"
 
-expect (counters_at, intent_at, size) == (20, 48, 108)
+expect (counters_at, intent_at, drop_at, size) == (20, 48, 108, 128)
+
+test "an older file keeps its layout, and has room for a drop unless its pages have 108 to 127 bytes" {
+  for size_of_page in 64..=65536 {
+    newer = Shape { page_size: PageSize(size_of_page), value_size: 0 }
+    older = Shape { ..newer, has_short_header: true }
+    expect block_count(older) * size_of_page == 108.round_up(size_of_page)
+    expect has_room_for_drop(older) == (size_of_page is not 108..=127)
+    expect has_room_for_drop(newer)
+  }
+}

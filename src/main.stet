@@ -16,7 +16,7 @@ import ./wording
 claim before Buffer.new(_, _) { Buffer.new.calls.size < 2 }
 
 // The file is read once for each load, by the function that traces it (traced.stet), and otherwise
-// only for the header's three records.
+// only for the header's records.
 claim never uses Buffer.load except [pager.Pager.read]
 claim never uses Fs.read except [FileDevice.read, io.read_stdin_chunk]
 

@@ -162,7 +162,7 @@ fn offset(shape: Shape, number: PageNumber, place: Place) -> Offset {
     :home => max_steps + Int(number) - 1
   }
 
-  header.size.round_up(shape.page_size) + position * shape.page_size
+  (header.block_count(shape) + position) * shape.page_size
 }
 
 // Every page that enters memory comes through here. Returns whether it's sound.

@@ -104,9 +104,9 @@ test "creation can be killed at any write" {
 }
 
 test "an intent that comes back after its slots were reused does no harm" {
-  old_intent = killed_after(7).bytes[header.intent_at..header.size].list()
+  old_intent = killed_after(7).bytes[header.intent_at..header.drop_at].list()
   var device = started(killed_after(7)).device
-  device.bytes[header.intent_at..header.size].copy_from(old_intent)
+  device.bytes[header.intent_at..header.drop_at].copy_from(old_intent)
   device.bytes[offset(tiny, 1, :slot(each(0, 1, 2))) + 10] ^= 1
 
   var pager = started(device)

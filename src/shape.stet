@@ -15,8 +15,11 @@ pub const min_capacity = 4
 pub type PageSize = Int where 64 <= it <= 65536
 pub type ValueSize = Int where 0 <= it <= 65535
 
-pub data Shape { page_size: PageSize, value_size: ValueSize }
-  where value_size <= max_value_size(page_size)
+pub data Shape {
+  page_size: PageSize,
+  value_size: ValueSize,
+  has_short_header: Bool = false,  // The file was created before there were drops.
+} where value_size <= max_value_size(page_size)
 
 pub fn max_value_size(page_size: PageSize) -> Int {
   (page_size - page_header_size) / min_capacity - key_size - value_length_size

@@ -8,7 +8,7 @@ pub spec data File { bytes: List<u8>, shape: Shape }
 
 // After the header come three slots, and then the pages. Each of those is a block.
 pub spec fn block_start(shape: Shape, position: Int) -> Int {
-  (header.size.ceil_div(shape.page_size) + position) * shape.page_size
+  (header.block_count(shape) + position) * shape.page_size
 }
 
 pub spec fn File.block(self, position: Int) -> [u8] {
@@ -34,8 +34,8 @@ pub spec fn File.counters(self) -> Counters? {
 
 pub spec fn File.intent(self) -> Intent? {
   opaque
-  if @bytes.size < header.size { return none }
-  header.decode_intent(@bytes[header.intent_at..header.size])
+  if @bytes.size < header.drop_at { return none }
+  header.decode_intent(@bytes[header.intent_at..header.drop_at])
 }
 
 pub spec fn File.has_blocks_of(self, other: File) -> Bool {

@@ -6,7 +6,7 @@ import json, pathlib, re, subprocess
 project = pathlib.Path(__file__).resolve().parent.parent
 
 # The only arrays are the header's records, and an intent's three steps.
-record_sizes = {"shape_size", "counters_size", "intent_size", "max_steps"}
+record_sizes = {"shape_size", "counters_size", "intent_size", "drop_size", "max_steps"}
 for path in sorted(project.glob("src/**/*.stet")):
     code = re.sub(r"//.*", "", path.read_text())
     allowed = record_sizes | ({"size"} if path.name == "header.stet" else set())
