@@ -11,6 +11,7 @@
 import crc
 import xxh
 import ./fill
+import ./key_span { Span }
 import ./page {
   Page, checksum_in, child_of, entries_in, has_key, index_for, is_sorted, key_of, length_of,
   page_in, value_of,
@@ -127,6 +128,12 @@ pub fn Buffer.find(self, key: Int) -> Int? {
 
   index = @position(key)
   if index < @count and @key(index) == key { index } else { none }
+}
+
+// Where the entries with keys in this range start and end.
+pub fn Buffer.indexes_of(self, range: Span) -> (Int, Int) {
+  start = @position(range.first)
+  (start, start + (@count - start).partition_point(i => @key(start + i) <= range.last))
 }
 
 // The index of the child that this key belongs under.

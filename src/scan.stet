@@ -34,25 +34,32 @@ fn Tree.walk<D: Device, E>(
   visit: fn(Buffer, Span) -> Next fails E,
 ) {
   var key = if order is :ascending { range.first } else { range.last }
-  var parent: Span? = none  // The span of the branch in `other`.
+  var parent: Span? = none
   while range.has(key) {
-    var span = Span {}
-    if parent is some(parent_span) and parent_span.has(key) {
-      span = @enter_child(parent_span, key)
-    } else {
-      @load(@pager.counters.root)
-    }
-
-    while @node.level > level {
-      swap(edit @node, edit @other)
-      parent = span
-      span = @enter_child(span, key)
-    }
-
+    span = @seek(level, key, edit parent)
     if visit(@node, span) is :stop { return }
     next = if order is :ascending { span.last.checked_add(1) } else { span.first.checked_sub(1) }
     key = next else return
   }
+}
+
+// Loads the key's node of this level, and returns its span. Unless that's the root, it leaves the
+// node's parent in `other`, and that one's span in `parent`, where the next call can start from it.
+fn Tree.seek(edit self, level: u8, key: Int, edit parent: Span?) -> Span {
+  var span = Span {}
+  if parent is some(parent_span) and parent_span.has(key) {
+    span = @enter_child(parent_span, key)
+  } else {
+    @load(@pager.counters.root)
+  }
+
+  while @node.level > level {
+    swap(edit @node, edit @other)
+    parent = span
+    span = @enter_child(span, key)
+  }
+
+  span
 }
 
 // Loads the child of `other` that the key belongs under, and returns its span.

@@ -140,6 +140,16 @@ test "a scan gives just the keys in its range, in either order" (first: i8, last
   expect tree.keys(Span { first, last }, :descending) == expected.reversed()
 }
 
+test "a count agrees with a scan, and loads the same pages" (first: i8, last: i8) {
+  var tree = tree_of(shuffled(40, 3).map(i => 3 * i - 60))
+  range = Span { first, last }
+  tree.pager.device.loads.clear()
+  scanned = tree.keys(range)
+  loads = replace(edit tree.pager.device.loads, [])
+  expect tree.count(range) == scanned.size
+  expect tree.pager.device.loads.map(load => load.1) == loads.map(load => load.1)
+}
+
 test "a scan handles an empty tree and the extreme keys" {
   var tree = tree_of([])
   expect tree.keys().is_empty()
