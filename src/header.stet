@@ -41,7 +41,17 @@ pub data Counters {
 // It's kept in the top bit of the number of records.
 const dropping_flag: u64 = 1 << 63
 
-pub type ChangeKind = create | put | delete | split | grow | borrow | merge | shrink
+pub type ChangeKind =
+  | create
+  | put
+  | delete
+  | split
+  | grow
+  | borrow
+  | merge
+  | shrink
+  | begin_drop
+  | end_drop
 
 // Step n of a change copies staging slot n to this page. The checksum identifies the new image.
 pub data Step { page: PageNumber = no_page, checksum: u32 = 0 }

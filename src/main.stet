@@ -23,6 +23,7 @@ claim never uses Fs.read except [FileDevice.read, io.read_stdin_chunk]
 claim before FileDevice.read(_, _, _) inside pager.Pager.read,
   pager.Pager.new,
   pager.Pager.read_counters,
+  pager.Pager.read_drop,
   pager.Pager.read_intent { not FileDevice.read called }
 
 // Nothing is copied over the tree until the slots and the intent have been synced, and no intent is

@@ -8,19 +8,26 @@
 //   4. The intent is cleared.
 //
 // The tree isn't touched before step 3, and that step can be repeated from the intent alone.
-part recovery, traced
+part recovery, dropping, traced
 
 import io
 import ./buffer { Buffer, PageNumber, level_limit, no_page }
 import ./device { Device, Offset, Place, Progress }
 import ./header { ChangeKind, Counters, Intent, Step, max_steps }
+import ./key_span { Span }
 import ./page { Page, page_in }
 import ./snapshot { Snapshot }
 import ./shape { Shape }
 import ./stored { File, block_start, has_distinct_steps }
 
 // The file holds something that the engine didn't write there.
-pub type Damage = not_a_store | counters | page(PageNumber) | unfinished_change | totals
+pub type Damage =
+  | not_a_store
+  | counters
+  | page(PageNumber)
+  | unfinished_change
+  | drop_range
+  | totals
 
 pub Damage is Shown {
   fn text(self) -> LogLine {
@@ -29,6 +36,7 @@ pub Damage is Shown {
       :counters => "the counters are damaged"
       :page(number) => "page {number} is damaged"
       :unfinished_change => "a change was cut short, and the pages that would finish it are damaged"
+      :drop_range => "the range of a drop is damaged"
       :totals => "the numbers of pages and records don't match the counters"
     }
   }

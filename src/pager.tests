@@ -127,3 +127,41 @@ test "a change isn't taken as finished just because its counters were written" {
   device.bytes[offset(tiny, 1, :slot(0)) + 10] ^= 1
   expect started(device) fails Damage.unfinished_change
 }
+
+// The writes of `begin_drop` are the range, the intent, the counters and the clearing.
+test "a drop is under way from its first write of the counters until it's ended" {
+  (range, writes) = (Span { first: -5, last: 7 }, each(0..4))
+  var victim = started(FakeDevice(tiny)), buffer = Buffer(:a, tiny)
+  victim.device.writes_left = writes
+  expect victim.begin_drop(range, edit buffer) fails _
+
+  var pager = started(FakeDevice { bytes: victim.device.bytes })
+  if pager.counters.is_dropping {
+    expect writes >= 2 and pager.needs_recovery() and pager.read_drop() == range
+    pager.end_drop(edit buffer)
+  } else {
+    expect writes < 2
+  }
+
+  expect not pager.needs_recovery()
+}
+
+test "a range is kept clear of the slots, or else refused before anything is written" {
+  shape = Shape {
+    page_size: shape.PageSize(each(64, 107, 108, 127, 128)),
+    value_size: 4,
+    has_short_header: each(false, true),
+  }
+
+  var pager = Pager(FakeDevice(shape)), buffer = Buffer(:a, shape)
+  pager.start(edit buffer)
+  before = copy pager.device.bytes
+  if shape.has_short_header and shape.page_size is 108..=127 {
+    expect pager.begin_drop(Span {}, edit buffer) fails NoRoomForDrop {}
+    expect pager.device.bytes == before
+  } else {
+    pager.begin_drop(Span {}, edit buffer)
+    slots_at = offset(shape, 1, :slot(0))
+    expect slots_at >= header.size and pager.device.bytes[slots_at..] == before[slots_at..]
+  }
+}

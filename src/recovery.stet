@@ -1,9 +1,10 @@
 // Settles a change that was cut short. It needs one buffer, and may itself be cut short.
 part of pager
 
-// Whether `start` would have to write.
+// Whether starting the tree would have to write.
 pub fn Pager.needs_recovery(edit self) -> Bool {
-  @read_intent() is not none or (@read_counters() is some(counters) and counters.page_count == 0)
+  if @read_intent() is not none { return true }
+  @read_counters() is some(counters) and (counters.page_count == 0 or counters.is_dropping)
 }
 
 fn Pager.read_intent(edit self) -> Intent? {

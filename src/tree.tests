@@ -407,7 +407,7 @@ test "a kill at any write of any change loses no record and no page" {
     }
   }
 
-  expect kinds.size == header.ChangeKind.all.size
+  expect kinds == Set.of([:create, :put, :delete, :split, :grow, :borrow, :merge, :shrink])
 }
 
 // A build that sealed pages with a CRC wrote this, and was killed as it put the key 8.

@@ -38,6 +38,8 @@ pub fn intent_event(intent: Intent, progress: Progress) -> Text {
     steps.push("slot {slot} -> page {step.page}")
   }
 
+  if steps.is_empty() { steps.push("no pages") }
+
   match progress {
     :declared => "intent  {intent.kind.name}: {steps.join(", ")}"
     :recovering => "recover {intent.kind.name}: {steps.join(", ")}"
