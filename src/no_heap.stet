@@ -23,5 +23,6 @@ pub fn run_every_operation(
   _ = tree.get(key, _ => {})
   tree.scan(range, order, (_, _) => Next.go_on)
   _ = tree.delete(key)
+  _ = tree.drop(range)
   _ = tree.check()
 }

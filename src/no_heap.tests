@@ -11,8 +11,8 @@ test "the engine runs on a fixed stretch of memory" {
   tree.start()
   for key in 0..20 { tree.put(key, "a") }
 
-  run_every_operation(edit tree, 7, "b", Span {}, :ascending)
-  expect tree.check().records == 19
+  run_every_operation(edit tree, 7, "b", Span { first: 12 }, :ascending)
+  expect tree.check().records == 11
 }
 
 // Otherwise the engine could set room aside at the start, and never need to ask for more.

@@ -148,7 +148,7 @@ test "a drop is under way from its first write of the counters until it's ended"
 
 test "a range is kept clear of the slots, or else refused before anything is written" {
   shape = Shape {
-    page_size: shape.PageSize(each(64, 107, 108, 127, 128)),
+    page_size: each(64, 107, 108, 127, 128),
     value_size: 4,
     has_short_header: each(false, true),
   }

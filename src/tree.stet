@@ -60,7 +60,10 @@ pub fn Tree.new<D: Device>(take pager: Pager<D>) -> Tree<D> {
 }
 
 // Recovers the file if it needs that. Call it first, and again after any failure.
-pub fn Tree.start(edit self) { @pager.start(edit @node) }
+pub fn Tree.start(edit self) {
+  @pager.start(edit @node)
+  if @pager.counters.is_dropping { @finish_drop() }
+}
 
 // Lends the key's value to `use`, straight from the buffer. Returns false if there's no such key.
 pub fn Tree.get<D: Device, E>(edit self, key: Int, use: fn([u8]) fails E) -> Bool {

@@ -314,6 +314,7 @@ type Action =
   | delete(SmallKey)
   | put_run(SmallKey)
   | delete_run(SmallKey)
+  | drop(SmallKey, SmallKey)
   | reopen
 
 fn Tree.records(edit self) -> List<(Int, Text)> {
@@ -346,6 +347,11 @@ test "the tree agrees with a map, stays sound and traces every load" (actions: L
       }
       :delete_run(first) => for key in first..first + 12 {
         expect tree.delete(key) == (model.swap_remove(key) is not none)
+      }
+      :drop(first, last) => {
+        size = model.size
+        model.retain((key, _) => key < first or key > last)
+        expect tree.drop(Span { first, last }) == size - model.size
       }
       :reopen => tree = started(tree.pager.device)
     }
@@ -443,6 +449,16 @@ test "a file from an older build is recovered, read and changed" {
   expect tree.records() == numbers(2, 10).map(key => (key, "v{key}"))
 }
 
+test "a file from an older build can be dropped from, even if that's killed" {
+  bytes = codec.from_hex(older_file.replace("\n", "")) else panic("it's hex")
+  var victim = started(FakeDevice { bytes })
+  victim.pager.device.writes_left = each(2..12)
+  expect victim.drop(Span { first: 3, last: 7 }) fails io.Error(_)
+
+  var tree = started(FakeDevice { bytes: victim.pager.device.bytes })
+  expect tree.keys() == [2, 8] and tree.check().records == 2
+}
+
 test "a forged page with a good checksum never causes a panic or a hang" (
   page: u8,
   at: u8,
@@ -464,5 +480,90 @@ test "a forged page with a good checksum never causes a panic or a hang" (
     tree.toggle(key) catch Damage(_) {
       tree.start() catch Damage(_) { return }
     }
+  }
+}
+
+fn outside(range: Span, records: [(Int, Text)]) -> List<(Int, Text)> {
+  records.filter(((key, _)) => key < range.first or key > range.last)
+}
+
+// Even keys from 0 to 298, in leaves that are full, thin or in between.
+fn uneven_tree(shape: Shape, seed: Int) -> TestTree {
+  var tree = tree_of(shuffled(150, seed).map(i => 2 * i), shape)
+  for i in shuffled(150, seed + 1)[..seed % 100] { _ = tree.delete(2 * i) }
+  _ = take_changes(edit tree)
+  tree
+}
+
+test "a drop removes just its range, splits nothing and loses no page" (
+  first: u8,
+  length: u8,
+  seed: u8,
+) {
+  var tree = uneven_tree(each(shapes), seed)
+  range = Span { first, last: Int(first) + length }
+  (before, size) = (tree.records(), tree.pager.device.bytes.size)
+  kept = outside(range, before)
+  expect tree.drop(range) == before.size - kept.size
+
+  // A check also finds a node that's less than a quarter full, and a page that's on no list.
+  expect tree.records() == kept and tree.check().records == kept.size
+  expect not take_changes(edit tree).any(kind => kind is :split | :grow)
+  expect tree.pager.device.bytes.size == size and not tree.pager.needs_recovery()
+}
+
+test "a drop handles the extreme keys, and can leave just an empty root" {
+  (low, high) = (Int.min_value(), Int.max_value())
+  range = Span { first: each(low, low + 1, 20, high), last: each(low, 20, high - 1, high) }
+  var tree = tree_of(numbers(0, 40))
+  for key in [low, high] { tree.put(key, "far") }
+  kept = outside(range, tree.records())
+  expect tree.drop(range) == 42 - kept.size and tree.records() == kept
+  expect (tree.check().levels == 1) == (kept.size <= 2)
+}
+
+test "a drop that finds no records writes nothing" {
+  var tree = tree_of(numbers(0, 30).map(key => 10 * key))
+  tree.pager.device.writes_left = 0
+  (first, last) = each((41, 49), (50, 40), (291, 999), (-9, -1))
+  expect tree.drop(Span { first, last }) == 0
+}
+
+test "a dropped value is in no page, and later puts use the pages that a drop freed" {
+  var tree = tree_of([])
+  for key in shuffled(90, 16) { tree.put(key, "<{key}>") }
+  expect tree.drop(Span { first: 10, last: 79 }) == 70
+  for key in 10..80 {
+    expect not tree.pager.device.bytes[128 + 3 * 64..].contains("<{key}>")
+  }
+
+  size = tree.pager.device.bytes.size
+  expect tree.check().free_pages > 25
+  for key in 100..160 {
+    tree.put(key, "")
+    expect tree.pager.device.bytes.size == size or tree.check().free_pages == 0
+  }
+}
+
+test "a kill at any write of a drop or its recovery leaves all of the range or none" {
+  var tree = tree_of(shuffled(40, 17))
+  (first, last) = each((5, 5), (3, 30), (0, 12), (22, 39), (1, 39), (0, 39))
+  (range, before) = (Span { first, last }, tree.records())
+
+  var writes = 0
+  loop {
+    var victim = started(FakeDevice { bytes: tree.pager.device.bytes, writes_left: writes })
+    is_acknowledged = (victim.drop(range) > 0) catch io.Error(_) { false }
+
+    // It has begun once it has touched the counters, which is its third write.
+    var survivor = recovered_despite_kills(FakeDevice { bytes: victim.pager.device.bytes })
+    expect survivor.records() == if writes < 2 { before } else { outside(range, before) }
+    expect survivor.check() succeeds
+    expect survivor.pager.device.loads.size == survivor.pager.device.page_reads
+
+    survivor.put(first, "late")
+    expect started(survivor.pager.device).value_of(first) == "late"
+    if is_acknowledged { break }
+    writes += 1
   }
 }
