@@ -23,7 +23,8 @@ pub fn Tree.delete(edit self, key: Int) -> Bool {
     if is_expected {
       sought == key
         and tree.pages().leads_to(parent, key)
-        and tree.pages().would_underfill(tree.pages().child_for(parent, key), key, tree.pager.shape)
+        and tree.pages()
+          .would_underfill(tree.pages().child_for(parent, key), 0, key, tree.pager.shape)
     }
   }
 
@@ -36,7 +37,7 @@ pub fn Tree.delete(edit self, key: Int) -> Bool {
         and @pages().can_spare(top, @pager.shape)
     }
 
-    lowest_safe = @look_for_safe_node(top, key)
+    lowest_safe = @look_for_safe_node(top, 0, key)
     proof if is_expected {
       snapshot.search_ends_at_the_record(@pages(), @node.number, key)
     }
@@ -73,14 +74,14 @@ fn Tree.remove_record(edit self, index: Int) {
 
 // The safe node is the one in `node`, or else its child is underfilled just if that one loses an
 // entry.
-spec fn Tree.has_found_safe_node(self, safe: Int, key: Int) -> Bool {
+spec fn Tree.has_found_safe_node(self, safe: Int, level: Int, key: Int) -> Bool {
   (pages, shape) = (@pages(), @pager.shape)
   if safe == @node.number { return pages.can_spare(safe, shape) }
 
   @can_refill_under(safe, key)
     and pages.level(safe) > @node.level
-    and pages.would_underfill(pages.child_for(safe, key), key, shape)
-      == pages.would_lose_entry(@node.number, key, shape)
+    and pages.would_underfill(pages.child_for(safe, key), level, key, shape)
+      == pages.would_lose_entry(@node.number, level, key, shape)
 }
 
 spec fn Tree.can_refill_under(self, parent: Int, key: Int) -> Bool {
@@ -91,28 +92,34 @@ spec fn Tree.can_refill_under(self, parent: Int, key: Int) -> Bool {
     and (pages.can_spare(parent, shape) or not pages.would_merge_child(parent, key, shape))
 }
 
-// Descends to the key's leaf, and returns the lowest node on the way that the deletion can't
-// underfill. That's one with an entry to spare, or one that won't lose any because its thin child
-// can borrow. `top` has to be the root or have an entry to spare.
-fn Tree.look_for_safe_node(edit self, top: PageNumber, key: Int) -> PageNumber {
+// Descends to the key's node of this level, which is to lose an entry, and returns the lowest node
+// on the way that this can't underfill. That's one with an entry to spare, or one that won't lose
+// any because its thin child can borrow. `top` has to be the root or have an entry to spare.
+fn Tree.look_for_safe_node(edit self, top: PageNumber, level: u8, key: Int) -> PageNumber {
   spec pages = (old self).pages()
   spec shape = old @pager.shape
-  spec is_expected =
-    (old self).is_ready() and pages.leads_to(top, key) and pages.can_spare(top, shape)
+  spec is_expected = (old self).is_ready()
+    and pages.leads_to(top, key)
+    and pages.can_spare(top, shape)
+    and pages.level(top) >= level
   claim @has_only_read(old self)
   claim if is_expected {
     succeeds
-      and @is_at_leaf_of(key)
+      and @is_on_way_to(key)
+      and @node.level == level
       and is_sorted(@node.entries())
-      and @has_found_safe_node(result, key)
+      and @has_found_safe_node(result, level, key)
   }
 
   var lowest = top
   @load(top)
-  while not @node.is_leaf() {
+  while @node.level > level {
     invariant @has_only_read(old self)
     invariant if is_expected {
-      @is_on_way_to(key) and is_sorted(@node.entries()) and @has_found_safe_node(lowest, key)
+      @is_on_way_to(key)
+        and is_sorted(@node.entries())
+        and @node.level >= level
+        and @has_found_safe_node(lowest, level, key)
     }
 
     proof if is_expected {

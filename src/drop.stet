@@ -32,8 +32,16 @@ pub fn Tree.drop(edit self, range: Span) -> Int {
 }
 
 fn Tree.finish_drop(edit self) {
-  @sweep(@pager.read_drop())
+  @remove_range(@pager.read_drop())
   @pager.end_drop(edit @node)
+}
+
+// The first leaf goes last. If it had to be refilled any sooner, it would take in all the others
+// piece by piece, when each of them can be freed whole.
+fn Tree.remove_range(edit self, range: Span) {
+  boundary = @seek_from_root(0, range.first).last
+  if boundary < range.last { @sweep(Span { ..range, first: boundary + 1 }) }
+  @sweep(Span { ..range, last: min(boundary, range.last) })
 }
 
 // Clears the range's leaves in order.
@@ -50,21 +58,25 @@ fn Tree.seek_from_root(edit self, level: u8, key: Int) -> Span {
   @seek(level, key, edit parent)
 }
 
-// Makes at most one change toward removing the range's records from the leaf in `node`. Returns
-// whether they're all gone.
+// Makes at most one change toward removing the range's records from the leaf in `node`, whose
+// parent is in `other`. Returns whether they're all gone.
 fn Tree.clear_leaf(edit self, range: Span) -> Bool {
   (start, end) = @node.indexes_of(range)
   if start == end { return true }
 
-  count = min(end - start, @spare_entries(@node))
-  if count == 0 {
-    @refill_toward(@node.key(start))
-    return false
+  // A leaf that's wholly in the range is an entry for its parent to lose.
+  is_whole = end - start == @node.count and @node.number != @pager.counters.root
+  spare = if is_whole { @spare_entries(@other) } else { @spare_entries(@node) }
+  if spare == 0 {
+    @refill_toward(if is_whole { 1 } else { 0 }, @node.key(start))
+    false
+  } else if is_whole {
+    @unlink(@other.child_index(@node.key(start)))
+    true
+  } else {
+    @trim(start, min(end - start, spare))
+    end - start <= spare
   }
-
-  @node.remove(start, count)
-  @commit_leaf(:trim, -count)
-  count == end - start
 }
 
 // How many entries this node can lose without being underfilled.
@@ -72,7 +84,34 @@ fn Tree.spare_entries(self, node: Buffer) -> Int {
   node.count - if node.number == @pager.counters.root { 0 } else { fill.minimum(node.capacity()) }
 }
 
-// Refills the highest node that removing this key would underfill.
-fn Tree.refill_toward(edit self, key: Int) {
-  _ = @refill_child(@look_for_safe_node(@pager.counters.root, key), key)
+// The key's node of this level is thin, and about to lose an entry. This refills the highest node
+// which that would underfill.
+fn Tree.refill_toward(edit self, level: u8, key: Int) {
+  _ = @refill_child(@look_for_safe_node(@pager.counters.root, level, key), key)
+}
+
+// Removes a run of records from the leaf in `node`.
+fn Tree.trim(edit self, start: Int, count: Int) {
+  @node.remove(start, count)
+  @commit_leaf(:trim, -count)
+}
+
+// Frees the leaf in `node`, which is this child of `other`. Its sibling takes over its keys, or
+// becomes the root if it's the root's only other child.
+fn Tree.unlink(edit self, index: Int) {
+  var intent = @pager.begin(:unlink)
+  intent.counters.records = Size.of(intent.counters.records - @node.count) else fail Damage.counters
+  @pager.release(edit intent, edit @node)
+
+  if @other.count == 2 {
+    intent.counters.root = @other.child(1 - index)
+    @pager.release(edit intent, edit @other)
+  } else {
+    lowest_key = @other.key(0)
+    @other.remove(index)
+    @other.set_key(0, lowest_key)
+    @pager.stage(edit intent, edit @other)
+  }
+
+  @pager.commit(intent, edit @node)
 }

@@ -53,6 +53,7 @@ pub type ChangeKind =
   | begin_drop
   | end_drop
   | trim
+  | unlink
 
 // Step n of a change copies staging slot n to this page. The checksum identifies the new image.
 pub data Step { page: PageNumber = no_page, checksum: u32 = 0 }

@@ -29,7 +29,7 @@ expect decode_intent(no_intent) is none
 
 // Files that people have saved depend on these numbers.
 expect ChangeKind.all.map(kind => kind.name).join(" ")
-  == "create put delete split grow borrow merge shrink begin_drop end_drop trim"
+  == "create put delete split grow borrow merge shrink begin_drop end_drop trim unlink"
 
 expect (counters_at, intent_at, drop_at, size) == (20, 48, 108, 128)
 

@@ -28,21 +28,35 @@ pub spec fn Snapshot.would_merge_child(self, parent: Int, key: Int, shape: Shape
     <= max(minimum(shape, level), capacity(shape, level) * 3 / 4 - minimum(shape, level))
 }
 
-// Deleting the key would take an entry from this node: the record, or a child that has to merge.
-pub spec fn Snapshot.would_lose_entry(self, number: Int, key: Int, shape: Shape) -> Bool {
+// Removing the key's entry at this level would take an entry from this node: that one, or a child
+// that has to merge. At level 0 it's the key's record, and at level 1 it's the key's whole leaf.
+pub spec fn Snapshot.would_lose_entry(
+  self,
+  number: Int,
+  level: Int,
+  key: Int,
+  shape: Shape,
+) -> Bool {
   opaque
 
   decreases max(@level(number), 0)
 
   if @level(number) <= 0 { return has_key(@entries(number), key) }
+  if @level(number) <= level { return true }
 
   child = @child_for(number, key)
   @level(child) < @level(number)
     and not @can_spare(child, shape)
-    and @would_lose_entry(child, key, shape)
+    and @would_lose_entry(child, level, key, shape)
     and @would_merge_child(number, key, shape)
 }
 
-pub spec fn Snapshot.would_underfill(self, number: Int, key: Int, shape: Shape) -> Bool {
-  not @can_spare(number, shape) and @would_lose_entry(number, key, shape)
+pub spec fn Snapshot.would_underfill(
+  self,
+  number: Int,
+  level: Int,
+  key: Int,
+  shape: Shape,
+) -> Bool {
+  not @can_spare(number, shape) and @would_lose_entry(number, level, key, shape)
 }

@@ -567,3 +567,57 @@ test "a kill at any write of a drop or its recovery leaves all of the range or n
     writes += 1
   }
 }
+
+test "a drop frees whole leaves without refilling them, and can leave one as the root" {
+  // The leaves start at the keys 1, 3 and 5.
+  (first, last, unlinks) = each((1, 2, 1), (3, 4, 1), (5, 8, 1), (1, 4, 2), (3, 8, 2))
+  var tree = tree_of(numbers(1, 9))
+  _ = take_changes(edit tree)
+  expect tree.drop(Span { first, last }) == last - first + 1
+  expect take_changes(edit tree).map(kind => kind.name).join(" ")
+    == "begin_drop {"unlink ".repeat(unlinks)}end_drop"
+  expect tree.check().levels == 3 - unlinks
+}
+
+// Whether taking out the range's records, and the leaves that have no others, would leave a node
+// with too few entries.
+fn Tree.would_be_underfilled(edit self, range: Span) -> Bool {
+  var leaves = Map<PageNumber, List<Int>>(), parents = List<List<PageNumber>>()
+  root = @pager.counters.root
+  @each_page(page => if not page.is_free and page.number != root {
+    if page.is_leaf() {
+      leaves[page.number] = List.filled_by(page.count, i => page.key(i))
+    } else if page.level == 1 {
+      parents.push(List.filled_by(page.count, i => page.child(i)))
+    }
+  })
+
+  (leaf_minimum, parent_minimum) =
+    (fill.minimum(@pager.shape.capacity(0)), fill.minimum(@pager.shape.capacity(1)))
+  leaves.any((_, keys) => 0 < keys.count(key => not range.has(key)) < leaf_minimum)
+    or parents.any(children => {
+      children.count(child => leaves[child].any(key => not range.has(key))) < parent_minimum
+    })
+}
+
+test "a drop refills only if what it removes would underfill a node" (first: u8, seed: u8) {
+  var tree = uneven_tree(each(shapes), seed)
+  range = Span { first, last: Int(first) + each(2, 9, 30, 100) }
+  is_needed = tree.would_be_underfilled(range)
+  _ = tree.drop(range)
+  expect is_needed or not take_changes(edit tree).any(kind => kind is :borrow | :merge | :shrink)
+}
+
+test "a drop's work depends on its range and the tree's height, and not on the rest of the file" {
+  set_time_limit(120s)
+  var tree = tree_of([], shapes[2])
+  for key in 0..each(1000, 8000) { tree.put(key, "") }
+  levels = tree.check().levels
+  _ = take_changes(edit tree)
+  tree.pager.device.loads.clear()
+
+  // This range is in 101 leaves, and leaves the first so little that it has to be refilled.
+  expect tree.drop(Span { first: 91, last: 990 }) == 900
+  (loads, changes) = (tree.pager.device.loads.size, take_changes(edit tree).size)
+  expect changes <= 135 and loads <= 101 * (2 * levels + 5)
+}
