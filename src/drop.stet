@@ -5,6 +5,9 @@
 // else can use the tree. The range is all that it needs to know, so it keeps no list of pages.
 part of tree
 
+// Damage ended a drop, which may have removed only some of its records.
+pub data DropStopped { cause: Damage }
+
 // How many records a scan of this range would give. It loads the same pages as that scan.
 pub fn Tree.count(edit self, range: Span) -> Int {
   var count = 0, key = range.first, parent: Span? = none
@@ -32,7 +35,20 @@ pub fn Tree.drop(edit self, range: Span) -> Int {
 }
 
 fn Tree.finish_drop(edit self) {
-  @remove_range(@pager.read_drop())
+  @remove_range(@pager.read_drop()) catch Damage(cause) {
+    // The damage is the failure to report. If the drop is left under way, it stops there again.
+    @give_up_drop() catch _ {}
+    fail DropStopped { cause }
+  }
+
+  @pager.end_drop(edit @node)
+}
+
+// A drop that can't be finished would keep every later command from the rest of the records.
+fn Tree.give_up_drop(edit self) {
+  // The damage may have been met in the middle of a change, which has to be settled first.
+  @pager.device.sync()
+  @pager.start(edit @node)
   @pager.end_drop(edit @node)
 }
 
@@ -87,7 +103,16 @@ fn Tree.spare_entries(self, node: Buffer) -> Int {
 // The key's node of this level is thin, and about to lose an entry. This refills the highest node
 // which that would underfill.
 fn Tree.refill_toward(edit self, level: u8, key: Int) {
-  _ = @refill_child(@look_for_safe_node(@pager.counters.root, level, key), key)
+  parent = @look_for_safe_node(@pager.counters.root, level, key)
+  @check_sibling(parent, key)
+  _ = @refill_child(parent, key)
+}
+
+// Checks the sibling of the key's child as a scan would. If it's an old copy of its page, its keys
+// may not belong there, and a refill would spread that damage to pages that can still be read.
+fn Tree.check_sibling(edit self, parent: PageNumber, key: Int) {
+  @load(parent)
+  _ = @seek_from_root(@node.level - 1, @node.key(sibling_index(@node, @node.child_index(key))))
 }
 
 // Removes a run of records from the leaf in `node`.

@@ -8,7 +8,7 @@ import ./edits
 import ./key_span { Span }
 import ./pager { Damage, OutOfPageNumbers }
 import ./shape { PageSize, Shape, ValueSize }
-import ./tree { Next, Order, Tree, ValueTooLong }
+import ./tree { DropStopped, Next, Order, Tree, ValueTooLong }
 import ./tree_file { FileDevice }
 import ./wording
 
@@ -261,6 +261,8 @@ fn main() -> u8 {
       io.Error(error) => report(:file_failed, error.unquoted())
       OutOfPageNumbers(_) => report(:file_failed, "the file has as many pages as it can number")
       Damage(damage) => report(:damaged, "{damage}")
+      DropStopped { cause } =>
+        report(:damaged, "{cause}, so a drop was stopped and may be partly done")
     }
   }
 

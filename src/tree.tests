@@ -476,6 +476,12 @@ test "a forged page with a good checksum never causes a panic or a hang" (
 
   _ = tree.check() catch Damage(_) {}
   _ = tree.keys() catch Damage(_) { [] }
+  var dropper = started(FakeDevice { bytes: tree.pager.device.bytes })
+  _ = dropper.drop(Span { first: each(0, 13), last: each(17, 26) }) catch Damage(_)
+      | DropStopped(_) {
+    0
+  }
+
   for key in numbers(0, 40) + numbers(0, 40) {
     tree.toggle(key) catch Damage(_) {
       tree.start() catch Damage(_) { return }
@@ -620,4 +626,91 @@ test "a drop's work depends on its range and the tree's height, and not on the r
   expect tree.drop(Span { first: 91, last: 990 }) == 900
   (loads, changes) = (tree.pager.device.loads.size, take_changes(edit tree).size)
   expect changes <= 135 and loads <= 101 * (2 * levels + 5)
+}
+
+fn page_at(number: Int) -> Int { 128 + (2 + number) * 64 }
+
+// The records below this key that a lookup finds, in a file that may be damaged.
+fn Tree.readable_records(edit self, end: Int) -> List<(Int, Text)> {
+  numbers(0, end).filter_map(key => (key, try (@value_of(key) catch Damage(_) { none })))
+}
+
+test "a drop removes nothing if its range is damaged, and other damage costs no other record" {
+  var sound = tree_of(shuffled(60, 18)), outcomes = Set<Text>()
+  for (first, last) in [(7, 44), (0, 30), (21, 58)] {
+    range = Span { first, last }
+    for number in 1..=Int(sound.pager.counters.page_count) {
+      var tree = started(FakeDevice { bytes: sound.pager.device.bytes })
+      tree.pager.device.bytes[page_at(number) + 20] ^= 1
+      (bytes, readable) = (copy tree.pager.device.bytes, tree.readable_records(60))
+      is_in_range = tree.keys(range).is_empty() catch Damage(_) { true }
+      outcome = "dropped {tree.drop(range)}" catch failure {
+        match failure {
+          Damage(damage) => "refused: {damage}"
+          DropStopped { cause } => "stopped: {cause}"
+          else => fail failure
+        }
+      }
+
+      if is_in_range {
+        expect outcome == "refused: page {number} is damaged" and tree.pager.device.bytes == bytes
+      } else {
+        expect outcome == "dropped {last - first + 1}"
+          or outcome == "stopped: page {number} is damaged"
+      }
+
+      outcomes.add(outcome[..7])
+      expect not tree.pager.needs_recovery()
+      expect outside(range, tree.readable_records(60)) == outside(range, readable)
+
+      // The drop has done the file no harm of its own.
+      tree.pager.device.bytes[page_at(number) + 20] ^= 1
+      expect tree.check() succeeds
+    }
+  }
+
+  expect outcomes.size == 3
+}
+
+test "damage that stops a drop's recovery is reported once, and later records are safe" {
+  var sound = tree_of(shuffled(60, 18)), stops = 0
+  range = Span { first: 7, last: 44 }
+  sound.pager.device.writes_left = each(3, 8, 30, 61, 90)
+  expect sound.drop(range) fails io.Error(_)
+
+  sound.pager.device.writes_left = none
+  var settled = Tree(Pager(FakeDevice { bytes: sound.pager.device.bytes }))
+  settled.pager.start(edit settled.node)
+  pages = numbers(1, Int(settled.pager.counters.page_count) + 1)
+  for at in [header.drop_at].list() + pages.map(number => page_at(number) + 20) {
+    var tree = Tree(Pager(FakeDevice { bytes: settled.pager.device.bytes }))
+    tree.pager.device.bytes[at] ^= 1
+    tree.pager.start(edit tree.node)
+    readable = outside(range, tree.readable_records(60))
+    tree.start() catch DropStopped(_) { stops += 1 }
+
+    tree = started(tree.pager.device)
+    expect outside(range, tree.readable_records(60)) == readable
+    tree.pager.device.bytes[at] ^= 1
+    tree.put(40, "late")
+    expect started(tree.pager.device).value_of(40) == "late"
+  }
+
+  expect stops > 2
+}
+
+test "a page that has gone back to an old image costs a drop no other record" (seed: u8) {
+  keys = shuffled(60, seed)
+  (earlier, sound) = (tree_of(keys[..each(10, 25)]).pager, tree_of(keys).pager.device.bytes)
+  range = Span { first: seed % 30, last: seed % 30 + each(3, 20) }
+  for number in 1..=Int(earlier.counters.page_count) {
+    var tree = started(FakeDevice { bytes: sound })
+    at = page_at(number)
+    tree.pager.device.bytes[at..at + 64].copy_from(earlier.device.bytes[at..at + 64])
+    readable = outside(range, tree.readable_records(60))
+    _ = tree.drop(range) catch Damage(_) | DropStopped(_) { 0 }
+
+    after = started(tree.pager.device).readable_records(60)
+    expect readable.all(record => after.has(record))
+  }
 }
