@@ -6,7 +6,7 @@ import system
 import ./buffer { Buffer }
 import ./edits
 import ./key_span { Span }
-import ./pager { Damage, OutOfPageNumbers }
+import ./pager { Damage, NoRoomForDrop, OutOfPageNumbers }
 import ./shape { PageSize, Shape, ValueSize }
 import ./tree { DropStopped, Next, Order, Tree, ValueTooLong }
 import ./tree_file { FileDevice }
@@ -49,6 +49,7 @@ type Command =
   | put(file: cli.File, key: Int, value: cli.AnyText)  // add a record, or replace its value
   | get(file: cli.File, key: Int)                      // print a key's value
   | delete(file: cli.File, key: Int)                   // remove a record, if it's there
+  | drop(file: cli.File, Removal)                      // remove a range of records, all or none
   | batch(file: cli.File, Batch)                       // run put and delete lines from stdin
   | scan(file: cli.File, Selection)                    // print records in key order
   | check(file: cli.File)                              // verify every page, and print totals
@@ -58,6 +59,12 @@ data Sizes {
   page_size: PageSize = 512,   // bytes in a page, and so in each buffer
   value_size: ValueSize = 32,  // bytes in the longest value
 }
+
+data Removal {
+  from: Int?,     // the lowest key to remove
+  to: Int?,       // the highest key to remove
+  dry_run: Bool,  // only count the records
+} where from is not none or to is not none, "give --from, --to or both"
 
 data Batch {
   sync_once: Bool,  // faster, but a power cut before the end may damage the file
@@ -77,6 +84,11 @@ Batch is cli.Cli
 Sizes is cli.Cli {
   page_size as "--page-size BYTES"
   value_size as "--value-size BYTES"
+}
+
+Removal is cli.Cli {
+  from as "--from KEY"
+  to as "--to KEY"
 }
 
 Selection is cli.Cli {
@@ -111,6 +123,10 @@ fn run(arguments: Arguments) {
       var tree = tree_file.open(file.path(), :write, options)
       _ = tree.delete(key)
     }
+    :drop(file, removal) => {
+      access: tree_file.Access = if removal.dry_run { :read } else { :write }
+      run_drop(tree_file.open(file.path(), access, options), removal)
+    }
     :batch(file, batch) => run_batch(tree_file.open(file.path(), :write, options), batch)
     :scan(file, selection) => print_records(tree_file.open(file.path(), :read, options), selection)
     :check(file) => print_census(tree_file.open(file.path(), :read, options))
@@ -131,6 +147,19 @@ fn put(edit tree: FileTree, key: Int, value: [u8]) {
 
   tree.put(key, value) catch ValueTooLong { limit } {
     fail bad_input("the value has {value.size} bytes, and this file allows {limit}")
+  }
+}
+
+fn range_of(from: Int?, to: Int?) -> Span {
+  Span { first: from else Int.min_value(), last: to else Int.max_value() }
+}
+
+fn run_drop(take tree: FileTree, removal: Removal) {
+  range = range_of(removal.from, removal.to)
+  if removal.dry_run {
+    io.write_stdout("would drop {tree.count(range)}\n")
+  } else {
+    io.write_stdout("dropped {tree.drop(range)}\n")
   }
 }
 
@@ -207,11 +236,7 @@ fn print_value(take tree: FileTree, key: Int) {
 fn print_records(take tree: FileTree, selection: Selection) {
   if selection.limit == 0 { return }
 
-  range = Span {
-    first: selection.from else Int.min_value(),
-    last: selection.to else Int.max_value(),
-  }
-
+  range = range_of(selection.from, selection.to)
   order: Order = if selection.descending { :descending } else { :ascending }
   var printed = 0
   io.with_stdout(add => tree.scan(range, order, (key, value) => {
@@ -260,6 +285,8 @@ fn main() -> u8 {
       Refusal(refusal) => report(refusal.outcome, refusal.message)
       io.Error(error) => report(:file_failed, error.unquoted())
       OutOfPageNumbers(_) => report(:file_failed, "the file has as many pages as it can number")
+      NoRoomForDrop(_) =>
+        report(:file_failed, "an older build made this file, and left no room in it for a drop")
       Damage(damage) => report(:damaged, "{damage}")
       DropStopped { cause } =>
         report(:damaged, "{cause}, so a drop was stopped and may be partly done")

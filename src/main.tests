@@ -4,6 +4,7 @@ import server/scenarios {
   write_file,
 }
 import sim
+import ./header
 
 fn output(arguments: Str) -> Text {
   result = run_command(arguments)
@@ -41,6 +42,67 @@ test "scan" with scenarios {
     expect output("scan log --reverse --limit 2") == "6 v6\n5 v5\n"
     expect output("scan log --reverse --to 2") == "2 v2\n1 v1\n"
     expect output("scan log --from 4 --to 3") + output("scan log --limit 0") == ""
+  })
+}
+
+test "drop" with scenarios {
+  with_log(12, () => {
+    expect output("drop log --from 4 --to 7 --dry-run") == "would drop 4\n"
+    expect output("drop log --from 4 --to 7")
+        + output("drop log --to 1")
+        + output("drop log --from 11")
+      == "dropped 4\ndropped 1\ndropped 2\n"
+
+    before = read_file_bytes("log")
+    expect output("drop log --from 4 --to 7") + output("drop log --from 9 --to 2")
+      == "dropped 0\ndropped 0\n"
+    for option in ["", " --dry-run"] {
+      unbounded = run_command("drop log{option}")
+      expect unbounded.exit_code == 2 and unbounded.stderr.contains("give --from, --to or both")
+    }
+
+    expect read_file_bytes("log") == before
+    power_loss()
+    expect output("scan log") == "2 v2\n3 v3\n8 v8\n9 v9\n10 v10\n"
+  })
+}
+
+test "a drop works on a full disk" with scenarios {
+  with_log(20, () => {
+    scenarios.main_host().edit_disk((edit disk) => disk.free_bytes = 0)
+    expect output("drop log --from 2 --to 19") == "dropped 18\n"
+    expect output("scan log") == "1 v1\n20 v20\n"
+  })
+}
+
+test "a drop reports damage, and leaves the other records readable" with scenarios {
+  // The leaves are pages 1, 2 and 4, which start at the keys 1, 3 and 5.
+  with_log(8, () => {
+    var bytes = read_file_bytes("log") else panic("the log was created")
+    bytes[128 + 4 * 64 + 20] ^= 1
+    write_file("log", bytes)
+    expect run_command("drop log --to 6") == refused(4, "page 2 is damaged")
+    expect run_command("drop log --to 6 --dry-run") == refused(4, "page 2 is damaged")
+    expect read_file_bytes("log") == bytes
+
+    expect run_command("drop log --from 6")
+      == refused(4, "page 2 is damaged, so a drop was stopped and may be partly done")
+    expect output("get log 1") + output("scan log --from 5") == "v1\n5 v5\n8 v8\n"
+  })
+}
+
+test "a drop refuses an older file that has no room for it, and changes nothing" with scenarios {
+  scenarios.run(main, autostart: false, () => {
+    sizes = Shape { page_size: each(108, 127), value_size: 4 }
+    write_file("old", header.new_file(Shape { ..sizes, has_short_header: true })[..108])
+    expect output("create new --page-size {sizes.page_size} --value-size 4") == ""
+    for name in ["old", "new"] { expect output("put {name} 1 a") == "" }
+
+    before = read_file_bytes("old")
+    expect run_command("drop old --to 1")
+      == refused(3, "an older build made this file, and left no room in it for a drop")
+    expect read_file_bytes("old") == before and output("scan old") == "1 a\n"
+    expect output("drop new --to 1") == "dropped 1\n"
   })
 }
 
@@ -130,6 +192,7 @@ table Change | records: Int | arguments: Str {
   split      | 6            | "put log 7 v7"
   borrow     | 5            | "delete log 1"
   merge      | 7            | "delete log 1"
+  drop       | 11           | "drop log --from 2 --to 8"
 }
 
 test "whatever fails, a command happens completely or not at all" (change: Change) with scenarios {
@@ -140,6 +203,8 @@ table Concurrent | arguments: Str {
   put            | "put log 5 v5"
   put_other      | "put log 0 v0"
   delete         | "delete log 1"
+  drop           | "drop log --from 2"
+  dry_run        | "drop log --from 2 --dry-run"
   scan           | "scan log"
 }
 
@@ -360,6 +425,8 @@ test "every command takes --trace, and prints the same with it" with scenarios {
     "put log 1 v1",
     "get log 1",
     "delete log 9",
+    "drop log --from 9",
+    "drop log --to 9 --dry-run",
     "batch log",
     "scan log",
     "check log",
