@@ -1,11 +1,17 @@
-// The lines that a batch reads: "put KEY VALUE" and "delete KEY".
+// The lines that a batch reads: "put KEY VALUE", "delete KEY" and "drop FROM TO".
+import ./key_span { Span }
 
 // The value is the rest of the line after one space, and is empty if there's none.
-pub type Edit = put(key: Int, value: [u8]) | delete(key: Int)
+pub type Edit = put(key: Int, value: [u8]) | delete(key: Int) | drop(Span)
 
 pub fn parse(line: [u8]) -> Edit? {
   (verb, some(operands)) = line.cut(' ') else return none
   if verb == "delete".bytes { return :delete(try operands.to_int()) }
+  if verb == "drop".bytes {
+    (from, to) = operands.cut(' ')
+    return :drop(Span { first: try from.to_int(), last: try (try to).to_int() })
+  }
+
   if verb != "put".bytes { return none }
 
   (key, value) = operands.cut(' ')
@@ -15,8 +21,13 @@ pub fn parse(line: [u8]) -> Edit? {
 expect parse("put -5 pulse  71 ") is some(:put(-5, value)) and value == "pulse  71 ".bytes
 expect parse("put 5") is some(:put(5, value)) and value.is_empty()
 expect parse("delete 5") is some(:delete(5))
+expect parse("drop -5 7") is some(:drop(Span { first: -5, last: 7 }))
 
 test "anything else is refused" {
   expect parse(each("", "put", "put x 1", "put 9223372036854775808 a", "delete 5 6", "get 5"))
     is none
+}
+
+test "a drop needs just two keys" {
+  expect parse(each("drop", "drop 5", "drop 5 ", "drop  5", "drop 5 x", "drop 5 6 7")) is none
 }

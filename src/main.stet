@@ -50,7 +50,7 @@ type Command =
   | get(file: cli.File, key: Int)                      // print a key's value
   | delete(file: cli.File, key: Int)                   // remove a record, if it's there
   | drop(file: cli.File, Removal)                      // remove a range of records, all or none
-  | batch(file: cli.File, Batch)                       // run put and delete lines from stdin
+  | batch(file: cli.File, Batch)                       // run put, delete and drop lines from stdin
   | scan(file: cli.File, Selection)                    // print records in key order
   | check(file: cli.File)                              // verify every page, and print totals
   | pages(file: cli.File)                              // print the nodes and the free pages
@@ -223,7 +223,8 @@ fn apply(edit tree: FileTree, line: [u8]) {
   match edits.parse(line) {
     some(:put(key, value)) => put(edit tree, key, value)
     some(:delete(key)) => _ = tree.delete(key)
-    none => fail bad_input("expected put KEY VALUE or delete KEY")
+    some(:drop(range)) => _ = tree.drop(range)
+    none => fail bad_input("expected put KEY VALUE, delete KEY or drop FROM TO")
   }
 }
 

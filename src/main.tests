@@ -252,7 +252,7 @@ test "a batch stops at a bad line, and keeps the ones before it" with scenarios 
   option = each("", " --sync-once")
   long_line = "x".repeat(70_000)
   (line, message) = each(
-    ("get 1", "expected put KEY VALUE or delete KEY"),
+    ("get 1", "expected put KEY VALUE, delete KEY or drop FROM TO"),
     ("put 2 12345", "the value has 5 bytes, and this file allows 4"),
     (long_line[..], "it's too long"),
   )
@@ -261,6 +261,48 @@ test "a batch stops at a bad line, and keeps the ones before it" with scenarios 
       == CommandResult { ..refused(2, "line 2: {message}"), stdout: "ok 1\n" }
     power_loss()
     expect output("scan log") == "1 a\n"
+  })
+}
+
+test "ranges are dropped by the command and by a batch" with scenarios {
+  scenarios.run(main, autostart: false, () => {
+    middle = List.filled_by(40, i => "put {i + 1} v{i + 1}\n").join("")
+    puts = "put -9223372036854775808 low\n{middle}put 9223372036854775807 high\n"
+    expect output("create log.db --page-size 64 --value-size 4") == ""
+    expect run_command("batch log.db --sync-once", input: puts)
+      == CommandResult { stdout: "ok 42\n" }
+
+    expect output("drop log.db --from 5 --to 30 --dry-run") == "would drop 26\n"
+    expect run_command("drop log.db") is CommandResult { exit_code: 2, stdout: "", .. }
+    expect output("drop log.db --from 5 --to 30") == "dropped 26\n"
+
+    input = "drop 33 38\nput 35 new\ndrop 32 3\ndrop 39 9223372036854775807\ndrop 31\n"
+    expect run_command("batch log.db", input) == CommandResult {
+      ..refused(2, "line 5: expected put KEY VALUE, delete KEY or drop FROM TO"),
+      stdout: "ok 1\nok 2\nok 3\nok 4\n",
+    }
+
+    expect output("drop log.db --to 2") == "dropped 3\n"
+    expect output("scan log.db") == "3 v3\n4 v4\n31 v31\n32 v32\n35 new\n"
+  })
+}
+
+test "a batch that syncs once makes its drops durable, and refuses half of one" with scenarios {
+  with_log(12, () => {
+    expect run_command("batch log --sync-once", input: "drop 2 10\nput 5 new\ndrop 1 12")
+      == unfinished(3, "ok 2\n")
+    power_loss()
+    expect output("scan log") == "1 v1\n5 new\n11 v11\n12 v12\n"
+  })
+}
+
+test "whatever fails, a batch's drop is whole, and spares the put after it" with scenarios {
+  with_log(8, () => {
+    result = simulate(() => run_command("batch log", input: "drop 2 7\nput 4 new\n"))
+    states = ["1 2 3 4 5 6 7 8", "1 8", "1 4 8"]
+    keys = output("scan log").lines().map(line => line.cut(' ').0).join(" ")
+    expect states[result.stdout.lines().size..].first_items(2).has(keys)
+    expect output("check log").starts_with("records: ")
   })
 }
 
@@ -372,7 +414,7 @@ test "a batch refuses a line that's too long without waiting for its end" with s
 test "a batch skips a byte-order mark, but only at the start of its input" with scenarios {
   with_log(0, () => {
     expect run_command("batch log", input: "\u{feff}put 1 a\n\u{feff}put 2 b\n") == CommandResult {
-      ..refused(2, "line 2: expected put KEY VALUE or delete KEY"),
+      ..refused(2, "line 2: expected put KEY VALUE, delete KEY or drop FROM TO"),
       stdout: "ok 1\n",
     }
 
