@@ -107,6 +107,59 @@ test "records that are committed after a failed write or sync survive a power cu
   expect checked_keys() == keys_after(toggles)
 }
 
+// Dropping this from the keys 1 to 16 trims, frees and refills leaves, and lowers the root.
+const doomed = Span { first: 2, last: 14 }
+const all_keys = List.filled_by(16, i => i + 1)
+
+fn create_with_all_keys() {
+  var tree = create("log", tiny)
+  for key in all_keys { tree.put(key, "") }
+}
+
+test "power cuts during a drop and its recovery leave all of its range or none" {
+  set_time_limit(120s)
+  (first_cut, seed) = (each(0..150), each(0..4))
+  Disk.garbles_torn_writes = true
+  create_with_all_keys()
+
+  // An earlier drop leaves its range in the header, and its key is put back.
+  _ = open("log", :write).drop(Span { first: 15, last: 15 })
+  open("log", :write).put(15, "")
+
+  Disk.power_loss_after = first_cut
+  is_acknowledged = (open("log", :write).drop(doomed) == 13) catch io.Error(_) { false }
+  expect is_acknowledged or first_cut < 149
+  Disk.restart(first_cut + seed)
+
+  for cut in 0..16 {
+    Disk.power_loss_after = cut
+    _ = checked_keys() catch io.Error(_) { [] }
+    Disk.restart(first_cut + seed + cut)
+  }
+
+  Disk.power_loss_after = -1
+  found = checked_keys()
+  expect found == [1, 15, 16] or (found == all_keys and not is_acknowledged)
+}
+
+test "after a failed write or sync, a drop is whole, stays as it was seen and spares later puts" {
+  set_time_limit(120s)
+  (failure, seed) = (each(0..150), each(0..4))
+  create_with_all_keys()
+  Disk.failing_changes = [failure]
+  _ = open("log", :write).drop(doomed) catch io.Error(_) { 0 }
+  Disk.failing_changes = []
+
+  found = checked_keys()
+  expect found == all_keys or found == [1, 15, 16]
+  Disk.restart(failure + seed)
+  expect checked_keys() == found
+
+  open("log", :write).put(7, "late")
+  Disk.restart(failure + seed)
+  expect checked_keys() == if found == all_keys { all_keys } else { [1, 7, 15, 16].list() }
+}
+
 test "a full disk refuses an insert that needs a page, and everything else goes on" {
   _ = create("log", tiny)
   var committed = 0
@@ -158,6 +211,16 @@ test "readers that start together share the file, wherever its last change was c
 
   counts = simulate(only: [], () => tasks.map_index(3, _ => count_slowly()))
   expect counts == List.filled(3, checked_keys().size) and counts[0] >= committed
+}
+
+test "readers that start together find all of a drop or none, wherever it was cut short" {
+  create_with_all_keys()
+  Disk.failing_changes = [each(2, 4, 6, 7, 8, 20, 45, 70)]
+  expect open("log", :write).drop(doomed) fails io.Error(_)
+  Disk.failing_changes = []
+
+  counts = simulate(only: [], () => tasks.map_index(3, _ => count_slowly()))
+  expect counts == List.filled(3, checked_keys().size) and counts[0] is 3 | 16
 }
 
 test "a writer that fails while readers recover the file leaves them no half of a change" {
@@ -245,6 +308,19 @@ test "the trace shows every page that's read from the disk, in order" with Stder
     reader.scan(Span {}, :descending, (_, _) => Next.go_on)
   }
 
+  expect places_in(Stderr.printed) == places_read()
+}
+
+test "the trace shows every page that a drop or its recovery reads" with Stderr = FakeStderr {} {
+  tracing = Options { is_tracing: true }
+  _ = create("log", tiny, tracing)
+  var committed = 0
+  toggle(all_keys, edit committed, tracing)
+
+  Disk.failing_changes = [each(0..150)]
+  _ = open("log", :write, tracing).drop(doomed) catch io.Error(_) { 0 }
+  Disk.failing_changes = []
+  _ = open("log", :read, tracing)
   expect places_in(Stderr.printed) == places_read()
 }
 

@@ -18,6 +18,10 @@ export fn delete(edit engine: Engine, key: Int) -> Bool {
   engine.tree.delete(key) catch _ { false }
 }
 
+export fn drop(edit engine: Engine, first: Int, last: Int) -> Int {
+  engine.tree.drop(Span { first, last }) catch _ { 0 }
+}
+
 export fn get(edit engine: Engine, key: Int) -> Bool {
   engine.tree.get(key, _ => {}) catch _ { false }
 }
