@@ -5,9 +5,14 @@ part of snapshot
 // No page differs but these.
 pub spec fn differ_only_in(before: Snapshot, after: Snapshot, a: Int, b: Int, c: Int) -> Bool {
   opaque
-  before.pages.size <= after.pages.size <= 1 << 32 and every number in 1..after.pages.size {
-    number == a or number == b or number == c or after.page(number) == before.page(number)
-  }
+
+  claim if result { after.dropping == before.dropping }
+
+  after.dropping == before.dropping
+    and before.pages.size <= after.pages.size <= 1 << 32
+    and every number in 1..after.pages.size {
+      number == a or number == b or number == c or after.page(number) == before.page(number)
+    }
 }
 
 // Changing one record in the key's own leaf changes just that record of the tree.

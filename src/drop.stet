@@ -47,7 +47,6 @@ fn Tree.finish_drop(edit self) {
 // A drop that can't be finished would keep every later command from the rest of the records.
 fn Tree.give_up_drop(edit self) {
   // The damage may have been met in the middle of a change, which has to be settled first.
-  @pager.device.sync()
   @pager.start(edit @node)
   @pager.end_drop(edit @node)
 }

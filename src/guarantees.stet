@@ -1,5 +1,6 @@
 // The proof that I get back what I stored, wherever the engine is killed. Each function here is a
-// story that starts and ends with a ready tree, so they cover any run of them, from a new file on.
+// story that starts and ends with a settled tree, so they cover any run of them, from a new file
+// on.
 //
 // The stories run the real engine on an ideal device, whose steps happen whole or not at all. Like
 // all claims, they say nothing about a call that panics or never ends.
@@ -16,17 +17,25 @@ import ./tree { Tree }
 // steps.
 fn restart(take flash: Flash, shape: ProofOnly<Shape>, kills: [Size]) -> Tree<Flash> {
   spec file = File { bytes: (old flash).bytes, shape }
-  claim if file.is_recoverable() and file.recovered().is_tree(shape) {
-    if succeeds { result.is_ready() and result.pages() == file.recovered() } else { fails io.Error }
+  claim if file.is_recoverable()
+      and file.recovered().is_tree(shape)
+      and file.recovered().dropping is :nothing {
+    if succeeds {
+      result.is_settled() and result.pages() == file.recovered()
+    } else {
+      fails io.Error
+    }
   }
 
   claim if succeeds and file.is_blank_or_empty() {
-    result.is_ready() and result.pages().is_empty_tree()
+    result.is_settled() and result.pages().is_empty_tree()
   }
 
   var bytes = take flash.bytes
   for steps in kills {
-    invariant if file.is_recoverable() and file.recovered().is_tree(shape) {
+    invariant if file.is_recoverable()
+        and file.recovered().is_tree(shape)
+        and file.recovered().dropping is :nothing {
       File { bytes, shape }.is_recoverable()
         and File { bytes, shape }.recovered() == file.recovered()
     }
@@ -49,7 +58,7 @@ pub fn create(shape: Shape, size: Size, kills: [Size]) -> Tree<Flash> {
 
   // A new file is a tree with no records, however often its creation is killed.
   claim if succeeds {
-    result.is_ready() and every key: Int {
+    result.is_settled() and every key: Int {
       every value: List<u8> { not result.pages().has_record(key, value) }
     }
   }
@@ -78,14 +87,14 @@ pub fn change(
 
   // A change that was acknowledged is there. Any other is made completely or not at all. Either
   // way, no other record is lost, changed or added.
-  claim if (old tree).is_ready() and succeeds {
-    tree.is_ready()
+  claim if (old tree).is_settled() and succeeds {
+    tree.is_settled()
       and (only_sets(key, value, before, tree.pages())
         or (not result and same_records(before, tree.pages())))
   }
 
   // Recovery never finds the file damaged.
-  claim if (old tree).is_ready() and fails { fails io.Error }
+  claim if (old tree).is_settled() and fails { fails io.Error }
 
   tree.pager.device.steps_left = steps
   is_acknowledged = {
@@ -101,9 +110,9 @@ pub fn change(
 
 pub fn look_up(edit tree: Tree<Flash>, key: Int) -> List<u8>? {
   // A lookup gives the key's value if it has one, and changes nothing.
-  claim if (old tree).is_ready() {
+  claim if (old tree).is_settled() {
     succeeds
-      and tree.is_ready()
+      and tree.is_settled()
       and tree.pages() == (old tree).pages()
       and every value: List<u8> { (result == value) == tree.pages().has_record(key, value) }
   }

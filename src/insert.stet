@@ -230,6 +230,7 @@ fn Tree.stage_halves(edit self, edit intent: header.Intent, key: Int) -> Halves 
     @pager.is_drafting(intent)
       and intent.step_count == 2
       and intent.counters.root == before.root
+      and intent.counters.is_dropping == @pager.counters.is_dropping
       and result.left == intent.steps[0].page == left
       and result.right == intent.steps[1].page == before.supply().next()
       and not before.is_node(result.right)

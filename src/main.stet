@@ -27,14 +27,22 @@ claim before FileDevice.read(_, _, _) inside pager.Pager.read,
   pager.Pager.read_intent { not FileDevice.read called }
 
 // Nothing is copied over the tree until the slots and the intent have been synced, and no intent is
-// cleared as finished until the pages and the counters have.
+// cleared as finished until the pages and the counters have. A commit or a recovery makes a sync of
+// its own first, which covers all that the run wrote before it.
 spec fn is_synced() -> Bool {
-  after FileDevice.write returned _ { FileDevice.sync returned _ }
+  FileDevice.sync returned _ and after FileDevice.write returned _ { FileDevice.sync returned _ }
 }
 
 claim never uses Disk.write_at except [FileDevice.write, io.save_new]
-claim before pager.Pager.install(_, _, _) { is_synced() }
-claim before pager.Pager.clear(_, _, _) { is_synced() }
+
+claim before pager.Pager.install(_, _, _) inside pager.Pager.commit, pager.Pager.recover {
+  is_synced()
+}
+
+claim before pager.Pager.clear(_, _, _) inside pager.Pager.commit, pager.Pager.recover {
+  is_synced()
+}
+
 claim never uses FileDevice.defer_syncs except [run_batch]
 
 // Keeps ordered records in a crash-safe file, using only two page buffers.

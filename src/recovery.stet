@@ -26,6 +26,8 @@ fn Pager.recover(edit self, intent: Intent, edit buffer: Buffer) {
       and if succeeds { @file().intent() is none } else { fails io.Error }
   }
 
+  // This run may have just made some of the change's writes, if a drop met damage.
+  @device.sync()
   @device.trace_intent(intent, :recovering)
   if @is_untouched(intent, edit buffer) {
     @drop_new_pages(intent)

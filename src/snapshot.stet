@@ -1,14 +1,18 @@
 // The pages of a file at one moment, in the words that claims use. None of this is compiled.
-part changes, needs
+part changes, needs, removals, spans
 
+import ./key_span { Span }
 import ./page {
   Page, capacity, child_of, has_key, index_for, is_sorted, key_of, leaf_only_sets, minimum,
   value_of,
 }
 import ./shape { Shape }
 
+// The drop that's under way. Its range is unknown if that record is damaged.
+pub spec type Dropping = nothing | keys(Span) | unknown
+
 // Pages are listed by number, so the first item is never used.
-pub spec data Snapshot { root: Int, first_free: Int, pages: List<Page> }
+pub spec data Snapshot { root: Int, first_free: Int, pages: List<Page>, dropping: Dropping }
 
 pub spec fn Snapshot.page(self, number: Int) -> Page {
   if 1 <= number < @pages.size { @pages[number] } else { Page { kind: :damaged } }
@@ -189,8 +193,9 @@ pub proof fn search_ends_at_the_record(pages: Snapshot, leaf: Int, key: Int) {
   }
 }
 
+// Here and below, no drop has begun or ended either.
 pub spec fn same_records(before: Snapshot, after: Snapshot) -> Bool {
-  every key: Int {
+  after.dropping == before.dropping and every key: Int {
     every value: List<u8> {
       after.has_record(key, value) == before.has_record(key, value)
     }
@@ -199,7 +204,7 @@ pub spec fn same_records(before: Snapshot, after: Snapshot) -> Bool {
 
 // The key now has this value, or none, and every other record is as it was.
 pub spec fn only_sets(key: Int, value: List<u8>?, before: Snapshot, after: Snapshot) -> Bool {
-  every other_key: Int {
+  after.dropping == before.dropping and every other_key: Int {
     every other: List<u8> {
       after.has_record(other_key, other)
         == if other_key == key { value == other } else { before.has_record(other_key, other) }
@@ -208,10 +213,16 @@ pub spec fn only_sets(key: Int, value: List<u8>?, before: Snapshot, after: Snaps
 }
 
 // A new file has no pages until it's first opened.
-pub spec fn Snapshot.is_blank(self) -> Bool { @pages.size == 1 and @first_free == 0 }
+pub spec fn Snapshot.is_blank(self) -> Bool {
+  @pages.size == 1 and @first_free == 0 and @dropping is :nothing
+}
 
 pub spec fn Snapshot.is_empty_tree(self) -> Bool {
-  @pages.size == 2 and @root == 1 and @first_free == 0 and @page(1) == Page { kind: :node }
+  @pages.size == 2
+    and @root == 1
+    and @first_free == 0
+    and @page(1) == Page { kind: :node }
+    and @dropping is :nothing
 }
 
 pub proof fn empty_tree_is_a_tree(pages: Snapshot, shape: Shape) {

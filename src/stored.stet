@@ -1,8 +1,9 @@
 // What a device's bytes mean, in the words that claims use. None of this is compiled.
 import ./header { Counters, Intent, max_steps }
+import ./key_span { Span }
 import ./page { Page, checksum_in, cut, page_in }
 import ./shape { Shape }
-import ./snapshot { Snapshot }
+import ./snapshot { Dropping, Snapshot }
 
 pub spec data File { bytes: List<u8>, shape: Shape }
 
@@ -38,16 +39,30 @@ pub spec fn File.intent(self) -> Intent? {
   header.decode_intent(@bytes[header.intent_at..header.drop_at])
 }
 
+pub spec fn File.drop_range(self) -> Span? {
+  opaque
+  if not header.has_room_for_drop(@shape) or @bytes.size < header.size { return none }
+  header.decode_drop(@bytes[header.drop_at..header.size])
+}
+
+pub spec fn File.dropping(self, counters: Counters) -> Dropping {
+  if not counters.is_dropping { return :nothing }
+  if @drop_range() is some(range) { :keys(range) } else { :unknown }
+}
+
 pub spec fn File.has_blocks_of(self, other: File) -> Bool {
-  @states_its_shape() == other.states_its_shape() and every position: Int {
-    if position >= 0 { @block(position) == other.block(position) }
-  }
+  @states_its_shape() == other.states_its_shape()
+    and @drop_range() == other.drop_range()
+    and every position: Int {
+      if position >= 0 { @block(position) == other.block(position) }
+    }
 }
 
 pub spec fn File.has_header_of(self, other: File) -> Bool {
   @states_its_shape() == other.states_its_shape()
     and @counters() == other.counters()
     and @intent() == other.intent()
+    and @drop_range() == other.drop_range()
 }
 
 pub spec fn File.page(self, number: Int) -> Page {
@@ -63,11 +78,17 @@ pub spec fn File.snapshot(self, counters: Counters) -> Snapshot {
   opaque
 
   claim result.root == counters.root and result.first_free == counters.first_free
+  claim result.dropping == @dropping(counters)
   claim result.pages.size == counters.page_count + 1 and result.pages[0] == Page { kind: :damaged }
   claim every number in 1..result.pages.size { result.pages[number] == @page(number) }
 
   pages = range_list(0, counters.page_count + 1).map(number => @page(number))
-  Snapshot { root: counters.root, first_free: counters.first_free, pages }
+  Snapshot {
+    root: counters.root,
+    first_free: counters.first_free,
+    pages,
+    dropping: @dropping(counters),
+  }
 }
 
 pub spec fn is_step(intent: Intent, slot: Int, number: Int) -> Bool {
@@ -93,11 +114,17 @@ pub spec fn File.planned(self, intent: Intent) -> Snapshot {
   opaque
 
   claim result.root == intent.counters.root and result.first_free == intent.counters.first_free
+  claim result.dropping == @dropping(intent.counters)
   claim result.pages.size == intent.counters.page_count + 1
   claim every number, page in result.pages { page == @planned_page(intent, number) }
 
   pages = range_list(0, intent.counters.page_count + 1).map(number => @planned_page(intent, number))
-  Snapshot { root: intent.counters.root, first_free: intent.counters.first_free, pages }
+  Snapshot {
+    root: intent.counters.root,
+    first_free: intent.counters.first_free,
+    pages,
+    dropping: @dropping(intent.counters),
+  }
 }
 
 // Each step's slot has the image that the step describes.
@@ -167,6 +194,7 @@ pub spec fn File.is_further_on(self, earlier: File, intent: Intent) -> Bool {
   @shape == earlier.shape
     and @states_its_shape()
     and @intent() == intent
+    and @drop_range() == earlier.drop_range()
     and (@counters() == earlier.counters() or @counters() == intent.counters)
     and (every slot in 0..max_steps { @slot(slot) == earlier.slot(slot) })
     and every number in 1..=intent.old_page_count {

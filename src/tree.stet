@@ -31,6 +31,9 @@ pub spec fn Tree.is_ready(self) -> Bool {
   @has_buffers() and @pager.is_at_rest() and @pages().is_tree(@pager.shape)
 }
 
+// It's ready, and no drop is under way. That's how `start` and every operation leave a tree.
+pub spec fn Tree.is_settled(self) -> Bool { @is_ready() and @pages().dropping is :nothing }
+
 // The buffer has this node, just as the file has it.
 spec fn holds(buffer: Buffer, pages: Snapshot, number: Int) -> Bool {
   buffer.number == number and pages.is_node(number) and buffer.page() == pages.page(number)

@@ -1,0 +1,105 @@
+// Why the spans that a walk works out are the keys that its nodes are responsible for.
+part of snapshot
+
+// The nodes make a search tree, in which this one is responsible for just these keys.
+pub spec fn Snapshot.has_span(self, number: Int, first: Int, last: Int) -> Bool {
+  opaque
+
+  claim if result { @is_node(number) and @is_search_tree() }
+
+  any ranges: Ranges {
+    @is_divided_by(ranges)
+      and @is_node(number)
+      and ranges.at(number) == Range { low: first, high: last + 1 }
+  }
+}
+
+pub proof fn root_spans_every_key(pages: Snapshot) {
+  require pages.is_search_tree()
+  claim pages.has_span(pages.root, Int.min_value(), Int.max_value())
+}
+
+pub proof fn child_has_its_share(pages: Snapshot, parent: Int, first: Int, last: Int, index: Int) {
+  spec links = pages.entries(parent)
+
+  require pages.has_span(parent, first, last), pages.level(parent) != 0, 0 <= index < links.size
+
+  claim pages.has_span(
+    child_of(links[index]),
+    if index == 0 { first } else { key_of(links[index]) },
+    if index + 1 == links.size { last } else { key_of(links[index + 1]) - 1 },
+  )
+}
+
+pub proof fn span_leads_to_node(pages: Snapshot, number: Int, first: Int, last: Int) {
+  require pages.has_span(number, first, last)
+  claim every entry in pages.entries(number) { first <= key_of(entry) <= last }
+  claim every key: Int {
+    if first <= key <= last { pages.leads_to(number, key) }
+  }
+}
+
+// A leaf's span has a record for a key just if the leaf does.
+pub proof fn span_has_the_records(pages: Snapshot, leaf: Int, first: Int, last: Int) {
+  require pages.has_span(leaf, first, last), pages.level(leaf) == 0
+  claim every key: Int {
+    every value: List<u8> {
+      if first <= key <= last and pages.has_record(key, value) { has_key(pages.entries(leaf), key) }
+    }
+  }
+
+  span_leads_to_node(pages, leaf, first, last)
+  prove every key: Int {
+    if first <= key <= last {
+      every value: List<u8> {
+        if pages.has_record(key, value) { has_key(pages.entries(leaf), key) }
+      }
+    }
+  } by {
+    search_ends_at_the_record(pages, leaf, key)
+  }
+}
+
+// Two searches for a key meet the same node at each level.
+pub proof fn searches_agree(pages: Snapshot, a: Int, b: Int, key: Int) {
+  require pages.leads_to(a, key), pages.leads_to(b, key), pages.level(a) == pages.level(b)
+  claim a == b
+
+  is_found_by_search(pages, a, key)
+  is_found_by_search(pages, b, key)
+}
+
+// The node that a search for this key is at, after this many steps from the root.
+spec fn Snapshot.search(self, key: Int, depth: Int) -> Int {
+  if depth <= 0 { @root } else { @child_for(@search(key, depth - 1), key) }
+}
+
+proof fn is_found_by_search(pages: Snapshot, number: Int, key: Int) {
+  require pages.leads_to(number, key)
+
+  spec depth = pages.level(pages.root) - pages.level(number)
+  claim number == pages.search(key, depth)
+
+  prove every ranges: Ranges {
+    if pages.is_divided_by(ranges) and ranges.at(number).has(key) {
+      number == pages.search(key, depth)
+    }
+  } by {
+    prove pages.has_place_for(number, ranges)
+    search_stays_in_range(pages, ranges, key, depth)
+  }
+}
+
+proof fn search_stays_in_range(pages: Snapshot, ranges: Ranges, key: Int, depth: Int) {
+  require pages.is_divided_by(ranges), every_key().has(key), 0 <= depth <= pages.level(pages.root)
+
+  spec found = pages.search(key, depth)
+  claim pages.is_node(found)
+    and pages.level(found) == pages.level(pages.root) - depth
+    and ranges.at(found).has(key)
+
+  if depth > 0 {
+    search_stays_in_range(pages, ranges, key, depth - 1)
+    prove pages.has_place_for(pages.search(key, depth - 1), ranges)
+  }
+}
