@@ -132,6 +132,11 @@ pub fn Buffer.find(self, key: Int) -> Int? {
 
 // Where the entries with keys in this range start and end.
 pub fn Buffer.indexes_of(self, range: Span) -> (Int, Int) {
+  claim 0 <= result.0 <= result.1 <= @count
+  claim if is_sorted(@entries()) {
+    every i, entry in @entries() { range.has(key_of(entry)) == (result.0 <= i < result.1) }
+  }
+
   start = @position(range.first)
   (start, start + (@count - start).partition_point(i => @key(start + i) <= range.last))
 }

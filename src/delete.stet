@@ -159,7 +159,7 @@ fn Tree.refill_child(edit self, parent: PageNumber, key: Int) -> PageNumber {
       and @pages().can_spare(result, @pager.shape)
   }
 
-  claim if is_expected and fails { not fails Damage.page(_) and @recovers_as(before) }
+  claim if is_expected and fails { fails io.Error and @recovers_as(before) }
 
   proof if is_expected { snapshot.children_are_nodes(before, parent) }
   @load(parent)
@@ -227,7 +227,7 @@ fn Tree.borrow(edit self, parent: PageNumber, right_index: Int, left_count: Int)
       and @pages().entries(old @node.number).size == left_count
   }
 
-  claim if is_expected and fails { not fails Damage.page(_) and @recovers_as(before) }
+  claim if is_expected and fails { fails io.Error and @recovers_as(before) }
 
   proof if is_expected { snapshot.siblings_differ(before, parent, right_index) }
   var intent = @pager.begin(:borrow)
@@ -261,7 +261,7 @@ fn Tree.merge(edit self, parent: PageNumber, right_index: Int) {
       and snapshot.is_merge(before, @pages(), parent, right_index)
   }
 
-  claim if is_expected and fails { not fails Damage.page(_) and @recovers_as(before) }
+  claim if is_expected and fails { fails io.Error and @recovers_as(before) }
 
   proof if is_expected { snapshot.siblings_differ(before, parent, right_index) }
   var intent = @pager.begin(:merge)
@@ -290,7 +290,7 @@ fn Tree.shrink(edit self) {
     @is_ready() and same_records(before, @pages()) and @pages().root == old @node.number
   }
 
-  claim if is_expected and fails { not fails Damage.page(_) and @recovers_as(before) }
+  claim if is_expected and fails { fails io.Error and @recovers_as(before) }
 
   proof if is_expected { snapshot.siblings_differ(before, before.root, 1) }
   var intent = @pager.begin(:shrink)

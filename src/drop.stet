@@ -10,10 +10,29 @@ pub data DropStopped { cause: Damage }
 
 // How many records a scan of this range would give. It loads the same pages as that scan.
 pub fn Tree.count(edit self, range: Span) -> Int {
+  spec pages = (old self).pages()
+  spec is_expected = (old self).is_ready()
+  claim @has_only_read(old self)
+  claim if is_expected {
+    succeeds and (result > 0 or pages.has_no_records(range.first, range.last))
+  }
+
   var count = 0, key = range.first, parent: Span? = none
   while range.has(key) {
+    invariant @has_only_read(old self) and count >= 0 and key >= range.first
+    invariant if is_expected { parent is none or @has_parent(parent, 0) }
+    invariant if is_expected {
+      count > 0 or pages.has_no_records(range.first, min(key - 1, range.last))
+    }
+
     span = @seek(0, key, edit parent)
+    proof if is_expected {
+      snapshot.span_has_the_records(pages, @node.number, span.first, span.last)
+    }
+
     (start, end) = @node.indexes_of(range)
+    prove if is_expected { is_sorted(@node.entries()) }
+    prove if is_expected and start == end { pages.has_no_records(key, min(span.last, range.last)) }
     count += end - start
     key = span.last.checked_add(1) else break
   }
@@ -21,12 +40,45 @@ pub fn Tree.count(edit self, range: Span) -> Int {
   count
 }
 
+// The next run will find a tree, with the records of these pages apart from some in the range.
+spec fn Tree.recovers_within(self, before: Snapshot, range: Span) -> Bool {
+  file = @pager.file()
+  file.is_recoverable()
+    and file.recovered().is_tree(file.shape)
+    and only_removes_from(range, before, file.recovered())
+}
+
 // Removes the records in the range, and returns how many there were. That's committed when this
 // returns.
 pub fn Tree.drop(edit self, range: Span) -> Int {
+  spec before = (old self).pages()
+  spec is_expected = (old self).is_settled()
+
+  // The range has no records, and every other record is as it was.
+  claim if is_expected and succeeds { @is_settled() and drops(range, before, @pages()) }
+
+  // If it's killed at any step, the next run ends up with that or with the records from before.
+  // The only damage that it can find is a count of records that's too low.
+  claim if is_expected and fails {
+    fails DropStopped { cause: :counters } or {
+      file = @pager.file()
+      file.is_recoverable()
+        and file.recovered().is_tree(file.shape)
+        and (same_outcome(before, file.recovered()) or drops(range, before, file.recovered()))
+    }
+  }
+
   // Counting checks each of the range's pages, before anything is removed.
   count = @count(range)
   if count > 0 {
+    proof if is_expected {
+      snapshot.flag_keeps_records(
+        before,
+        Snapshot { ..before, dropping: :keys(range) },
+        @pager.shape,
+      )
+    }
+
     @pager.begin_drop(range, edit @node)
     @finish_drop()
   }
@@ -35,10 +87,27 @@ pub fn Tree.drop(edit self, range: Span) -> Int {
 }
 
 fn Tree.finish_drop(edit self) {
+  spec before = (old self).pages()
+  spec is_expected = (old self).is_ready() and before.dropping is :keys(_)
+  claim if is_expected and succeeds { @is_settled() and same_outcome(before, @pages()) }
+  claim if is_expected and fails {
+    fails DropStopped { cause: :counters } or {
+      file = @pager.file()
+      fails io.Error
+        and file.is_recoverable()
+        and file.recovered().is_tree(file.shape)
+        and same_outcome(before, file.recovered())
+    }
+  }
+
   @remove_range(@pager.read_drop()) catch Damage(cause) {
     // The damage is the failure to report. If the drop is left under way, it stops there again.
     @give_up_drop() catch _ {}
     fail DropStopped { cause }
+  }
+
+  proof if is_expected {
+    snapshot.flag_keeps_records(@pages(), Snapshot { ..@pages(), dropping: :nothing }, @pager.shape)
   }
 
   @pager.end_drop(edit @node)
@@ -51,9 +120,27 @@ fn Tree.give_up_drop(edit self) {
   @pager.end_drop(edit @node)
 }
 
+spec fn Tree.has_cleared(self, before: Snapshot, range: Span) -> Bool {
+  @is_ready()
+    and only_removes_from(range, before, @pages())
+    and @pages().has_no_records(range.first, range.last)
+}
+
 // The first leaf goes last. If it had to be refilled any sooner, it would take in all the others
 // piece by piece, when each of them can be freed whole.
 fn Tree.remove_range(edit self, range: Span) {
+  spec before = (old self).pages()
+  spec is_expected = (old self).is_ready()
+  claim if is_expected and succeeds { @has_cleared(before, range) }
+  claim if is_expected and fails {
+    fails Damage.counters or (fails io.Error and @recovers_within(before, range))
+  }
+
+  // It takes no page for a node, and moves records between nodes only to refill one.
+  claim never uses pager.Pager.allocate
+  claim never uses divide except [Tree.refill_child]
+  claim never uses Tree.refill_child except [Tree.clear_leaf]
+
   boundary = @seek_from_root(0, range.first).last
   if boundary < range.last { @sweep(Span { ..range, first: boundary + 1 }) }
   @sweep(Span { ..range, last: min(boundary, range.last) })
@@ -61,29 +148,109 @@ fn Tree.remove_range(edit self, range: Span) {
 
 // Clears the range's leaves in order.
 fn Tree.sweep(edit self, range: Span) {
+  spec before = (old self).pages()
+  spec is_expected = (old self).is_ready()
+  claim if is_expected and succeeds { @has_cleared(before, range) }
+  claim if is_expected and fails {
+    fails Damage.counters or (fails io.Error and @recovers_within(before, range))
+  }
+
   var key = range.first
   while range.has(key) {
+    invariant if is_expected {
+      @is_ready()
+        and key >= range.first
+        and only_removes_from(range, before, @pages())
+        and @pages().has_no_records(range.first, min(key - 1, range.last))
+    }
+
     span = @seek_from_root(0, key)
-    if @clear_leaf(range) { key = span.last.checked_add(1) else return }
+    proof if is_expected {
+      snapshot.span_has_the_records(@pages(), @node.number, span.first, span.last)
+    }
+
+    spec earlier = @pages()
+    is_clear = @clear_leaf(range)
+    prove if is_expected { only_removes_from(range, earlier, @pages()) }
+    prove if is_expected { only_removes_from(range, before, @pages()) }
+    prove if is_expected {
+      @pages().has_no_records(range.first, min(key - 1, range.last))
+    }
+
+    prove if is_expected and is_clear { @pages().has_no_records(key, min(span.last, range.last)) }
+    if is_clear { key = span.last.checked_add(1) else return }
   }
 }
 
 fn Tree.seek_from_root(edit self, level: u8, key: Int) -> Span {
+  spec pages = (old self).pages()
+  claim @has_only_read(old self)
+  claim if (old self).is_ready() and pages.level(pages.root) >= level {
+    succeeds and @is_in_span(result, key) and @node.level == level and @has_child_of_other()
+  }
+
   var parent: Span? = none
   @seek(level, key, edit parent)
+}
+
+// `node` has the root, or else a child of the node in `other`.
+spec fn Tree.has_child_of_other(self) -> Bool {
+  pages = @pages()
+  holds(@node, pages, @node.number)
+    and (@node.number == pages.root
+      or (holds(@other, pages, @other.number)
+        and @other.level == @node.level + 1
+        and any link in @other.entries() { child_of(link) == @node.number }))
 }
 
 // Makes at most one change toward removing the range's records from the leaf in `node`, whose
 // parent is in `other`. Returns whether they're all gone.
 fn Tree.clear_leaf(edit self, range: Span) -> Bool {
+  spec before = (old self).pages()
+  spec entries = before.entries(old @node.number)
+  spec is_expected =
+    (old self).is_ready() and (old self).has_child_of_other() and old @node.level == 0
+  claim if is_expected and succeeds { @is_ready() and only_removes_from(range, before, @pages()) }
+  claim if is_expected and succeeds and result {
+    every key: Int {
+      every value: List<u8> {
+        not (range.has(key) and has_key(entries, key) and @pages().has_record(key, value))
+      }
+    }
+  }
+
+  claim if is_expected and fails {
+    fails Damage.counters or (fails io.Error and @recovers_within(before, range))
+  }
+
   (start, end) = @node.indexes_of(range)
   if start == end { return true }
+
+  proof if is_expected {
+    snapshot.key_leads_to_its_leaf(before, @node.number, start)
+    if @node.number != before.root {
+      snapshot.key_leads_to_its_parent(before, @other.number, @node.number, start)
+    }
+  }
 
   // A leaf that's wholly in the range is an entry for its parent to lose.
   is_whole = end - start == @node.count and @node.number != @pager.counters.root
   spare = if is_whole { @spare_entries(@other) } else { @spare_entries(@node) }
   if spare == 0 {
-    @refill_toward(if is_whole { 1 } else { 0 }, @node.key(start))
+    (level, key) = (u8(if is_whole { 1 } else { 0 }), @node.key(start))
+    parent = @look_for_refill(level, key)
+
+    // A node is refilled only if it would be underfilled by removing a record in the range, or a
+    // leaf that has no others. README.md calls this proved. It isn't a claim on the call, since the
+    // prover can't follow one in generic code that `start` reaches.
+    prove if is_expected {
+      @pages().would_underfill(@pages().child_for(parent, key), level, key, @pager.shape)
+        and range.has(key)
+        and has_key(entries, key)
+        and (level == 0 or every entry in entries { range.has(key_of(entry)) })
+    }
+
+    _ = @refill_child(parent, key)
     false
   } else if is_whole {
     @unlink(@other.child_index(@node.key(start)))
@@ -99,30 +266,115 @@ fn Tree.spare_entries(self, node: Buffer) -> Int {
   node.count - if node.number == @pager.counters.root { 0 } else { fill.minimum(node.capacity()) }
 }
 
-// The key's node of this level is thin, and about to lose an entry. This refills the highest node
-// which that would underfill.
-fn Tree.refill_toward(edit self, level: u8, key: Int) {
+// The key's node of this level is thin, and about to lose an entry. Returns the parent of the
+// highest node which that would underfill.
+fn Tree.look_for_refill(edit self, level: u8, key: Int) -> PageNumber {
+  spec before = (old self).pages()
+  spec is_expected = (old self).is_ready() and any thin in 1..before.pages.size {
+    before.leads_to(thin, key)
+      and before.level(thin) == level
+      and not before.can_spare(thin, old @pager.shape)
+      and (level > 0 or has_key(before.entries(thin), key))
+  }
+
+  claim @has_only_read(old self)
+  claim if is_expected {
+    succeeds
+      and @can_refill_under(result, key)
+      and before.would_underfill(before.child_for(result, key), level, key, @pager.shape)
+  }
+
+  proof if is_expected {
+    snapshot.search_starts_at_root(before, key)
+    snapshot.root_is_highest(before)
+  }
+
   parent = @look_for_safe_node(@pager.counters.root, level, key)
+  prove if is_expected {
+    every thin in 1..before.pages.size {
+      if before.leads_to(thin, key) and before.level(thin) == level { thin == @node.number }
+    }
+  } by {
+    snapshot.searches_agree(before, @node.number, key)
+  }
+
   @check_sibling(parent, key)
-  _ = @refill_child(parent, key)
+  parent
 }
 
 // Checks the sibling of the key's child as a scan would. If it's an old copy of its page, its keys
 // may not belong there, and a refill would spread that damage to pages that can still be read.
 fn Tree.check_sibling(edit self, parent: PageNumber, key: Int) {
+  spec pages = (old self).pages()
+  spec is_expected = (old self).is_ready() and pages.is_node(parent) and pages.level(parent) > 0
+  claim @has_only_read(old self)
+  claim if is_expected { succeeds }
+
+  proof if is_expected { snapshot.root_is_highest(pages) }
   @load(parent)
   _ = @seek_from_root(@node.level - 1, @node.key(sibling_index(@node, @node.child_index(key))))
 }
 
+// The next run will find a tree, with the records of these pages or with just these entries gone.
+spec fn Tree.may_have_removed(self, entries: [List<u8>], before: Snapshot) -> Bool {
+  file = @pager.file()
+  file.is_recoverable()
+    and file.recovered().is_tree(file.shape)
+    and (file.recovered() == before or removes(entries, before, file.recovered()))
+}
+
 // Removes a run of records from the leaf in `node`.
 fn Tree.trim(edit self, start: Int, count: Int) {
+  require 0 <= start <= @node.count, 0 <= count <= @node.count - start
+  spec before = (old self).pages()
+  spec removed = (old @node).entries()[start..start + count]
+  spec is_expected = (old self).is_ready()
+    and holds(old @node, before, old @node.number)
+    and old @node.level == 0
+    and (old @node.number == before.root
+      or old @node.count - count >= page.minimum(old @pager.shape, 0))
+  claim if is_expected and succeeds { @is_ready() and removes(removed, before, @pages()) }
+  claim if is_expected and fails {
+    fails Damage.counters or (fails io.Error and @may_have_removed(removed, before))
+  }
+
   @node.remove(start, count)
+  proof if is_expected {
+    snapshot.trim_removes_records(
+      before,
+      @pager.shape,
+      @node.number,
+      @node.page(),
+      start,
+      start + count,
+    )
+  }
+
   @commit_leaf(:trim, -count)
 }
 
 // Frees the leaf in `node`, which is this child of `other`. Its sibling takes over its keys, or
 // becomes the root if it's the root's only other child.
 fn Tree.unlink(edit self, index: Int) {
+  spec before = (old self).pages()
+  spec parent = old @other.number
+  spec leaf = old @node.number
+  spec is_expected = (old self).is_ready()
+    and holds(old @node, before, leaf)
+    and holds(old @other, before, parent)
+    and before.level(parent) == 1
+    and before.can_spare(parent, old @pager.shape)
+    and 0 <= index < before.entries(parent).size
+    and before.child(parent, index) == leaf
+  claim if is_expected and succeeds {
+    @is_ready() and removes(before.entries(leaf), before, @pages())
+  }
+
+  claim if is_expected and fails {
+    fails Damage.counters or (fails io.Error and @may_have_removed(before.entries(leaf), before))
+  }
+
+  proof if is_expected { snapshot.children_are_nodes(before, parent) }
   var intent = @pager.begin(:unlink)
   intent.counters.records = Size.of(intent.counters.records - @node.count) else fail Damage.counters
   @pager.release(edit intent, edit @node)
@@ -135,6 +387,18 @@ fn Tree.unlink(edit self, index: Int) {
     @other.remove(index)
     @other.set_key(0, lowest_key)
     @pager.stage(edit intent, edit @other)
+  }
+
+  proof if is_expected {
+    after = @pager.file().planned(intent)
+    prove has_distinct_steps(intent)
+    prove after.page(parent) == @other.page()
+    prove snapshot.differ_only_in(before, after, parent, leaf, leaf)
+    if before.entries(parent).size == 2 {
+      snapshot.collapse_removes_records(before, after, @pager.shape, index)
+    } else {
+      snapshot.unlink_removes_records(before, after, @pager.shape, parent, index)
+    }
   }
 
   @pager.commit(intent, edit @node)

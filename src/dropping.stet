@@ -8,26 +8,78 @@ part of pager
 // The file has a short header, with too little padding for a range.
 pub type NoRoomForDrop {}
 
+spec fn Pager.can_flag(self, buffer: Buffer) -> Bool {
+  @is_at_rest() and buffer.shape == @shape and @snapshot().is_sound(@shape)
+}
+
+spec fn Pager.recovers_as_either(self, before: Snapshot, after: Snapshot) -> Bool {
+  @file().is_recoverable() and (@file().recovered() == before or @file().recovered() == after)
+}
+
 // Commits the file to removing this range. It overwrites the buffer.
 pub fn Pager.begin_drop(edit self, range: Span, edit buffer: Buffer) {
   require not @counters.is_dropping
+  spec before = (old self).snapshot()
+  spec after = Snapshot { ..before, dropping: :keys(range) }
+  claim if (old self).can_flag(old buffer) {
+    if succeeds {
+      @is_at_rest() and @snapshot() == after
+    } else {
+      @recovers_as_either(before, after)
+    }
+  }
 
   if not header.has_room_for_drop(@shape) { fail NoRoomForDrop {} }
 
-  @device.write(header.drop_at, header.encode_drop(range))
+  @write_drop(range)
   var intent = @begin(:begin_drop)
   intent.counters.is_dropping = true
+  prove if (old self).can_flag(old buffer) {
+    @snapshot() == before and @file().planned(intent) == after
+  }
+
   @commit(intent, edit buffer)
 }
 
 pub fn Pager.end_drop(edit self, edit buffer: Buffer) {
+  spec before = (old self).snapshot()
+  spec after = Snapshot { ..before, dropping: :nothing }
+  claim if (old self).can_flag(old buffer) {
+    if succeeds {
+      @is_at_rest() and @snapshot() == after
+    } else {
+      fails io.Error and @recovers_as_either(before, after)
+    }
+  }
+
   var intent = @begin(:end_drop)
   intent.counters.is_dropping = false
+  prove if (old self).can_flag(old buffer) { @file().planned(intent) == after }
   @commit(intent, edit buffer)
+}
+
+fn Pager.write_drop(edit self, range: Span) {
+  spec before = (old self).file()
+  claim if fails { @file() == before }
+  claim if succeeds and @is_ideal() and header.has_room_for_drop(@shape) {
+    @file().drop_range() == range
+      and @file().states_its_shape() == before.states_its_shape()
+      and @file().counters() == before.counters()
+      and @file().intent() == before.intent()
+      and every position: Int {
+        if position >= 0 { @file().block(position) == before.block(position) }
+      }
+  }
+
+  @device.write(header.drop_at, header.encode_drop(range))
+  proof header.drop_reads_back(range)
 }
 
 // The range of the drop that's under way.
 pub fn Pager.read_drop(edit self) -> Span {
+  claim @file() == (old self).file()
+  claim if @is_ideal() and @file().drop_range() is some(range) { succeeds and result == range }
+
   var record = [u8(0); header.drop_size]
   _ = @device.read(header.drop_at, edit record)
   header.decode_drop(record) else fail Damage.drop_range

@@ -7,23 +7,35 @@
 import io
 import ./flash { Flash }
 import ./header
+import ./key_span { Span }
 import ./pager { Pager }
 import ./shape { Shape }
-import ./snapshot { only_sets, same_records }
+import ./snapshot { drops, only_sets, same_outcome, same_records }
 import ./stored { File }
-import ./tree { Tree }
+import ./tree { DropStopped, Tree }
+
+spec fn is_tree(file: File) -> Bool {
+  file.is_recoverable() and file.recovered().is_tree(file.shape)
+}
 
 // Starts again from the device's bytes alone. Each attempt but the last is killed after that many
 // steps.
 fn restart(take flash: Flash, shape: ProofOnly<Shape>, kills: [Size]) -> Tree<Flash> {
   spec file = File { bytes: (old flash).bytes, shape }
-  claim if file.is_recoverable()
-      and file.recovered().is_tree(shape)
-      and file.recovered().dropping is :nothing {
+  claim if is_tree(file) and file.recovered().dropping is :nothing {
     if succeeds {
       result.is_settled() and result.pages() == file.recovered()
     } else {
       fails io.Error
+    }
+  }
+
+  // A drop that was under way is finished.
+  claim if is_tree(file) and file.recovered().dropping is not :unknown {
+    if succeeds {
+      result.is_settled() and same_outcome(file.recovered(), result.pages())
+    } else {
+      fails io.Error or fails DropStopped { cause: :counters }
     }
   }
 
@@ -33,17 +45,20 @@ fn restart(take flash: Flash, shape: ProofOnly<Shape>, kills: [Size]) -> Tree<Fl
 
   var bytes = take flash.bytes
   for steps in kills {
-    invariant if file.is_recoverable()
-        and file.recovered().is_tree(shape)
-        and file.recovered().dropping is :nothing {
+    invariant if is_tree(file) and file.recovered().dropping is :nothing {
       File { bytes, shape }.is_recoverable()
         and File { bytes, shape }.recovered() == file.recovered()
+    }
+
+    invariant if is_tree(file) and file.recovered().dropping is not :unknown {
+      is_tree(File { bytes, shape })
+        and same_outcome(file.recovered(), File { bytes, shape }.recovered())
     }
 
     invariant if file.is_blank_or_empty() { File { bytes, shape }.is_blank_or_empty() }
 
     var victim = Tree(Pager(Flash { bytes, steps_left: steps }))
-    victim.start() catch _ {}
+    victim.start() catch io.Error(_) {}
     bytes = victim.pager.device.bytes
   }
 
@@ -101,6 +116,37 @@ pub fn change(
     if value is some(bytes) { tree.put(key, bytes) } else { _ = tree.delete(key) }
     true
   } catch _ {
+    false
+  }
+
+  tree = restart(copy tree.pager.device, proof_only(tree.pager.shape), kills)
+  is_acknowledged
+}
+
+// Drops the range, and is killed after `steps`. Returns whether it was acknowledged first.
+pub fn drop(edit tree: Tree<Flash>, range: Span, steps: Size, kills: [Size]) -> Bool {
+  spec before = (old tree).pages()
+
+  // A drop that was acknowledged has removed all of its range. Any other has removed all of it or
+  // none. Either way, no other record is lost, changed or added. And the drop is over, so it can't
+  // touch what's stored later.
+  claim if (old tree).is_settled() and succeeds {
+    tree.is_settled()
+      and (drops(range, before, tree.pages())
+        or (not result and same_records(before, tree.pages())))
+  }
+
+  // Neither it nor its recovery finds a page damaged.
+  claim if (old tree).is_settled() and fails {
+    fails io.Error or fails DropStopped { cause: :counters }
+  }
+
+  tree.pager.device.steps_left = steps
+  is_acknowledged = {
+    _ = tree.drop(range)
+    true
+  } catch failure {
+    if failure is DropStopped(_) { fail failure }
     false
   }
 

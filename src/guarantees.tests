@@ -16,3 +16,14 @@ test "the stories can be told: with steps enough a change is acknowledged, and w
 
   expect tree.check().records == 0
 }
+
+test "a drop's story can be told: it's acknowledged, finished by recovery or never begun" {
+  var tree = create(tiny, 4096, [])
+  for key in 0..40 { expect change(edit tree, key, [], 100, []) }
+
+  range = Span { first: 5, last: 34 }
+  expect not drop(edit tree, range, 0, []) and tree.check().records == 40
+  (steps, is_acknowledged) = each((20, false), (1000, true))
+  expect drop(edit tree, range, steps, [0, 3, 9, 30]) == is_acknowledged
+  expect tree.check().records == 10
+}

@@ -190,16 +190,22 @@ fn each_whole_line<E>(handle: fn([u8]) fails E | Refusal | io.Error) {
   }
 }
 
+fn run_batch(take tree: FileTree, batch: Batch) {
+  // Only --sync-once defers syncs.
+  claim if not batch.sync_once { FileDevice.defer_syncs never called }
+  claim never uses FileDevice.write except [run_lines]
+
+  if batch.sync_once { tree.pager.device.defer_syncs() }
+  run_lines(tree, batch)
+}
+
 // Prints "ok N" once the first N lines are durable, and stops at a line that it refuses or that
 // fails.
-fn run_batch(take tree: FileTree, batch: Batch) {
-  // Only --sync-once defers syncs. However it ends, it tries to sync everything that it wrote.
-  claim if not batch.sync_once { FileDevice.defer_syncs never called }
+fn run_lines(take tree: FileTree, batch: Batch) {
+  // However it ends, it tries to sync everything that it wrote.
   claim if batch.sync_once {
     after FileDevice.write returned _ { io.File.sync called }
   }
-
-  if batch.sync_once { tree.pager.device.defer_syncs() }
 
   var done = 0
   each_whole_line(line => {

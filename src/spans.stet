@@ -60,13 +60,37 @@ pub proof fn span_has_the_records(pages: Snapshot, leaf: Int, first: Int, last: 
   }
 }
 
-// Two searches for a key meet the same node at each level.
-pub proof fn searches_agree(pages: Snapshot, a: Int, b: Int, key: Int) {
-  require pages.leads_to(a, key), pages.leads_to(b, key), pages.level(a) == pages.level(b)
-  claim a == b
+pub proof fn root_is_highest(pages: Snapshot) {
+  require pages.is_search_tree()
+  claim every number in 1..pages.pages.size {
+    if pages.is_node(number) { 0 <= pages.level(number) <= pages.level(pages.root) }
+  }
+}
 
-  is_found_by_search(pages, a, key)
-  is_found_by_search(pages, b, key)
+// A search for the key of one of a leaf's records finds that leaf, by way of its parent.
+pub proof fn key_leads_to_its_leaf(pages: Snapshot, leaf: Int, index: Int) {
+  require pages.is_search_tree(), pages.is_leaf(leaf), 0 <= index < pages.entries(leaf).size
+  claim pages.leads_to(leaf, key_of(pages.entries(leaf)[index]))
+}
+
+pub proof fn key_leads_to_its_parent(pages: Snapshot, parent: Int, leaf: Int, index: Int) {
+  require pages.is_search_tree(), pages.is_node(parent), pages.level(parent) == 1
+  require any link in pages.entries(parent) { child_of(link) == leaf }
+  require 0 <= index < pages.entries(leaf).size
+
+  spec key = key_of(pages.entries(leaf)[index])
+  claim pages.leads_to(parent, key) and pages.child_for(parent, key) == leaf
+}
+
+// Two searches for a key meet the same node at each level.
+pub proof fn searches_agree(pages: Snapshot, number: Int, key: Int) {
+  require pages.leads_to(number, key)
+  claim every other in 1..pages.pages.size {
+    if pages.leads_to(other, key) and pages.level(other) == pages.level(number) { other == number }
+  } by {
+    is_found_by_search(pages, number, key)
+    is_found_by_search(pages, other, key)
+  }
 }
 
 // The node that a search for this key is at, after this many steps from the root.

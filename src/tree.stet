@@ -14,7 +14,9 @@ import ./key_span { Span }
 import ./page { child_of, has_key, index_for, is_sorted, key_of, length_of, value_of }
 import ./pager { Damage, Pager }
 import ./shape { Shape }
-import ./snapshot { Snapshot, only_sets, same_records }
+import ./snapshot {
+  Snapshot, drops, only_removes_from, only_sets, removes, same_outcome, same_records,
+}
 import ./stored { has_distinct_steps }
 
 // Most work happens in `node`. `other` holds its sibling, or its parent during a scan.
@@ -180,7 +182,7 @@ fn Tree.commit_leaf(edit self, kind: header.ChangeKind, added: Int) {
     if succeeds {
       @is_ready() and @pages() == after
     } else {
-      not fails Damage.page(_)
+      (fails io.Error or fails Damage.counters)
         and @pager.file().is_recoverable()
         and (@pager.file().recovered() == before or @pager.file().recovered() == after)
     }
