@@ -310,7 +310,6 @@ fn Tree.check_sibling(edit self, parent: PageNumber, key: Int) {
   claim @has_only_read(old self)
   claim if is_expected { succeeds }
 
-  proof if is_expected { snapshot.root_is_highest(pages) }
   @load(parent)
   _ = @seek_from_root(@node.level - 1, @node.key(sibling_index(@node, @node.child_index(key))))
 }

@@ -59,12 +59,6 @@ pub proof fn flag_keeps_records(before: Snapshot, after: Snapshot, shape: Shape)
 
   prove every ranges: Ranges {
     if before.is_divided_by(ranges) { after.is_search_tree() }
-  } by {
-    prove every number in 1..after.pages.size {
-      not after.is_node(number) or after.has_place_for(number, ranges)
-    }
-
-    prove after.is_divided_by(ranges)
   }
 }
 
@@ -92,22 +86,15 @@ pub proof fn trim_removes_records(
     prove every number in 1..after.pages.size {
       not after.is_node(number) or after.has_place_for(number, ranges)
     }
-
-    prove after.is_divided_by(ranges)
   }
 
   keys_are_in_one_leaf(before, leaf)
-  prove is_sorted(entries)
   prove page.is_sound(leaf, shape)
   prove after.has_free_list()
   prove after.is_filled(shape)
   prove after.is_sound(shape)
   prove every entry in page.entries {
     entries.has(entry) and not has_key(entries[start..end], key_of(entry))
-  }
-
-  prove every entry in entries {
-    page.entries.has(entry) or has_key(entries[start..end], key_of(entry))
   }
 }
 
@@ -170,7 +157,6 @@ pub proof fn unlink_removes_records(
 
   keys_are_in_one_leaf(before, leaf)
   prove is_sorted(before.entries(parent))
-  prove is_sorted(after.entries(parent))
   prove after.has_free_list()
   prove after.is_filled(shape)
   prove after.is_sound(shape)
@@ -197,7 +183,7 @@ proof fn unlink_divides(
   prove before.has_place_for(parent, ranges)
   prove after.has_place_for(heir, new_ranges)
   prove is_sorted(after.entries(parent))
-  prove after.has_place_for(parent, new_ranges) by { cases index == 0 }
+  prove after.has_place_for(parent, new_ranges)
   prove every number in 1..after.pages.size {
     not after.is_node(number) or after.has_place_for(number, new_ranges)
   }
@@ -237,8 +223,5 @@ proof fn collapse_divides(before: Snapshot, after: Snapshot, index: Int, ranges:
   spec new_ranges = ranges.with_range(after.root, every_key().low, every_key().high)
   claim after.is_divided_by(new_ranges)
 
-  siblings_are_in_order(before, ranges, before.root, 1)
   prove before.has_place_for(before.root, ranges)
-  prove every number in 1..after.pages.size { number == after.root or not after.is_node(number) }
-  prove after.has_place_for(after.root, new_ranges)
 }

@@ -47,17 +47,6 @@ pub proof fn span_has_the_records(pages: Snapshot, leaf: Int, first: Int, last: 
       if first <= key <= last and pages.has_record(key, value) { has_key(pages.entries(leaf), key) }
     }
   }
-
-  span_leads_to_node(pages, leaf, first, last)
-  prove every key: Int {
-    if first <= key <= last {
-      every value: List<u8> {
-        if pages.has_record(key, value) { has_key(pages.entries(leaf), key) }
-      }
-    }
-  } by {
-    search_ends_at_the_record(pages, leaf, key)
-  }
 }
 
 pub proof fn root_is_highest(pages: Snapshot) {
@@ -88,6 +77,7 @@ pub proof fn searches_agree(pages: Snapshot, number: Int, key: Int) {
   claim every other in 1..pages.pages.size {
     if pages.leads_to(other, key) and pages.level(other) == pages.level(number) { other == number }
   } by {
+    // Each is the node that a plain search from the root comes to.
     is_found_by_search(pages, number, key)
     is_found_by_search(pages, other, key)
   }
@@ -109,7 +99,6 @@ proof fn is_found_by_search(pages: Snapshot, number: Int, key: Int) {
       number == pages.search(key, depth)
     }
   } by {
-    prove pages.has_place_for(number, ranges)
     search_stays_in_range(pages, ranges, key, depth)
   }
 }
@@ -122,8 +111,5 @@ proof fn search_stays_in_range(pages: Snapshot, ranges: Ranges, key: Int, depth:
     and pages.level(found) == pages.level(pages.root) - depth
     and ranges.at(found).has(key)
 
-  if depth > 0 {
-    search_stays_in_range(pages, ranges, key, depth - 1)
-    prove pages.has_place_for(pages.search(key, depth - 1), ranges)
-  }
+  if depth > 0 { search_stays_in_range(pages, ranges, key, depth - 1) }
 }
