@@ -1,7 +1,10 @@
 # Notes
 
 ## Open questions about the spec
-None.
+- Must the records outside a drop's range stay readable if the damage is to a staging slot, while a
+  change that needs it is half copied? Today they don't: the file is reported as damaged and doesn't
+  open, as it is after such a put or delete. The slot was that page's only new image, so mending
+  this would take a second copy of each, and more page writes.
 
 ## Rules that must always hold
 1. No operation, including a scan, a check, a drop or recovery, holds more than two pages in memory,
@@ -23,7 +26,8 @@ None.
 10. Unless damage stops it, a drop removes all of its range or none of it, wherever it or its
     recovery is killed. If a page that holds part of the range is damaged, it removes nothing.
 11. A drop never loses or changes a record outside its range, or one that's stored after it. Even if
-    damage stops it, I can still read every record outside its range that I could read before.
+    damage stops it, I can still read every record outside its range that I could read before,
+    except as the open question says.
 12. A drop never lengthens the file, and its work grows only with the pages in its range and the
     height of the tree.
 

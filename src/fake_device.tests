@@ -24,6 +24,8 @@ pub data FakeDevice {
   writes_left: Int? = none,
   // Reads past the header, which should equal the number of loads in the trace.
   page_reads: Int = 0,
+  // The read that's made when `page_reads` is this gets a wrong bit.
+  garbled_read: Int? = none,
   loads: List<(BufferName, PageNumber)> = [],
   changes: List<ChangeKind> = [],
 }
@@ -34,9 +36,13 @@ pub fn FakeDevice.new(shape: Shape) -> FakeDevice {
 
 pub FakeDevice is Device {
   fn read(edit self, at: Offset, edit into: [u8]) -> Int {
-    if at >= header.size { @page_reads += 1 }
     found = @bytes[min(at, @bytes.size)..].first_items(into.size)
     into[..found.size].copy_from(found)
+    if at >= header.size {
+      if @garbled_read == @page_reads { into[0] ^= 1 }
+      @page_reads += 1
+    }
+
     found.size
   }
 

@@ -33,7 +33,7 @@ expect ChangeKind.all.map(kind => kind.name).join(" ")
 
 expect (counters_at, intent_at, drop_at, size) == (20, 48, 108, 128)
 
-test "an older file keeps its layout, and has room for a drop unless its pages have 108 to 127 bytes" {
+test "an older file keeps its layout, and lacks room for a drop just at 108 to 127 bytes a page" {
   for size_of_page in 64..=65536 {
     newer = Shape { page_size: PageSize(size_of_page), value_size: 0 }
     older = Shape { ..newer, has_short_header: true }

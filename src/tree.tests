@@ -699,6 +699,22 @@ test "damage that stops a drop's recovery is reported once, and later records ar
   expect stops > 2
 }
 
+test "a drop that's stopped by a bad read, even in the middle of a change, leaves a sound tree" {
+  var sound = tree_of(shuffled(30, 19))
+  (range, before) = (Span { first: 3, last: 24 }, sound.records())
+  for read in 0..1000 {
+    var tree = started(FakeDevice { bytes: sound.pager.device.bytes, garbled_read: read })
+    is_stopped = (tree.drop(range) == 0) catch Damage(_) | DropStopped(_) { true }
+    expect not tree.pager.needs_recovery()
+    if not is_stopped { return }
+
+    expect tree.check() succeeds
+    expect outside(range, tree.records()) == outside(range, before)
+  }
+
+  panic("a drop of 22 records takes fewer reads than that")
+}
+
 test "a page that has gone back to an old image costs a drop no other record" (seed: u8) {
   keys = shuffled(60, seed)
   (earlier, sound) = (tree_of(keys[..each(10, 25)]).pager, tree_of(keys).pager.device.bytes)

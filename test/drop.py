@@ -46,8 +46,8 @@ assert keys_in("log") == list(minutes[43_200:]) and os.path.getsize("log") == si
 with open("log") as reader:
     fcntl.flock(reader, fcntl.LOCK_SH)
     assert run("drop", "log", "--from", 0, "--dry-run").stdout == "would drop 482400\n"
-    writer = subprocess.run([program, "--wait", "0s", "drop", "log", "--from", "0"], capture_output=True)
-    assert writer.returncode == 3
+    writer = [program, "--wait", "0s", "drop", "log", "--from", "0"]
+    assert subprocess.run(writer, capture_output=True).returncode == 3
 
 # The largest drop leaves one empty leaf.
 run("batch", "year", "--sync-once", input=f"drop {-2**63} {2**63 - 1}\n")
