@@ -192,11 +192,14 @@ table Change | records: Int | arguments: Str {
   split      | 6            | "put log 7 v7"
   borrow     | 5            | "delete log 1"
   merge      | 7            | "delete log 1"
-  drop       | 11           | "drop log --from 2 --to 8"
 }
 
 test "whatever fails, a command happens completely or not at all" (change: Change) with scenarios {
   with_log(change.records, () => check_all_or_nothing(change.arguments, reads: ["scan log"]))
+}
+
+test "whatever fails, a drop happens completely or not at all" with scenarios {
+  with_log(11, () => check_all_or_nothing("drop log --from 2 --to 8", reads: ["scan log"]))
 }
 
 table Concurrent | arguments: Str {
