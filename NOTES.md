@@ -1,22 +1,22 @@
 # Notes
 
 ## Open questions about the spec
-- Must the records outside a drop's range stay readable if the damage is to a staging slot, while a
-  change that needs it is half copied? Today they don't: the file is reported as damaged and doesn't
-  open, as it is after such a put or delete. The slot was that page's only new image, so mending
-  this would take a second copy of each, and more page writes.
+None.
 
 ## Rules that must always hold
-1. No operation, including a scan, a check, a drop or recovery, holds more than two pages in memory,
-   or a list of pages or keys.
+1. No operation, including a scan, a check, a drop, a move or recovery, holds more than two pages in
+   memory, or a list of pages or keys.
 2. A record that was reported as stored is still there after a kill at any moment, even during
    recovery. A power cut counts as a kill, even if it tears a write, within README.md's limit on the
    32-bit hash. A change that was cut short happens completely or not at all. Only
    `batch --sync-once` gives this up, for power cuts, until its syncs have been made.
-3. I get back exactly the records that I stored and haven't deleted or dropped, in key order.
+3. I get back exactly the records that I stored and haven't deleted or dropped, in key order, each
+   under the key that I last gave it.
 4. A node is split only if this insert would overflow it, and refilled only if this delete would
    underfill it. That's judged on the tree as it stands before the operation. A drop splits nothing,
-   and refills a node only if what it's about to remove would underfill it.
+   and refills a node only if what it's about to remove would underfill it. A move splits only what
+   inserting its new key would, and refills only what deleting its old key would. Within one leaf,
+   it does neither.
 5. No page is ever lost or used twice, and the file grows only when no page is free.
 6. The trace shows every buffer load.
 7. A damaged page is reported, and never passed off as my records.
@@ -27,9 +27,12 @@
     recovery is killed. If a page that holds part of the range is damaged, it removes nothing.
 11. A drop never loses or changes a record outside its range, or one that's stored after it. Even if
     damage stops it, I can still read every record outside its range that I could read before,
-    except as the open question says.
+    except for README.md's limit on a damaged staging slot.
 12. A drop never lengthens the file, and its work grows only with the pages in its range and the
     height of the tree.
+13. A moved record keeps its value byte for byte, and no other record changes. Wherever a move is
+    cut short, the record has one of its two keys, and never both or neither.
+14. A move that's refused, because its key is missing or its new key is taken, changes nothing.
 
 ## Other rules that a user would notice
 - A record is a signed 64-bit key and a short value, whose largest size is chosen when the file is
@@ -48,6 +51,8 @@
 - A drop that damage stops is over. The command that was running or recovering it exits with 4 and
   does nothing more, even if it's a reader, and later commands don't take it up again.
 - An old file that has no room for a drop still takes `--dry-run`, and a drop that finds no records.
+- A move refills before it splits, so it can use the pages that it frees, and may not need to split.
+- Moving a missing key to itself is refused as missing.
 - The file doesn't shrink when records are deleted or dropped.
 - Putting the value that a key already has, or deleting a missing key, succeeds and changes nothing.
 - A command that fails with exit code 3 or is killed may still have made its change.
@@ -58,10 +63,13 @@
   it's also unfinished.
 - A batch skips a UTF-8 byte-order mark at the start of its input.
 - Reading a file that needs recovery takes permission to write it.
-- On a full disk, an insert that needs a new page fails. Reads, deletes, drops and other puts go on.
+- On a full disk, an insert or a move that needs a new page fails, and the record that was to move
+  keeps its key. Reads, deletes, drops and other puts and moves go on.
 - Pages that an older build sealed with a CRC-32C can still be read, and get the hash when they next
   change. An older build reports such a changed page as damaged.
-- An older build can't open a file that this one created, or one with a drop under way.
+- A build from before drops can't open a file that this one created, or one with a drop under way.
+- An older build that can open a file also recovers a move that was cut short in it, which its trace
+  calls a put.
 - A writer fails with exit code 3 if its file is removed or replaced. It doesn't notice a program
   that ignores the lock and writes into the file, as `cp` does, and the file may then be damaged.
 - `create` never replaces a file. If it's killed, the file is either missing or usable.
