@@ -54,6 +54,7 @@ pub type ChangeKind =
   | end_drop
   | trim
   | unlink
+  | move
 
 // Step n of a change copies staging slot n to this page. The checksum identifies the new image.
 pub data Step { page: PageNumber = no_page, checksum: u32 = 0 }
@@ -135,10 +136,15 @@ fn load_step(bytes: [u8]) -> Step {
   Step { page: bytes.load_le32(0), checksum: bytes.load_le32(4) }
 }
 
+// An older build ignores an intent whose kind it doesn't know, and would leave a move half made. So
+// a move is written as a put, and marked in a byte that those builds don't look at.
+const move_mark_at = 2
+
 pub fn encode_intent(intent: Intent) -> [u8; intent_size] {
   var record = [u8(0); intent_size]
-  record[0] = u8(Int(intent.kind))
+  record[0] = u8(Int(if intent.kind is :move { ChangeKind.put } else { intent.kind }))
   record[1] = u8(intent.step_count)
+  record[move_mark_at] = if intent.kind is :move { 1 } else { 0 }
   record.store_le32(4, intent.old_page_count)
   store_counters(edit record[8..32], intent.counters)
   store_step(edit record[32..40], intent.steps[0])
@@ -156,7 +162,7 @@ pub fn decode_intent(record: [u8; intent_size]) -> Intent? {
   if not is_sealed(record) or record[1] > max_steps { return none }
 
   Intent {
-    kind: try ChangeKind.all.get(record[0]),
+    kind: if record[move_mark_at] == 1 { :move } else { try ChangeKind.all.get(record[0]) },
     old_page_count: record.load_le32(4),
     counters: try load_counters(record[8..32]),
     steps: [load_step(record[32..40]), load_step(record[40..48]), load_step(record[48..56])],

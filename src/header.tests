@@ -29,7 +29,14 @@ expect decode_intent(no_intent) is none
 
 // Files that people have saved depend on these numbers.
 expect ChangeKind.all.map(kind => kind.name).join(" ")
-  == "create put delete split grow borrow merge shrink begin_drop end_drop trim unlink"
+  == "create put delete split grow borrow merge shrink begin_drop end_drop trim unlink move"
+
+test "a move's intent is a put's, apart from a spare byte and the checksum" (intent: Intent) {
+  put = encode_intent(Intent { ..intent, kind: :put })
+  move = encode_intent(Intent { ..intent, kind: :move })
+  expect move[..4] == [1, put[1], 1, 0] and move[4..56] == put[4..56]
+  expect decode_intent(move) == Intent { ..intent, kind: :move }
+}
 
 expect (counters_at, intent_at, drop_at, size) == (20, 48, 108, 128)
 
