@@ -315,6 +315,7 @@ type Action =
   | put_run(SmallKey)
   | delete_run(SmallKey)
   | drop(SmallKey, SmallKey)
+  | move(SmallKey, SmallKey)
   | reopen
 
 fn Tree.records(edit self) -> List<(Int, Text)> {
@@ -329,6 +330,13 @@ fn Tree.records(edit self) -> List<(Int, Text)> {
 
 fn records_of(model: Map<Int, Text>) -> List<(Int, Text)> {
   model.map((key, value) => (key, copy value)).sorted()
+}
+
+fn move_in(edit model: Map<Int, Text>, key: Int, new_key: Int) -> MoveResult {
+  if model.has(key) and model.has(new_key) and key != new_key { return :taken }
+  value = model.swap_remove(key) else return :missing
+  model[new_key] = value
+  :moved
 }
 
 test "the tree agrees with a map, stays sound and traces every load" (actions: List<Action>) {
@@ -353,6 +361,7 @@ test "the tree agrees with a map, stays sound and traces every load" (actions: L
         model.retain((key, _) => key < first or key > last)
         expect tree.drop(Span { first, last }) == size - model.size
       }
+      :move(key, new_key) => expect tree.move(key, new_key) == move_in(edit model, key, new_key)
       :reopen => tree = started(tree.pager.device)
     }
 
@@ -480,6 +489,14 @@ test "a forged page with a good checksum never causes a panic or a hang" (
   _ = dropper.drop(Span { first: each(0, 13), last: each(17, 26) }) catch Damage(_)
       | DropStopped(_) {
     0
+  }
+
+  var mover = started(FakeDevice { bytes: tree.pager.device.bytes })
+  for key in 0..40 {
+    _ = mover.move(key, key * 7 % 45) catch Damage(_) {
+      mover.start() catch Damage(_) { break }
+      MoveResult.missing
+    }
   }
 
   for key in numbers(0, 40) + numbers(0, 40) {
@@ -729,4 +746,81 @@ test "a page that has gone back to an old image costs a drop no other record" (s
     after = started(tree.pager.device).readable_records(60)
     expect readable.all(record => after.has(record))
   }
+}
+
+test "a move keeps every byte of its value, and reaches the extreme keys" {
+  value: List<u8> = each([], [0], [0xff, '\n', ' ', 0])
+  var tree = tree_of(numbers(0, 40)), key = 20
+  tree.put(key, value)
+  others = outside(Span { first: key, last: key }, tree.records())
+  for new_key in [Int.max_value(), Int.min_value(), -1, Int.max_value() - 1, 20] {
+    expect tree.move(key, new_key) is :moved
+    expect tree.get(new_key, found => { expect found == value })
+    expect outside(Span { first: new_key, last: new_key }, tree.records()) == others
+    key = new_key
+  }
+
+  expect tree.check().records == 40
+}
+
+test "a move that's refused or goes nowhere writes nothing, however thin or full its leaves are" {
+  var tree = uneven_tree(tiny, 90)
+  keys = tree.keys()
+  tree.pager.device.writes_left = 0
+  for key in keys {
+    for other in keys {
+      expect tree.move(key, other) == if key == other { MoveResult.moved } else { :taken }
+    }
+
+    for new_key in [key, key + 1, -1] { expect tree.move(key + 1, new_key) is :missing }
+  }
+}
+
+test "a move within a leaf is one change, even if the leaf is thin or full" {
+  // The leaves start at the keys 10, 30 and 50, and the last is full.
+  var tree = tree_of(numbers(1, 9).map(key => 10 * key))
+  _ = take_changes(edit tree)
+  (key, new_key) = each((10, 25), (40, 31), (50, 99), (80, 55))
+  expect tree.move(key, new_key) is :moved and take_changes(edit tree) == [:move]
+  expect tree.value_of(new_key) == "{key}" and tree.value_of(key) is none
+}
+
+test "a thin leaf that borrows from the new key's full one spares it a split" {
+  var tree = tree_of(numbers(1, 9))
+  _ = take_changes(edit tree)
+  expect tree.move(3, 9) is :moved and take_changes(edit tree) == [:borrow, :move]
+}
+
+test "a kill at any write of a move or its recovery leaves the record at just one of its keys" {
+  // Each record goes far away, and then some come back.
+  var tree = tree_of(shuffled(each(7, 30), 20)), kinds = Set<header.ChangeKind>()
+  _ = take_changes(edit tree)
+  away = shuffled(tree.keys().size, 21).map(key => (key, 100 + key))
+  for (key, new_key) in away + away[..7].map(((from, to)) => (to, from)) {
+    (bytes, before) = (copy tree.pager.device.bytes, tree.records())
+    after = before.map(((at, value)) => (if at == key { new_key } else { at }, copy value)).sorted()
+    expect tree.move(key, new_key) is :moved and tree.records() == after
+    kinds.extend(take_changes(edit tree))
+
+    var writes = 0
+    loop {
+      var victim = started(FakeDevice { bytes, writes_left: writes })
+      if (victim.move(key, new_key) is :moved) catch io.Error(_) { false } { break }
+
+      var survivor = recovered_despite_kills(FakeDevice { bytes: victim.pager.device.bytes })
+      expect survivor.check() succeeds
+      if survivor.records() == before { expect survivor.move(key, new_key) is :moved }
+      expect survivor.records() == after
+      writes += 1
+    }
+  }
+
+  expect kinds.has_all(Set.of([:move, :split, :borrow, :merge]))
+}
+
+test "a record in a file from an older build can be moved" {
+  bytes = codec.from_hex(older_file.replace("\n", "")) else panic("it's hex")
+  var tree = started(FakeDevice { bytes })
+  expect tree.move(2, 9) is :moved and tree.value_of(9) == "v2"
+  expect tree.keys() == numbers(3, 10) and tree.check().records == 7
 }
