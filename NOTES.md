@@ -52,6 +52,7 @@ None.
   does nothing more, even if it's a reader, and later commands don't take it up again.
 - An old file that has no room for a drop still takes `--dry-run`, and a drop that finds no records.
 - A move refills before it splits, so it can use the pages that it frees, and may not need to split.
+- If a move's merge fills a branch, the merge below that it was made for never becomes a borrow.
 - Moving a missing key to itself is refused as missing.
 - The file doesn't shrink when records are deleted or dropped.
 - Putting the value that a key already has, or deleting a missing key, succeeds and changes nothing.

@@ -19,7 +19,7 @@ pub fn Tree.delete(edit self, key: Int) -> Bool {
 
   // A node is refilled only if it would be underfilled.
   claim never uses divide except [Tree.refill_child]
-  claim before Tree<D>.refill_child(tree, parent, sought) {
+  claim before Tree<D>.refill_child(tree, parent, sought, _) {
     if is_expected {
       sought == key
         and tree.pages().leads_to(parent, key)
@@ -149,7 +149,13 @@ fn sibling_index(parent: Buffer, index: Int) -> Int {
 }
 
 // Refills the thin child that the key belongs under, and returns the page that then has the key.
-fn Tree.refill_child(edit self, parent: PageNumber, key: Int) -> PageNumber {
+// `from_left` has it use the child before, in place of its usual sibling.
+fn Tree.refill_child(
+  edit self,
+  parent: PageNumber,
+  key: Int,
+  from_left: Bool = false,
+) -> PageNumber {
   spec before = (old self).pages()
   spec is_expected = (old self).is_ready() and (old self).can_refill_under(parent, key)
   claim if is_expected and succeeds {
@@ -164,7 +170,7 @@ fn Tree.refill_child(edit self, parent: PageNumber, key: Int) -> PageNumber {
   proof if is_expected { snapshot.children_are_nodes(before, parent) }
   @load(parent)
   index = @node.child_index(key)
-  right_index = max(index, sibling_index(@node, index))
+  right_index = if from_left { index } else { max(index, sibling_index(@node, index)) }
   (left, right) = (@node.child(right_index - 1), @node.child(right_index))
   is_last_pair = parent == @pager.counters.root and @node.count == 2
 

@@ -9,6 +9,7 @@ pub type MoveResult = moved | missing | taken
 
 // The move is committed when this returns. One that's refused writes nothing.
 pub fn Tree.move(edit self, key: Int, new_key: Int) -> MoveResult {
+  var refilled = no_page
   loop {
     _ = @seek_from_root(0, key)
     index = @node.find(key) else return :missing
@@ -24,13 +25,27 @@ pub fn Tree.move(edit self, key: Int, new_key: Int) -> MoveResult {
 
     // A refill may make room for the new key, or free a page for its split.
     if not can_spare {
-      _ = @refill_child(@look_for_refill(0, key), key)
+      refilled = @refill_for_move(key, refilled)
     } else if @look_for_room(@pager.counters.root, new_key) is some(parent) {
       _ = @split_child(parent, new_key)
     } else {
       _ = @grow(new_key)
     }
   }
+}
+
+// Refills the highest node that would be underfilled if the key left its thin leaf, and returns the
+// page that then has the key. `refilled` is what the call before returned.
+fn Tree.refill_for_move(edit self, key: Int, refilled: PageNumber) -> PageNumber {
+  parent = @look_for_refill(0, key)
+
+  // Where a branch holds four children, merging two thin ones fills it. If the child that they were
+  // merged for then borrowed from its new neighbor, the branch would stay full, and the new key
+  // might split it. So that child keeps the sibling that it had, and merges with it.
+  @load(parent)
+  from_left = parent == refilled and @node.is_full() and @node.child_index(key) == 1
+  if from_left { _ = @seek_from_root(@node.level - 1, @node.key(0)) }  // This checks that sibling.
+  @refill_child(parent, key, from_left)
 }
 
 // Moves the source's record at this index to the leaf in `node`, which may be the same leaf.

@@ -818,6 +818,49 @@ test "a kill at any write of a move or its recovery leaves the record at just on
   expect kinds.has_all(Set.of([:move, :split, :borrow, :merge]))
 }
 
+fn count_splits(changes: [header.ChangeKind]) -> Int {
+  changes.count(kind => kind is :split | :grow)
+}
+
+fn count_refills(changes: [header.ChangeKind]) -> Int {
+  changes.count(kind => kind is :borrow | :merge | :shrink)
+}
+
+// The kinds of change that an operation makes to a copy of this file.
+fn changes_by<E>(bytes: [u8], operation: fn(edit TestTree) fails E) -> List<header.ChangeKind> {
+  var tree = started(FakeDevice { bytes })
+  operation(edit tree)
+  take_changes(edit tree)
+}
+
+test "a move splits and refills no more than its put and its delete would, each by itself" {
+  set_time_limit(120s)
+  var tree = uneven_tree(each(shapes), each(99, 149))
+  (bytes, page_count) = (copy tree.pager.device.bytes, tree.pager.counters.page_count)
+  new_keys = numbers(0, 150).map(i => 2 * i + 1)
+  splits = new_keys.map(key => count_splits(changes_by(bytes, (edit other) => other.put(key, ""))))
+  for key in tree.keys() {
+    refills = count_refills(changes_by(bytes, (edit other) => { _ = other.delete(key) }))
+    for i, new_key in new_keys {
+      var mover = started(FakeDevice { bytes })
+      expect mover.move(key, new_key) is :moved
+      changes = take_changes(edit mover)
+      expect count_splits(changes) <= splits[i] and count_refills(changes) <= refills
+      expect mover.check().free_pages == 0 or mover.pager.counters.page_count == page_count
+    }
+  }
+}
+
+test "a move doesn't fill a branch by merging it, and then have to split it" {
+  // One thin branch has two thin leaves. The other has a leaf of three records, and a full one.
+  var tree = tree_of(numbers(1, 13))
+  expect tree.delete(5) and tree.check().levels == 3
+  _ = take_changes(edit tree)
+  expect tree.move(3, 13) is :moved
+  expect take_changes(edit tree) == [:shrink, :merge, :split, :move]
+  expect tree.keys() == [1, 2, 4, 6, 7, 8, 9, 10, 11, 12, 13] and tree.check().records == 11
+}
+
 test "a record in a file from an older build can be moved" {
   bytes = codec.from_hex(older_file.replace("\n", "")) else panic("it's hex")
   var tree = started(FakeDevice { bytes })
