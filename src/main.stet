@@ -57,8 +57,9 @@ type Command =
   | put(file: cli.File, key: Int, value: cli.AnyText)  // add a record, or replace its value
   | get(file: cli.File, key: Int)                      // print a key's value
   | delete(file: cli.File, key: Int)                   // remove a record, if it's there
+  | move(file: cli.File, key: Int, new_key: Int)       // give a record another key
   | drop(file: cli.File, Removal)                      // remove a range of records, all or none
-  | batch(file: cli.File, Batch)                       // run put, delete and drop lines from stdin
+  | batch(file: cli.File, Batch)                       // run put, delete, move and drop lines
   | scan(file: cli.File, Selection)                    // print records in key order
   | check(file: cli.File)                              // verify every page, and print totals
   | pages(file: cli.File)                              // print the nodes and the free pages
@@ -116,6 +117,10 @@ data Refusal { outcome: Outcome, message: Text }
 
 fn bad_input(message: Str) -> Refusal { Refusal { outcome: :bad_input, message } }
 
+fn no_record(key: Int) -> Refusal {
+  Refusal { outcome: :not_found, message: "no record has the key {key}" }
+}
+
 type FileTree = Tree<FileDevice>
 
 fn run(arguments: Arguments) {
@@ -130,6 +135,10 @@ fn run(arguments: Arguments) {
     :delete(file, key) => {
       var tree = tree_file.open(file.path(), :write, options)
       _ = tree.delete(key)
+    }
+    :move(file, key, new_key) => {
+      var tree = tree_file.open(file.path(), :write, options)
+      move(edit tree, key, new_key)
     }
     :drop(file, removal) => {
       access: tree_file.Access = if removal.dry_run { :read } else { :write }
@@ -155,6 +164,14 @@ fn put(edit tree: FileTree, key: Int, value: [u8]) {
 
   tree.put(key, value) catch ValueTooLong { limit } {
     fail bad_input("the value has {value.size} bytes, and this file allows {limit}")
+  }
+}
+
+fn move(edit tree: FileTree, key: Int, new_key: Int) {
+  match tree.move(key, new_key) {
+    :moved => {}
+    :missing => fail no_record(key)
+    :taken => fail bad_input("a record already has the key {new_key}")
   }
 }
 
@@ -237,15 +254,14 @@ fn apply(edit tree: FileTree, line: [u8]) {
   match edits.parse(line) {
     some(:put(key, value)) => put(edit tree, key, value)
     some(:delete(key)) => _ = tree.delete(key)
+    some(:move(key, new_key)) => move(edit tree, key, new_key)
     some(:drop(range)) => _ = tree.drop(range)
-    none => fail bad_input("expected put KEY VALUE, delete KEY or drop FROM TO")
+    none => fail bad_input("expected put KEY VALUE, delete KEY, drop FROM TO or move KEY NEW_KEY")
   }
 }
 
 fn print_value(take tree: FileTree, key: Int) {
-  if not tree.get(key, value => io.write_stdout(concat([value, "\n"]))) {
-    fail Refusal { outcome: :not_found, message: "no record has the key {key}" }
-  }
+  if not tree.get(key, value => io.write_stdout(concat([value, "\n"]))) { fail no_record(key) }
 }
 
 fn print_records(take tree: FileTree, selection: Selection) {

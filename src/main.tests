@@ -45,6 +45,77 @@ test "scan" with scenarios {
   })
 }
 
+test "move" with scenarios {
+  with_log(6, () => {
+    expect output("move log 2 70") + output("move log 6 -8") + output("move log -8 -9") == ""
+    power_loss()
+    expect output("scan log") == "-9 v6\n1 v1\n3 v3\n4 v4\n5 v5\n70 v2\n"
+
+    before = read_file_bytes("log")
+    expect output("move log 3 3") == ""
+    expect run_command("move log 3 70") == refused(2, "a record already has the key 70")
+    for new_key in [2, 3, 9] {
+      expect run_command("move log 2 {new_key}") == refused(1, "no record has the key 2")
+    }
+
+    for operands in ["3", "3 x", "3 9223372036854775808", "3 8 9"] {
+      expect run_command("move log {operands}").exit_code == 2
+    }
+
+    expect read_file_bytes("log") == before
+  })
+}
+
+test "records are moved by the command and by a batch" with scenarios {
+  scenarios.run(main, autostart: false, () => {
+    (batch, sync_once) = ("batch meals.db", "batch meals.db --sync-once")
+    meals = "put 800 porridge\nput 1200 soup  and bread\nput 1600 tea\nput 1900 rice\nput 2200\n"
+    expect output("create meals.db") == ""
+    expect run_command(sync_once, input: meals) == CommandResult { stdout: "ok 5\n" }
+
+    expect output("move meals.db 1200 1730") == ""
+    expect run_command("move meals.db 800 1900") == refused(2, "a record already has the key 1900")
+    expect run_command("move meals.db 1200 1900") == refused(1, "no record has the key 1200")
+
+    to_taken = "move 1600 1600\nmove 2200 -9223372036854775808\nmove 1900 1200\nmove 1600 1730\n"
+    expect run_command(batch, input: "{to_taken}move 800 700\n") == CommandResult {
+      ..refused(2, "line 4: a record already has the key 1730"),
+      stdout: "ok 1\nok 2\nok 3\n",
+    }
+
+    from_missing = "move 1600 9223372036854775807\nput 1600 cake\nmove 1900 2000\n"
+    expect run_command(sync_once, input: "{from_missing}move 800 700\n")
+      == CommandResult { ..refused(2, "line 3: no record has the key 1900"), stdout: "ok 2\n" }
+
+    power_loss()
+    expect output("scan meals.db").lines() == [
+      "-9223372036854775808 ",
+      "800 porridge",
+      "1200 rice",
+      "1600 cake",
+      "1730 soup  and bread",
+      "9223372036854775807 tea",
+    ]
+  })
+}
+
+test "a batch refuses half of a move's line" with scenarios {
+  with_log(2, () => {
+    expect run_command("batch log", input: "move 1 30\nmove 2 4") == unfinished(2, "ok 1\n")
+    expect output("scan log") == "2 v2\n30 v1\n"
+  })
+}
+
+test "a move works in an older file that has no room for a drop" with scenarios {
+  scenarios.run(main, autostart: false, () => {
+    sizes = Shape { page_size: each(108, 127), value_size: 4, has_short_header: true }
+    write_file("old", header.new_file(sizes)[..108])
+    for key in 1..=12 { expect output("put old {key} v{key}") == "" }
+    expect output("move old 1 99") == ""
+    expect output("scan old --to 2") + output("scan old --from 12") == "2 v2\n12 v12\n99 v1\n"
+  })
+}
+
 test "drop" with scenarios {
   with_log(12, () => {
     expect output("drop log --from 4 --to 7 --dry-run") == "would drop 4\n"
@@ -255,7 +326,7 @@ test "a batch stops at a bad line, and keeps the ones before it" with scenarios 
   option = each("", " --sync-once")
   long_line = "x".repeat(70_000)
   (line, message) = each(
-    ("get 1", "expected put KEY VALUE, delete KEY or drop FROM TO"),
+    ("get 1", "expected put KEY VALUE, delete KEY, drop FROM TO or move KEY NEW_KEY"),
     ("put 2 12345", "the value has 5 bytes, and this file allows 4"),
     (long_line[..], "it's too long"),
   )
@@ -281,7 +352,7 @@ test "ranges are dropped by the command and by a batch" with scenarios {
 
     input = "drop 33 38\nput 35 new\ndrop 32 3\ndrop 39 9223372036854775807\ndrop 31\n"
     expect run_command("batch log.db", input) == CommandResult {
-      ..refused(2, "line 5: expected put KEY VALUE, delete KEY or drop FROM TO"),
+      ..refused(2, "line 5: expected put KEY VALUE, delete KEY, drop FROM TO or move KEY NEW_KEY"),
       stdout: "ok 1\nok 2\nok 3\nok 4\n",
     }
 
@@ -417,7 +488,7 @@ test "a batch refuses a line that's too long without waiting for its end" with s
 test "a batch skips a byte-order mark, but only at the start of its input" with scenarios {
   with_log(0, () => {
     expect run_command("batch log", input: "\u{feff}put 1 a\n\u{feff}put 2 b\n") == CommandResult {
-      ..refused(2, "line 2: expected put KEY VALUE, delete KEY or drop FROM TO"),
+      ..refused(2, "line 2: expected put KEY VALUE, delete KEY, drop FROM TO or move KEY NEW_KEY"),
       stdout: "ok 1\n",
     }
 
@@ -470,6 +541,7 @@ test "every command takes --trace, and prints the same with it" with scenarios {
     "put log 1 v1",
     "get log 1",
     "delete log 9",
+    "move log 1 1",
     "drop log --from 9",
     "drop log --to 9 --dry-run",
     "batch log",
