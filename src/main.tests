@@ -249,6 +249,8 @@ test "damage is reported" with scenarios {
     expect output("get log 1") == "v1\n"
     expect run_command("get log 5") == refused(4, "page 2 is damaged")
     expect run_command("check log") == refused(4, "page 2 is damaged")
+    expect run_command("move log 1 9") == refused(4, "page 2 is damaged")
+    expect run_command("move log 0 9") == refused(1, "no record has the key 0")
 
     bytes[24] ^= 1
     write_file("log", bytes)
@@ -273,10 +275,16 @@ test "whatever fails, a drop happens completely or not at all" with scenarios {
   with_log(11, () => check_all_or_nothing("drop log --from 2 --to 8", reads: ["scan log"]))
 }
 
+test "whatever fails, a move happens completely or not at all" with scenarios {
+  with_log(8, () => check_all_or_nothing("move log 1 20", reads: ["scan log"]))
+}
+
 table Concurrent | arguments: Str {
   put            | "put log 5 v5"
   put_other      | "put log 0 v0"
   delete         | "delete log 1"
+  move           | "move log 1 5"
+  move_other     | "move log 2 5"
   drop           | "drop log --from 2"
   dry_run        | "drop log --from 2 --dry-run"
   scan           | "scan log"

@@ -791,6 +791,10 @@ test "a thin leaf that borrows from the new key's full one spares it a split" {
   expect tree.move(3, 9) is :moved and take_changes(edit tree) == [:borrow, :move]
 }
 
+fn with_key_moved(records: [(Int, Text)], key: Int, new_key: Int) -> List<(Int, Text)> {
+  records.map(((at, value)) => (if at == key { new_key } else { at }, copy value)).sorted()
+}
+
 test "a kill at any write of a move or its recovery leaves the record at just one of its keys" {
   // Each record goes far away, and then some come back.
   var tree = tree_of(shuffled(each(7, 30), 20)), kinds = Set<header.ChangeKind>()
@@ -798,7 +802,7 @@ test "a kill at any write of a move or its recovery leaves the record at just on
   away = shuffled(tree.keys().size, 21).map(key => (key, 100 + key))
   for (key, new_key) in away + away[..7].map(((from, to)) => (to, from)) {
     (bytes, before) = (copy tree.pager.device.bytes, tree.records())
-    after = before.map(((at, value)) => (if at == key { new_key } else { at }, copy value)).sorted()
+    after = with_key_moved(before, key, new_key)
     expect tree.move(key, new_key) is :moved and tree.records() == after
     kinds.extend(take_changes(edit tree))
 
@@ -866,4 +870,42 @@ test "a record in a file from an older build can be moved" {
   var tree = started(FakeDevice { bytes })
   expect tree.move(2, 9) is :moved and tree.value_of(9) == "v2"
   expect tree.keys() == numbers(3, 10) and tree.check().records == 7
+}
+
+test "damage anywhere stops a move or leaves it be, and costs no record" {
+  var sound = tree_of(shuffled(40, 22).map(i => 2 * i)), outcomes = Set<Bool>()
+  before = sound.records()
+  for (key, _) in before {
+    new_key = (key + 41) % 80
+    for number in 1..=Int(sound.pager.counters.page_count) {
+      var tree = started(FakeDevice { bytes: sound.pager.device.bytes })
+      tree.pager.device.bytes[page_at(number) + 20] ^= 1
+      result: MoveResult? = tree.move(key, new_key) catch Damage(_) { none }
+      is_moved = result is some(:moved)
+      expect is_moved or result is none
+
+      tree.pager.device.bytes[page_at(number) + 20] ^= 1
+      expect tree.records() == if is_moved { with_key_moved(before, key, new_key) } else { before }
+      expect tree.check() succeeds
+      outcomes.add(is_moved)
+    }
+  }
+
+  expect outcomes.size == 2
+}
+
+test "a page that has gone back to an old image costs a move no other record" (seed: u8) {
+  keys = shuffled(60, seed).map(i => 2 * i)
+  (earlier, sound) = (tree_of(keys[..each(10, 25)]).pager, tree_of(keys).pager.device.bytes)
+  (key, new_key) = (keys[0], keys[1] + 1)
+  for number in 1..=Int(earlier.counters.page_count) {
+    var tree = started(FakeDevice { bytes: sound })
+    at = page_at(number)
+    tree.pager.device.bytes[at..at + 64].copy_from(earlier.device.bytes[at..at + 64])
+    readable = outside(Span { first: key, last: key }, tree.readable_records(120))
+    _ = tree.move(key, new_key) catch Damage(_) { MoveResult.missing }
+
+    after = started(tree.pager.device).readable_records(120)
+    expect readable.all(record => after.has(record))
+  }
 }

@@ -160,6 +160,107 @@ test "after a failed write or sync, a drop is whole, stays as it was seen and sp
   expect checked_keys() == if found == all_keys { all_keys } else { [1, 7, 15, 16].list() }
 }
 
+// With the keys 1 to 8, these merge, split, borrow, stay in a leaf and undo the move before.
+const moves: List<(Int, Int)> = [
+  (1, 20),
+  (20, 1),
+  (5, 21),
+  (21, 22),
+  (22, 21),
+  (6, 0),
+  (0, 30),
+  (3, 31),
+]
+
+fn create_for_moves() {
+  var tree = create("log", tiny)
+  for key in 1..=8 { tree.put(key, "{key}") }
+}
+
+fn make_moves(edit committed: Int, options: Options = Options {}) {
+  var tree = open("log", :write, options)
+  for (key, new_key) in moves[committed..] {
+    result = tree.move(key, new_key)
+    expect result is :moved
+    committed += 1
+  }
+}
+
+fn records_after_moves(count: Int) -> List<(Int, Text)> {
+  var records = List.filled_by(8, i => (i + 1, "{i + 1}"))
+  for (key, new_key) in moves.first_items(count) {
+    for edit record in records {
+      if record.0 == key { record.0 = new_key }
+    }
+  }
+
+  records.sorted()
+}
+
+fn checked_records() -> List<(Int, Text)> {
+  var tree = open("log", :read), records = List<(Int, Text)>()
+  _ = tree.check()
+  tree.scan(Span {}, :ascending, (key, value) => {
+    records.push((key, value.utf8_lossy()))
+    :go_on
+  })
+
+  records
+}
+
+test "power cuts during moves and their recovery leave each record at just one key" {
+  set_time_limit(120s)
+  (first_cut, seed) = (each(0..150), each(0..4))
+  Disk.garbles_torn_writes = true
+  create_for_moves()
+
+  var committed = 0
+  Disk.power_loss_after = first_cut
+  make_moves(edit committed) catch io.Error(_) {}
+  expect committed == moves.size or first_cut < 149
+  Disk.restart(first_cut + seed)
+
+  for cut in 0..12 {
+    Disk.power_loss_after = cut
+    _ = checked_keys() catch io.Error(_) { [] }
+    Disk.restart(first_cut + seed + cut)
+  }
+
+  Disk.power_loss_after = -1
+  found = checked_records()
+  expect found == records_after_moves(committed) or found == records_after_moves(committed + 1)
+}
+
+test "after a failed write or sync, a move is whole, and later ones survive a power cut" {
+  set_time_limit(120s)
+  (failure, seed) = (each(0..150), each(0..3))
+  create_for_moves()
+
+  var committed = 0
+  Disk.failing_changes = [failure]
+  make_moves(edit committed) catch io.Error(_) {}
+  Disk.failing_changes = []
+  if checked_records() != records_after_moves(committed) { committed += 1 }
+  expect checked_records() == records_after_moves(committed)
+  make_moves(edit committed)
+
+  Disk.restart(failure + seed)
+  expect checked_records() == records_after_moves(moves.size)
+}
+
+test "a full disk refuses a move that needs a page, and lets one use a page that it frees" {
+  create_for_moves()
+  open("log", :write).put(0, "0")
+
+  Disk.free_bytes = each(0, 10)
+  expect open("log", :write).move(0, 20) fails io.Error { reason: :full, .. }
+  expect checked_keys() == [0, 1, 2, 3, 4, 5, 6, 7, 8]
+
+  expect open("log", :write).delete(0)
+  expect open("log", :write).move(1, 20) is :moved
+  expect checked_records() == records_after_moves(1)
+}
+
 test "a full disk refuses an insert that needs a page, and everything else goes on" {
   _ = create("log", tiny)
   var committed = 0
@@ -319,6 +420,19 @@ test "the trace shows every page that a drop or its recovery reads" with Stderr 
 
   Disk.failing_changes = [each(0..150)]
   _ = open("log", :write, tracing).drop(doomed) catch io.Error(_) { 0 }
+  Disk.failing_changes = []
+  _ = open("log", :read, tracing)
+  expect places_in(Stderr.printed) == places_read()
+}
+
+test "the trace shows every page that a move or its recovery reads" with Stderr = FakeStderr {} {
+  tracing = Options { is_tracing: true }
+  _ = create("log", tiny, tracing)
+  var toggled = 0, committed = 0
+  toggle(all_keys[..8], edit toggled, tracing)
+
+  Disk.failing_changes = [each(0..150)]
+  make_moves(edit committed, tracing) catch io.Error(_) {}
   Disk.failing_changes = []
   _ = open("log", :read, tracing)
   expect places_in(Stderr.printed) == places_read()
