@@ -11,6 +11,7 @@ import ./tree { Next, Order, Tree }
 pub fn run_every_operation(
   edit tree: Tree<Flash>,
   key: Int,
+  new_key: Int,
   value: [u8],
   range: Span,
   order: Order,
@@ -22,7 +23,8 @@ pub fn run_every_operation(
   tree.put(key, value)
   _ = tree.get(key, _ => {})
   tree.scan(range, order, (_, _) => Next.go_on)
-  _ = tree.delete(key)
+  _ = tree.move(key, new_key)
+  _ = tree.delete(new_key)
   _ = tree.drop(range)
   _ = tree.check()
 }

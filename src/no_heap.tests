@@ -11,7 +11,7 @@ test "the engine runs on a fixed stretch of memory" {
   tree.start()
   for key in 0..20 { tree.put(key, "a") }
 
-  run_every_operation(edit tree, 7, "b", Span { first: 12 }, :ascending)
+  run_every_operation(edit tree, 7, -7, "b", Span { first: 12 }, :ascending)
   expect tree.check().records == 11
 }
 

@@ -18,6 +18,10 @@ export fn delete(edit engine: Engine, key: Int) -> Bool {
   engine.tree.delete(key) catch _ { false }
 }
 
+export fn move(edit engine: Engine, key: Int, new_key: Int) -> Bool {
+  (engine.tree.move(key, new_key) is :moved) catch _ { false }
+}
+
 export fn drop(edit engine: Engine, first: Int, last: Int) -> Int {
   engine.tree.drop(Span { first, last }) catch _ { 0 }
 }

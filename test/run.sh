@@ -25,6 +25,10 @@ odd=$(printf 'a\377b')
 expect '' put data/log 40 "$odd"
 expect "$odd" get data/log 40
 
+expect '' move data/log 40 -40
+expect "$odd" get data/log -40
+expect '' move data/log -40 40
+
 # This feeder pauses inside its first line, and is killed partway through "delete 400".
 status=0
 sh -c 'printf "put 50 pul"; sleep 0.1; printf "se 74\ndelete 40"; kill -9 $$' |
