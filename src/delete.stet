@@ -157,7 +157,9 @@ fn Tree.refill_child(
   from_left: Bool = false,
 ) -> PageNumber {
   spec before = (old self).pages()
-  spec is_expected = (old self).is_ready() and (old self).can_refill_under(parent, key)
+  spec is_expected = (old self).is_ready()
+    and (old self).can_refill_under(parent, key)
+    and (not from_left or before.can_spare(parent, old @pager.shape))
   claim if is_expected and succeeds {
     @is_ready()
       and same_records(before, @pages())
@@ -192,7 +194,8 @@ fn Tree.refill_child(
   }
 
   prove if is_expected {
-    before.would_merge_child(parent, key, @pager.shape) and before.can_spare(parent, @pager.shape)
+    (from_left or before.would_merge_child(parent, key, @pager.shape))
+      and before.can_spare(parent, @pager.shape)
   }
 
   prove if is_expected { is_last_pair or before.entries(parent).size > 2 }

@@ -10,9 +10,9 @@ import ./header
 import ./key_span { Span }
 import ./pager { Pager }
 import ./shape { Shape }
-import ./snapshot { drops, only_sets, same_outcome, same_records }
+import ./snapshot { drops, only_moves, only_sets, same_outcome, same_records }
 import ./stored { File }
-import ./tree { DropStopped, Tree }
+import ./tree { DropStopped, MoveResult, Tree }
 
 spec fn is_tree(file: File) -> Bool {
   file.is_recoverable() and file.recovered().is_tree(file.shape)
@@ -152,6 +152,48 @@ pub fn drop(edit tree: Tree<Flash>, range: Span, steps: Size, kills: [Size]) -> 
 
   tree = restart(copy tree.pager.device, proof_only(tree.pager.shape), kills)
   is_acknowledged
+}
+
+// Moves the record, and is killed after `steps`. Returns its answer, if it gave one first.
+pub fn move(
+  edit tree: Tree<Flash>,
+  key: Int,
+  new_key: Int,
+  steps: Size,
+  kills: [Size],
+) -> MoveResult? {
+  spec before = (old tree).pages()
+  spec is_expected = (old tree).is_settled()
+
+  // A move that was acknowledged is made, and one that was refused isn't. Any other is made
+  // completely or not at all.
+  claim if is_expected and succeeds {
+    tree.is_settled() and match result {
+      some(:moved) => only_moves(key, new_key, before, tree.pages())
+      some(_) => tree.pages() == before
+      none => only_moves(key, new_key, before, tree.pages()) or same_records(before, tree.pages())
+    }
+  }
+
+  // However it ends, no record is overwritten or lost: each is still there, or is the one that
+  // moved.
+  claim if is_expected and succeeds {
+    every other_key: Int {
+      every value: List<u8> {
+        not before.has_record(other_key, value)
+          or tree.pages().has_record(other_key, value)
+          or (other_key == key and tree.pages().has_record(new_key, value))
+      }
+    }
+  }
+
+  // Recovery never finds the file damaged.
+  claim if is_expected and fails { fails io.Error }
+
+  tree.pager.device.steps_left = steps
+  answer: MoveResult? = tree.move(key, new_key) catch _ { none }
+  tree = restart(copy tree.pager.device, proof_only(tree.pager.shape), kills)
+  answer
 }
 
 pub fn look_up(edit tree: Tree<Flash>, key: Int) -> List<u8>? {

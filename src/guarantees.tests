@@ -27,3 +27,14 @@ test "a drop's story can be told: it's acknowledged, finished by recovery or nev
   expect drop(edit tree, range, steps, [0, 3, 9, 30]) == is_acknowledged
   expect tree.check().records == 10
 }
+
+test "a move's story can be told: it's acknowledged, refused, finished by recovery or never made" {
+  var tree = create(tiny, 4096, [])
+  for key in 0..6 { expect change(edit tree, key, [u8(key)], 100, []) }
+
+  expect move(edit tree, 9, 1, 0, []) is some(:missing)
+  expect move(edit tree, 5, 1, 0, []) is some(:taken)
+  (steps, answer, key) = each((0, none, 5), (5, none, -1), (100, some(MoveResult.moved), -1))
+  expect move(edit tree, 5, -1, steps, [0, 1, 3]) == answer
+  expect look_up(edit tree, key) == [5] and tree.check().records == 6
+}

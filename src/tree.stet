@@ -15,7 +15,7 @@ import ./page { child_of, has_key, index_for, is_sorted, key_of, length_of, valu
 import ./pager { Damage, Pager }
 import ./shape { Shape }
 import ./snapshot {
-  Snapshot, drops, only_removes_from, only_sets, removes, same_outcome, same_records,
+  Snapshot, drops, only_moves, only_removes_from, only_sets, removes, same_outcome, same_records,
 }
 import ./stored { has_distinct_steps }
 
