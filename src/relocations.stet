@@ -105,14 +105,8 @@ pub proof fn transfer_moves_record(
   claim after.is_tree(shape) and only_moves(key, new_key, before, after)
 
   prove is_sorted(entries)
-  key_leads_to_its_leaf(before, source, index)
   search_ends_at_the_record(before, source, key)
   search_ends_at_the_record(before, target, new_key)
-  prove every value: List<u8> {
-    before.has_record(key, value) == (value == value_of(entries[index]))
-  }
-
-  prove key != new_key
   edit_sets_one_record(before, shape, target, target_page, new_key, value_of(entries[index]))
   key_leads_to_its_leaf(between, source, index)
   edit_sets_one_record(between, shape, source, source_page, key, none)
