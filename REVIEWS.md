@@ -77,3 +77,114 @@ A damaged staging slot in a half-copied move did what README.md says, and the ow
   size, signals, and four writers or creators at once.
 - A year of records, and the smallest and largest pages and values. The slowest run was 300,000
   puts into pages of 64 KB with `--sync-once`, at 15 s on a file in memory.
+
+## 2027-01-09, a second review, of 3cfe2e1
+
+The code is as it was for the review above, so its findings stand. This one looked at what happens
+when the system refuses a read, a write or a sync, and found three more bugs. I had no faulty or
+full disk, so the faults are from Stet's simulated one, or injected into the built program's system
+calls.
+
+### Bugs
+
+**1. After a `--sync-once` batch's sync fails, running its lines again acknowledges records that
+aren't on the disk.** This test fails in src/main.tests, and passes without `--sync-once`:
+
+    test "a batch that's repeated after a failed sync is durable" with scenarios {
+      with_log(1, () => {
+        scenarios.main_host().edit_disk((edit disk) => disk.syncs_before_failure = 1)
+        expect run_command("batch log --sync-once", "put 1 new\nput 2 b\n").exit_code == 3
+        scenarios.main_host().edit_disk((edit disk) => disk.syncs_before_failure = none)
+        expect run_command("batch log", "put 1 new\nput 2 b\n").stdout == "ok 1\nok 2\n"
+        scenarios.main_host().edit_disk((edit disk) => disk.drop_cache())
+        expect output("scan log") == "1 new\n2 b\n"
+      })
+    }
+
+- Right answer: the scan prints both new records, or else the second batch doesn't acknowledge them.
+  NOTES.md's rule 9 says that every acknowledged line is durable, and README.md that no committed
+  record is lost to a failed sync. Its warning on `--sync-once` is only about power cuts.
+- What it did: the second batch, an ordinary one, printed `ok 2` and exited with 0. The scan printed
+  `1 v1`, the old value, and exited with 0. With a power cut in place of `drop_cache`, both lines
+  were lost too, and `check` passed.
+- Other records go as well. With the default sizes, I committed the keys 1 to 100, had the sync fail
+  for 101 to 200, repeated those, and then put 500. `check` passed until the cache was dropped.
+  After that, `get` reported damage for 100, 150 and 500, and a scan stopped at 90.
+- The built program agrees. After `strace -e inject=fsync:error=EIO:when=2` failed a batch of 100
+  puts, repeating it printed `ok 100` without making one write.
+
+**2. A drop next to an unreadable page locks out every record in the file.** A bad sector usually
+fails the read with EIO, and doesn't give wrong bytes. Here each `bad` fails just the read of page
+4, which has the keys 19 to 27:
+
+    bad() { n=$1; shift; strace -o /dev/null -e inject=pread64:error=EIO:when=$n twobuf "$@"; }
+    twobuf create f
+    seq 100 | sed 's/.*/put & x/' | twobuf batch f
+    bad 21 drop f --to 17    # exits with 3
+    bad 18 get f 50
+
+- Right answer: the drop may fail, but `get` prints `x`, as it did before the drop with the same
+  page unreadable. Rule 11 says that even if damage stops a drop, I can still read every record
+  outside its range that I could read before. That holds if page 4 has a changed byte instead, and
+  a delete or a move that meets the unreadable page leaves 50 readable too.
+- What it did: `get` exits with 3 and says "the system reported an error". With a filter that failed
+  every read of that page, so did each later `get`, `scan`, `put` and `delete`, for any key that I
+  tried. It lasts until the page can be read, and the message doesn't say which page that is.
+- Nothing is killed, the page is outside the range, and `--dry-run` says `would drop 17`. In a file
+  of 2,000 records, 20 of 90 drops that ended in the leaf before an unreadable one did this.
+
+**3. If a split is cut short and the disk then fills up, nothing can be read.** This fails in
+src/tree_file.tests, with the reason `full`:
+
+    test "a full disk doesn't keep a reader from a file whose split was cut short" {
+      _ = create("log", Shape { page_size: 512, value_size: 32 })
+      for key in 1..=12 { open("log", :write).put(key, "x") }
+      Disk.power_loss_after = 9
+      open("log", :write).put(13, "x") catch io.Error(_) {}
+      Disk.restart(1)
+      Disk.power_loss_after = -1
+      Disk.free_bytes = 0
+      expect open("log", :read).get(1, _ => {})
+    }
+
+- Right answer: the record is found. NOTES.md says that on a full disk "Reads, deletes, drops and
+  other puts and moves go on."
+- What it did: the read fails until there's room again. No record is lost.
+- It can happen even when the file has all the pages that it needs. I killed the built program at
+  the ninth write of that put, and then refused the write that would lengthen the file. The first
+  `get` shortened it from 3,584 bytes to 2,560. That `get`, and then `scan`, `delete` and `drop`,
+  each exited with 3 and said that the disk is full.
+
+### Gaps, for the owner to decide
+
+- **Overlapping readers can keep a writer out.** While four loops each scanned a year of records,
+  at 45 ms a scan, 3 puts of 3 waited out their 10 s and exited with 3. With two loops they took up
+  to 1.1 s. Should a waiting writer get its turn?
+- **One damaged page can end all logging, and no command repairs it.** With a changed byte in the
+  first free page, which holds no records, a put that needs a page exits with 4. With one in the
+  last leaf, so does a put of any later time, and `drop` won't remove that leaf. README.md doesn't
+  say what to do then.
+- **The limit on a damaged staging slot needs no kill.** With slot 2 unreadable, the first put that
+  split a leaf exited with 3, and so did a `get` of another key. README.md's "cut short ... as well"
+  reads as if it took two faults. Does the owner's decision cover this?
+- **A kill and an unreadable page also lock out every record,** if it's the page that a put was
+  about to change. With a changed byte there instead, recovery mends the page. Is that a limit?
+- **`create` can exit with 3, as busy, after making the file,** if another command opens the file
+  first and keeps it past `--wait`. I saw it only by delaying `create`'s lock.
+
+### Tried, with nothing found
+
+- 2,810 runs of the built program, each failing one system call of a put, delete, move, drop, batch,
+  scan, check or get with EIO, EINTR, ENOSPC, EDQUOT or ENOLCK. Each gave the right answer or exited
+  with 3, and left a sound file with whole changes and every acknowledged line.
+- 268,000 random changes on the simulated disk, without `--sync-once`, in pages of 64 to 5,000
+  bytes. One sync in 4 and one write in 25 failed, in recovery too, mixed with dropped caches and
+  power cuts.
+- Every code point but NUL and the line breaks as an argument's value, and 1,500 mixes with invalid
+  UTF-8. Each came back byte for byte.
+- Empty, malformed and repeated bounds for `drop`, and misspellings of `--dry-run`. Non-blocking
+  pipes on all three streams, a terminal, and output appended to the file itself.
+- 90,000 changes, with a search of the raw file after every 500. No removed value stayed outside the
+  staging slots.
+- A scan that meets damage prints every record before it, in whole lines. A killed `create` leaves
+  a temporary file, which the next one removes. Dropping a whole year took 5 s.
