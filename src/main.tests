@@ -564,3 +564,49 @@ test "every command takes --trace, and prints the same with it" with scenarios {
     expect run_command("--trace create new").stderr.contains("load    A <- slot 0 for page 1")
   })
 }
+
+fn puts_of(keys: [Int]) -> Text { keys.map(key => "put {key} x\n").join("") }
+
+// The keys 10, 20 and so on.
+fn tens(count: Int) -> List<Int> { List.filled_by(count, i => 10 * (i + 1)) }
+
+// Puts the key in "log", and then takes one of its blocks back to what it held before.
+fn put_and_outdate(key: Int, block: Int) {
+  earlier = read_file_bytes("log") else panic("the log was created")
+  expect output("put log {key} x") == ""
+  var bytes = read_file_bytes("log") else panic("the log was created")
+  bytes[64 * block..][..64].copy_from(earlier[64 * block..][..64])
+  write_file("log", bytes)
+}
+
+test "a put or a delete that meets an out-of-date leaf leaves the file readable" with scenarios {
+  with_log(0, () => {
+    expect run_command("batch log", puts_of(tens(4))).exit_code == 0
+    put_and_outdate(0, block: 5)
+    expect run_command(each("put log 11 x", "delete log 40")) == refused(4, "page 1 is damaged")
+    expect output("get log 30") == "x\n"
+  })
+}
+
+test "a delete under an out-of-date branch leaves its other records readable" with scenarios {
+  with_log(0, () => {
+    expect run_command("batch log", puts_of(tens(10))).exit_code == 0
+    put_and_outdate(105, block: 7)
+    result = run_command("delete log 30")
+    expect output("get log 50") + output("get log 60") == "x\nx\n"
+    expect result == refused(4, "page 3 is damaged")
+  })
+}
+
+test "a sound file takes every kind of change" with scenarios {
+  with_log(0, () => {
+    puts = puts_of(tens(10)) + "put 105 x\n"
+    expect run_command("batch log --sync-once", puts) == CommandResult { stdout: "ok 11\n" }
+    expect run_command("batch log", puts) == CommandResult { stdout: each_acknowledged(11) }
+    expect output("delete log 30") == ""
+    expect run_command("batch log", "put 0 a\nput 11 b\nput 12 c\ndelete 40\nmove 105 45\n")
+      == CommandResult { stdout: each_acknowledged(5) }
+    expect output("drop log --to 17") + output("get log 50") == "dropped 4\nx\n"
+    expect output("scan log") == "20 x\n45 x\n50 x\n60 x\n70 x\n80 x\n90 x\n100 x\n"
+  })
+}
