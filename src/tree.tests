@@ -909,3 +909,82 @@ test "a page that has gone back to an old image costs a move no other record" (s
     expect readable.all(record => after.has(record))
   }
 }
+
+// A change to some of the keys below 48.
+type AnyChange = put(Int) | delete(Int) | move(Int, Int) | drop(Span)
+
+// Of eight changes, about `puts` are puts.
+fn draw_change(edit rng: random.Rng, puts: Int) -> AnyChange {
+  key = rng.below(48)
+  if rng.below(8) < puts { return :put(key) }
+  match rng.below(6) {
+    0 => :drop(Span { first: key, last: key + rng.below(9) })
+    1 => :move(key, rng.below(48))
+    else => :delete(key)
+  }
+}
+
+fn AnyChange.is_about(self, key: Int) -> Bool {
+  match self {
+    :put(changed) | :delete(changed) | :move(changed, _) => key == changed
+    :drop(range) => range.has(key)
+  }
+}
+
+fn Tree.make(edit self, change: AnyChange) {
+  match change {
+    :put(key) => @put(key, "{@pager.counters.changes % 1000}")
+    :delete(key) => _ = @delete(key)
+    :move(key, new_key) => _ = @move(key, new_key)
+    :drop(range) => _ = @drop(range)
+  }
+}
+
+// The keys below 48 that a scan can reach, in a file that may be damaged.
+fn Tree.scannable_keys(edit self) -> List<Int> {
+  numbers(0, 48).flat_map(key => @keys(Span { first: key, last: key }) catch Damage(_) { [] })
+}
+
+// The file's bytes after each change, as it grows, shrinks and grows again.
+fn history(edit rng: random.Rng) -> List<List<u8>> {
+  var tree = tree_of([]), files = List<List<u8>>()
+  for puts in [7, 2, 5] {
+    for _ in 0..20 + rng.below(40) {
+      tree.make(draw_change(edit rng, puts))
+      files.push(tree.pager.device.bytes)
+    }
+  }
+
+  files
+}
+
+// Makes changes to a damaged file. Each may fail, but has to leave all other records as they read.
+fn expect_changes_to_spare_others(bytes: [u8], edit rng: random.Rng) {
+  var tree = started(FakeDevice { bytes })
+  var found = tree.readable_records(48), scanned = tree.scannable_keys()
+  puts = rng.below(8)
+  for _ in 0..25 {
+    change = draw_change(edit rng, puts)
+    tree.make(change) catch Damage(_) | DropStopped(_) {}
+
+    tree = started(FakeDevice { bytes: tree.pager.device.bytes })
+    found_before = replace(edit found, tree.readable_records(48))
+    scanned_before = replace(edit scanned, tree.scannable_keys())
+    expect found_before.all(record => change.is_about(record.0) or found.has(record))
+    expect scanned_before.all(key => change.is_about(key) or scanned.has(key))
+  }
+}
+
+test "whichever page is out of date, no change costs another record" (seed: u16) {
+  set_time_limit(120s)
+  var rng = random.new(seed), files = history(edit rng)
+  latest = files.pop() else panic("a history has changes")
+
+  // The first block has the counters.
+  for at in 0..latest.size by 64 {
+    earlier = files[rng.below(files.size)].slice(at, at + 64) else continue
+    var bytes = copy latest
+    bytes[at..at + 64].copy_from(earlier)
+    if bytes != latest { expect_changes_to_spare_others(bytes, edit rng) }
+  }
+}
