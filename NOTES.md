@@ -33,6 +33,7 @@ None.
 13. A moved record keeps its value byte for byte, and no other record changes. Wherever a move is
     cut short, the record has one of its two keys, and never both or neither.
 14. A move that's refused, because its key is missing or its new key is taken, changes nothing.
+15. A change that meets an out-of-date page costs me no other record that I could read before.
 
 ## Other rules that a user would notice
 - A record is a signed 64-bit key and a short value, whose largest size is chosen when the file is
@@ -48,6 +49,8 @@ None.
   what it can spare, and is refilled only if it still has records to lose.
 - A page holds part of a drop's range if a scan of that range would load it, even if none of its
   records is in the range. `--dry-run` reports damage to those pages too.
+- A change treats a node as damaged if its keys don't fit its place in the tree, even where `get` or
+  `scan` can still read through it.
 - A drop that damage stops is over. The command that was running or recovering it exits with 4 and
   does nothing more, even if it's a reader, and later commands don't take it up again.
 - An old file that has no room for a drop still takes `--dry-run`, and a drop that finds no records.

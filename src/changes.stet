@@ -337,6 +337,33 @@ pub proof fn borrower_keeps_key(
   }
 }
 
+// The left sibling ends before the new boundary, and the right one where it did.
+pub proof fn borrow_keeps_end(
+  before: Snapshot,
+  after: Snapshot,
+  shape: Shape,
+  parent: Int,
+  right_index: Int,
+  last: Int,
+) {
+  spec (left, right) = (before.child(parent, right_index - 1), before.child(parent, right_index))
+
+  require before.is_node(parent), before.level(parent) != 0, before.ends_by(right, last)
+  require is_borrow(before, after, shape, parent, right_index)
+
+  spec boundary = after.page(right).first_key()
+  claim after.ends_by(left, boundary - 1) and after.ends_by(right, last)
+
+  prove every ranges: Ranges {
+    if before.is_divided_by(ranges) and ranges.at(right).high <= last + 1 {
+      after.ends_by(left, boundary - 1) and after.ends_by(right, last)
+    }
+  } by {
+    siblings_are_in_order(before, ranges, parent, right_index)
+    borrow_divides(before, after, shape, parent, right_index, ranges)
+  }
+}
+
 pub proof fn siblings_differ(pages: Snapshot, parent: Int, right_index: Int) {
   require pages.is_search_tree(), pages.is_node(parent), pages.level(parent) != 0
   require 1 <= right_index < pages.entries(parent).size
@@ -467,6 +494,30 @@ pub proof fn merged_node_has_key(
   } by {
     merge_divides(before, after, parent, right_index, ranges)
     prove before.has_place_for(parent, ranges)
+  }
+}
+
+// The merged node ends where the right sibling did.
+pub proof fn merge_keeps_end(
+  before: Snapshot,
+  after: Snapshot,
+  parent: Int,
+  right_index: Int,
+  last: Int,
+) {
+  spec (left, right) = (before.child(parent, right_index - 1), before.child(parent, right_index))
+
+  require before.is_node(parent), before.level(parent) != 0, before.ends_by(right, last)
+  require is_merge(before, after, parent, right_index)
+
+  claim after.ends_by(left, last)
+
+  prove every ranges: Ranges {
+    if before.is_divided_by(ranges) and ranges.at(right).high <= last + 1 {
+      after.ends_by(left, last)
+    }
+  } by {
+    merge_divides(before, after, parent, right_index, ranges)
   }
 }
 

@@ -22,34 +22,36 @@ pub fn Tree.delete(edit self, key: Int) -> Bool {
   claim before Tree<D>.refill_child(tree, parent, sought, _) {
     if is_expected {
       sought == key
-        and tree.pages().leads_to(parent, key)
+        and tree.pages().leads_to(parent.top, key)
         and tree.pages()
-          .would_underfill(tree.pages().child_for(parent, key), 0, key, tree.pager.shape)
+          .would_underfill(tree.pages().child_for(parent.top, key), 0, key, tree.pager.shape)
     }
   }
 
-  var top = @pager.counters.root
+  proof if is_expected { snapshot.every_node_ends(before, before.root) }
+  var subtree = Subtree { top: @pager.counters.root }
   loop {
     invariant if is_expected {
       @is_ready()
         and same_records(before, @pages())
-        and @pages().leads_to(top, key)
-        and @pages().can_spare(top, @pager.shape)
+        and @has_subtree(subtree)
+        and @pages().leads_to(subtree.top, key)
+        and @pages().can_spare(subtree.top, @pager.shape)
     }
 
-    lowest_safe = @look_for_safe_node(top, 0, key)
+    lowest_safe = @look_for_safe_node(subtree, 0, key)
     proof if is_expected {
       snapshot.search_ends_at_the_record(@pages(), @node.number, key)
     }
 
     index = @node.find(key) else return false
-    if lowest_safe == @node.number {
+    if lowest_safe.top == @node.number {
       prove if is_expected { before.has_record(key, value_of(@node.entries()[index])) }
       @remove_record(index)
       return true
     }
 
-    top = @refill_child(lowest_safe, key)
+    subtree = @refill_child(lowest_safe, key)
   }
 }
 
@@ -94,47 +96,51 @@ spec fn Tree.can_refill_under(self, parent: Int, key: Int) -> Bool {
 
 // Descends to the key's node of this level, which is to lose an entry, and returns the lowest node
 // on the way that this can't underfill. That's one with an entry to spare, or one that won't lose
-// any because its thin child can borrow. `top` has to be the root or have an entry to spare.
-fn Tree.look_for_safe_node(edit self, top: PageNumber, level: u8, key: Int) -> PageNumber {
+// any because its thin child can borrow. It starts at the root, or a node with an entry to spare.
+fn Tree.look_for_safe_node(edit self, start: Subtree, level: u8, key: Int) -> Subtree {
   spec pages = (old self).pages()
   spec shape = old @pager.shape
   spec is_expected = (old self).is_ready()
-    and pages.leads_to(top, key)
-    and pages.can_spare(top, shape)
-    and pages.level(top) >= level
+    and (old self).has_subtree(start)
+    and pages.leads_to(start.top, key)
+    and pages.can_spare(start.top, shape)
+    and pages.level(start.top) >= level
   claim @has_only_read(old self)
   claim if is_expected {
     succeeds
       and @is_on_way_to(key)
       and @node.level == level
       and is_sorted(@node.entries())
-      and @has_found_safe_node(result, level, key)
+      and @has_found_safe_node(result.top, level, key)
+      and @has_subtree(result)
   }
 
-  var lowest = top
-  @load(top)
+  var lowest = start, last = start.last
+  @load(start.top)
   while @node.level > level {
     invariant @has_only_read(old self)
     invariant if is_expected {
       @is_on_way_to(key)
         and is_sorted(@node.entries())
         and @node.level >= level
-        and @has_found_safe_node(lowest, level, key)
+        and @has_found_safe_node(lowest.top, level, key)
     }
+
+    invariant if is_expected { @has_subtree(lowest) and pages.ends_by(@node.number, last) }
 
     proof if is_expected {
       snapshot.search_goes_down(pages, @node.number, key)
       snapshot.children_are_nodes(pages, @node.number)
     }
 
-    parent = @node.number
+    parent = Subtree { top: @node.number, last }
     index = @node.child_index(key)
     sibling = @node.child(sibling_index(@node, index))
-    @descend(index)
+    last = @descend_to_change(index, last)
 
     if not @node.is_thin() {
-      lowest = @node.number
-    } else if lowest != parent {
+      lowest = Subtree { top: @node.number, last }
+    } else if lowest.top != parent.top {
       load_child(edit @pager, edit @other, sibling, @node.level)
       if not fill.merges(@other.capacity(), @other.count) { lowest = parent }
     }
@@ -148,27 +154,25 @@ fn sibling_index(parent: Buffer, index: Int) -> Int {
   if index + 1 < parent.count { index + 1 } else { index - 1 }
 }
 
-// Refills the thin child that the key belongs under, and returns the page that then has the key.
+// Refills the thin child that the key belongs under, and returns the node that then has the key.
 // `from_left` has it use the child before, in place of its usual sibling.
-fn Tree.refill_child(
-  edit self,
-  parent: PageNumber,
-  key: Int,
-  from_left: Bool = false,
-) -> PageNumber {
+fn Tree.refill_child(edit self, subtree: Subtree, key: Int, from_left: Bool = false) -> Subtree {
   spec before = (old self).pages()
   spec is_expected = (old self).is_ready()
-    and (old self).can_refill_under(parent, key)
-    and (not from_left or before.can_spare(parent, old @pager.shape))
+    and (old self).has_subtree(subtree)
+    and (old self).can_refill_under(subtree.top, key)
+    and (not from_left or before.can_spare(subtree.top, old @pager.shape))
   claim if is_expected and succeeds {
     @is_ready()
       and same_records(before, @pages())
-      and @pages().leads_to(result, key)
-      and @pages().can_spare(result, @pager.shape)
+      and @pages().leads_to(result.top, key)
+      and @pages().can_spare(result.top, @pager.shape)
   }
 
+  claim if is_expected and succeeds { @has_subtree(result) }
   claim if is_expected and fails { fails io.Error and @recovers_as(before) }
 
+  parent = subtree.top
   proof if is_expected { snapshot.children_are_nodes(before, parent) }
   @load(parent)
   index = @node.child_index(key)
@@ -176,8 +180,14 @@ fn Tree.refill_child(
   (left, right) = (@node.child(right_index - 1), @node.child(right_index))
   is_last_pair = parent == @pager.counters.root and @node.count == 2
 
-  @descend(right_index - 1)
+  proof if is_expected {
+    snapshot.child_fits(before, parent, subtree.last, right_index)
+  }
+
+  right_share = share_of(@node, right_index, subtree.last)
+  _ = @descend_to_change(right_index - 1, subtree.last)
   load_child(edit @pager, edit @other, right, @node.level)
+  check_fit(@other, right_share)
   is_left_thin = index < right_index
   prove if is_expected { @has_siblings(parent, right_index) }
 
@@ -185,12 +195,21 @@ fn Tree.refill_child(
   sibling_count = if is_left_thin { @other.count } else { @node.count }
   refilled = fill.refilled_count(@node.capacity(), sibling_count)
   if refilled < total {
-    @borrow(parent, right_index, if is_left_thin { refilled } else { total - refilled })
+    boundary = @borrow(parent, right_index, if is_left_thin { refilled } else { total - refilled })
     proof if is_expected {
       snapshot.borrower_keeps_key(before, @pages(), @pager.shape, parent, right_index, key)
+      snapshot.borrow_keeps_end(
+        before,
+        @pages(),
+        @pager.shape,
+        parent,
+        right_index,
+        right_share.last,
+      )
     }
 
-    return if is_left_thin { left } else { right }
+    if is_left_thin { return Subtree { top: left, last: boundary - 1 } }
+    return Subtree { top: right, last: right_share.last }
   }
 
   prove if is_expected {
@@ -201,15 +220,21 @@ fn Tree.refill_child(
   prove if is_expected { is_last_pair or before.entries(parent).size > 2 }
   if is_last_pair {
     @shrink()
-    proof if is_expected { snapshot.search_starts_at_root(@pages(), key) }
-  } else {
-    @merge(parent, right_index)
     proof if is_expected {
-      snapshot.merged_node_has_key(before, @pages(), parent, right_index, key)
+      snapshot.search_starts_at_root(@pages(), key)
+      snapshot.every_node_ends(@pages(), left)
     }
+
+    return Subtree { top: left }
   }
 
-  left
+  @merge(parent, right_index)
+  proof if is_expected {
+    snapshot.merged_node_has_key(before, @pages(), parent, right_index, key)
+    snapshot.merge_keeps_end(before, @pages(), parent, right_index, right_share.last)
+  }
+
+  Subtree { top: left, last: right_share.last }
 }
 
 // The three ways to refill start with the left sibling in `node` and the right one in `other`.
@@ -223,8 +248,9 @@ spec fn Tree.has_siblings(self, parent: Int, right_index: Int) -> Bool {
     and holds(@other, pages, pages.child(parent, right_index))
 }
 
-// Shares out the siblings' entries, and moves the boundary between them in their parent.
-fn Tree.borrow(edit self, parent: PageNumber, right_index: Int, left_count: Int) {
+// Shares out the siblings' entries, and moves the boundary between them in their parent. Returns
+// that boundary.
+fn Tree.borrow(edit self, parent: PageNumber, right_index: Int, left_count: Int) -> Int {
   spec before = (old self).pages()
   spec minimum = page.minimum(old @pager.shape, old @node.level)
   spec is_expected = (old self).has_siblings(parent, right_index)
@@ -234,6 +260,7 @@ fn Tree.borrow(edit self, parent: PageNumber, right_index: Int, left_count: Int)
       and same_records(before, @pages())
       and snapshot.is_borrow(before, @pages(), @pager.shape, parent, right_index)
       and @pages().entries(old @node.number).size == left_count
+      and result == @pages().page(old @other.number).first_key()
   }
 
   claim if is_expected and fails { fails io.Error and @recovers_as(before) }
@@ -244,8 +271,9 @@ fn Tree.borrow(edit self, parent: PageNumber, right_index: Int, left_count: Int)
   @pager.stage(edit intent, edit @node)
   @pager.stage(edit intent, edit @other)
 
+  boundary = @other.key(0)
   @load(parent)
-  @node.set_key(right_index, @other.key(0))
+  @node.set_key(right_index, boundary)
   @pager.stage(edit intent, edit @node)
   proof if is_expected {
     after = @pager.file().planned(intent)
@@ -256,6 +284,7 @@ fn Tree.borrow(edit self, parent: PageNumber, right_index: Int, left_count: Int)
   }
 
   @pager.commit(intent, edit @node)
+  boundary
 }
 
 // Joins the siblings, and removes the right one from their parent.

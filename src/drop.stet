@@ -25,7 +25,7 @@ pub fn Tree.count(edit self, range: Span) -> Int {
       count > 0 or pages.has_no_records(range.first, min(key - 1, range.last))
     }
 
-    span = @seek(0, key, edit parent)
+    span = @seek(0, key, edit parent, is_for_change: true)
     proof if is_expected {
       snapshot.span_has_the_records(pages, @node.number, span.first, span.last)
     }
@@ -190,7 +190,7 @@ fn Tree.seek_from_root(edit self, level: u8, key: Int) -> Span {
   }
 
   var parent: Span? = none
-  @seek(level, key, edit parent)
+  @seek(level, key, edit parent, is_for_change: true)
 }
 
 // `node` has the root, or else a child of the node in `other`.
@@ -244,7 +244,7 @@ fn Tree.clear_leaf(edit self, range: Span) -> Bool {
     // leaf that has no others. README.md calls this proved. It isn't a claim on the call, since the
     // prover can't follow one in generic code that `start` reaches.
     prove if is_expected {
-      @pages().would_underfill(@pages().child_for(parent, key), level, key, @pager.shape)
+      @pages().would_underfill(@pages().child_for(parent.top, key), level, key, @pager.shape)
         and range.has(key)
         and has_key(entries, key)
         and (level == 0 or every entry in entries { range.has(key_of(entry)) })
@@ -268,7 +268,7 @@ fn Tree.spare_entries(self, node: Buffer) -> Int {
 
 // The key's node of this level is thin, and about to lose an entry. Returns the parent of the
 // highest node which that would underfill.
-fn Tree.look_for_refill(edit self, level: u8, key: Int) -> PageNumber {
+fn Tree.look_for_refill(edit self, level: u8, key: Int) -> Subtree {
   spec before = (old self).pages()
   spec is_expected = (old self).is_ready() and any thin in 1..before.pages.size {
     before.leads_to(thin, key)
@@ -280,16 +280,18 @@ fn Tree.look_for_refill(edit self, level: u8, key: Int) -> PageNumber {
   claim @has_only_read(old self)
   claim if is_expected {
     succeeds
-      and @can_refill_under(result, key)
-      and before.would_underfill(before.child_for(result, key), level, key, @pager.shape)
+      and @has_subtree(result)
+      and @can_refill_under(result.top, key)
+      and before.would_underfill(before.child_for(result.top, key), level, key, @pager.shape)
   }
 
   proof if is_expected {
     snapshot.search_starts_at_root(before, key)
     snapshot.root_is_highest(before)
+    snapshot.every_node_ends(before, before.root)
   }
 
-  parent = @look_for_safe_node(@pager.counters.root, level, key)
+  parent = @look_for_safe_node(Subtree { top: @pager.counters.root }, level, key)
   prove if is_expected {
     every thin in 1..before.pages.size {
       if before.leads_to(thin, key) and before.level(thin) == level { thin == @node.number }
@@ -298,20 +300,7 @@ fn Tree.look_for_refill(edit self, level: u8, key: Int) -> PageNumber {
     snapshot.searches_agree(before, @node.number, key)
   }
 
-  @check_sibling(parent, key)
   parent
-}
-
-// Checks the sibling of the key's child as a scan would. If it's an old copy of its page, its keys
-// may not belong there, and a refill would spread that damage to pages that can still be read.
-fn Tree.check_sibling(edit self, parent: PageNumber, key: Int) {
-  spec pages = (old self).pages()
-  spec is_expected = (old self).is_ready() and pages.is_node(parent) and pages.level(parent) > 0
-  claim @has_only_read(old self)
-  claim if is_expected { succeeds }
-
-  @load(parent)
-  _ = @seek_from_root(@node.level - 1, @node.key(sibling_index(@node, @node.child_index(key))))
 }
 
 // The next run will find a tree, with the records of these pages or with just these entries gone.

@@ -92,7 +92,9 @@ fn Tree.look_for_room(edit self, top: PageNumber, key: Int) -> PageNumber? {
 
   claim if is_expected and succeeds { @overflows_together(top, result, key) }
 
-  var lowest: PageNumber? = none
+  // If `top` isn't the root, the pass from the root has checked that these nodes end in time.
+  var lowest: PageNumber? = none, last = Int.max_value()
+  proof if is_expected { snapshot.every_node_ends(pages, top) }
   @load(top)
   while not @node.is_leaf() {
     invariant @has_only_read(old self)
@@ -102,10 +104,11 @@ fn Tree.look_for_room(edit self, top: PageNumber, key: Int) -> PageNumber? {
     }
 
     invariant if is_expected { @overflows_together(top, lowest, key) }
+    invariant if is_expected { pages.ends_by(@node.number, last) }
 
     if not @node.is_full() { lowest = @node.number }
     proof if is_expected { snapshot.search_goes_down(pages, @node.number, key) }
-    @descend(@node.child_index(key))
+    last = @descend_to_change(@node.child_index(key), last)
   }
 
   lowest

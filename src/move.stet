@@ -67,8 +67,7 @@ pub fn Tree.move(edit self, key: Int, new_key: Int) -> MoveResult {
   }
 }
 
-// Loads the key's leaf, and returns the key's index there. It checks each node as a scan would, so
-// that a move doesn't spread the damage of a page that has gone back to an old image.
+// Loads the key's leaf, and returns the key's index there. It checks that each node fits its place.
 fn Tree.seek_record(edit self, key: Int) -> Int? {
   spec pages = (old self).pages()
   spec is_expected = (old self).is_ready()
@@ -145,9 +144,9 @@ fn Tree.refill_for_move(edit self, key: Int, refilled: PageNumber) -> PageNumber
   claim before Tree<D>.refill_child(tree, parent, sought, _) {
     if is_expected {
       sought == key
-        and tree.pages().leads_to(parent, key)
+        and tree.pages().leads_to(parent.top, key)
         and tree.pages()
-          .would_underfill(tree.pages().child_for(parent, key), 0, key, tree.pager.shape)
+          .would_underfill(tree.pages().child_for(parent.top, key), 0, key, tree.pager.shape)
     }
   }
 
@@ -157,10 +156,9 @@ fn Tree.refill_for_move(edit self, key: Int, refilled: PageNumber) -> PageNumber
   // Where a branch holds four children, merging two thin ones fills it. If the child that they were
   // merged for then borrowed from its new neighbor, the branch would stay full, and the new key
   // might split it. So that child keeps the sibling that it had, and merges with it.
-  @load(parent)
-  from_left = parent == refilled and @node.is_full() and @node.child_index(key) == 1
-  if from_left { _ = @seek_from_root(@node.level - 1, @node.key(0)) }  // This checks that sibling.
-  @refill_child(parent, key, from_left)
+  @load(parent.top)
+  from_left = parent.top == refilled and @node.is_full() and @node.child_index(key) == 1
+  @refill_child(parent, key, from_left).top
 }
 
 // Moves the source's record at this index to the leaf in `node`, which may be the same leaf.

@@ -296,6 +296,9 @@ pub fn Pager.allocate(edit self, edit intent: Intent, edit buffer: Buffer, level
 
 // Turns the buffer's page into the head of the free list, and stages it.
 pub fn Pager.release(edit self, edit intent: Intent, edit buffer: Buffer) {
+  // An out-of-date link can lead the list to a node, which would then be linked to itself.
+  if intent.counters.first_free == buffer.number { fail Damage.page(buffer.number) }
+
   buffer.make_free(intent.counters.first_free)
   intent.counters.first_free = buffer.number
   @stage(edit intent, edit buffer)

@@ -36,7 +36,7 @@ fn Tree.walk<D: Device, E>(
   var key = if order is :ascending { range.first } else { range.last }
   var parent: Span? = none
   while range.has(key) {
-    span = @seek(level, key, edit parent)
+    span = @seek(level, key, edit parent, is_for_change: false)
     if visit(@node, span) is :stop { return }
     next = if order is :ascending { span.last.checked_add(1) } else { span.first.checked_sub(1) }
     key = next else return
@@ -66,7 +66,7 @@ spec fn Tree.has_come_from(self, parent: Span?, key: Int) -> Bool {
 
 // Loads the key's node of this level, and returns its span. Unless that's the root, it leaves the
 // node's parent in `other`, and that one's span in `parent`, where the next call can start from it.
-fn Tree.seek(edit self, level: u8, key: Int, edit parent: Span?) -> Span {
+fn Tree.seek(edit self, level: u8, key: Int, edit parent: Span?, is_for_change: Bool) -> Span {
   spec pages = (old self).pages()
   spec is_expected = (old self).is_ready()
     and pages.level(pages.root) >= level
@@ -82,7 +82,7 @@ fn Tree.seek(edit self, level: u8, key: Int, edit parent: Span?) -> Span {
 
   var span = Span {}
   if parent is some(parent_span) and parent_span.has(key) {
-    span = @enter_child(parent_span, key)
+    span = @enter_child(parent_span, key, is_for_change)
   } else {
     @load(@pager.counters.root)
     proof if is_expected { snapshot.root_spans_every_key(pages) }
@@ -100,14 +100,15 @@ fn Tree.seek(edit self, level: u8, key: Int, edit parent: Span?) -> Span {
 
     swap(edit @node, edit @other)
     parent = span
-    span = @enter_child(span, key)
+    span = @enter_child(span, key, is_for_change)
   }
 
   span
 }
 
-// Loads the child of `other` that the key belongs under, and returns its span.
-fn Tree.enter_child(edit self, parent: Span, key: Int) -> Span {
+// Loads the child of `other` that the key belongs under, and returns its span. A reader asks
+// less of that child than a change does, so that it can get more out of a damaged file.
+fn Tree.enter_child(edit self, parent: Span, key: Int, is_for_change: Bool) -> Span {
   spec pages = (old self).pages()
   spec is_expected = (old self).is_ready()
     and (old self).has_parent(parent, Int(old @other.level) - 1)
@@ -122,16 +123,15 @@ fn Tree.enter_child(edit self, parent: Span, key: Int) -> Span {
   }
 
   index = @other.child_index(key)
-  span = Span {
-    first: if index == 0 { parent.first } else { @other.key(index) },
-    last: if index + 1 == @other.count { parent.last } else { @other.key(index + 1) - 1 },
-  }
-
+  share = share_of(@other, index, parent.last)
+  span = if index == 0 { Span { ..share, first: parent.first } } else { share }
   proof if is_expected {
     prove is_sorted(@other.entries())
     snapshot.children_are_nodes(pages, @other.number)
     snapshot.child_has_its_share(pages, @other.number, parent.first, parent.last, index)
     snapshot.span_leads_to_node(pages, pages.child(@other.number, index), span.first, span.last)
+    snapshot.span_bounds_node(pages, @other.number, parent.first, parent.last)
+    snapshot.child_fits(pages, @other.number, parent.last, index)
   }
 
   load_child(edit @pager, edit @node, @other.child(index), @other.level - 1)
@@ -139,5 +139,6 @@ fn Tree.enter_child(edit self, parent: Span, key: Int) -> Span {
     fail Damage.page(@node.number)
   }
 
+  if is_for_change { check_fit(@node, share) }
   span
 }

@@ -49,6 +49,41 @@ pub proof fn span_has_the_records(pages: Snapshot, leaf: Int, first: Int, last: 
   }
 }
 
+// The nodes make a search tree, in which this one is responsible for no key above `last`.
+pub spec fn Snapshot.ends_by(self, number: Int, last: Int) -> Bool {
+  opaque
+
+  claim if result { @is_node(number) and @is_search_tree() }
+
+  any ranges: Ranges {
+    @is_divided_by(ranges) and @is_node(number) and ranges.at(number).high <= last + 1
+  }
+}
+
+pub proof fn every_node_ends(pages: Snapshot, number: Int) {
+  require pages.is_search_tree(), pages.is_node(number)
+  claim pages.ends_by(number, Int.max_value())
+}
+
+pub proof fn span_bounds_node(pages: Snapshot, number: Int, first: Int, last: Int) {
+  require pages.has_span(number, first, last)
+  claim pages.ends_by(number, last)
+}
+
+// A child's keys are in the share that its parent gives it, and a branch's start just where that
+// does.
+pub proof fn child_fits(pages: Snapshot, parent: Int, last: Int, index: Int) {
+  spec links = pages.entries(parent)
+
+  require pages.ends_by(parent, last), pages.level(parent) != 0, 0 <= index < links.size
+
+  spec (child, first) = (child_of(links[index]), key_of(links[index]))
+  spec end = if index + 1 == links.size { last } else { key_of(links[index + 1]) - 1 }
+  claim pages.ends_by(child, end)
+  claim every entry in pages.entries(child) { first <= key_of(entry) <= end }
+  claim pages.level(child) == 0 or pages.page(child).first_key() == first
+}
+
 pub proof fn root_is_highest(pages: Snapshot) {
   require pages.is_search_tree()
   claim every number in 1..pages.pages.size {

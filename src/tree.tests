@@ -988,3 +988,22 @@ test "whichever page is out of date, no change costs another record" (seed: u16)
     if bytes != latest { expect_changes_to_spare_others(bytes, edit rng) }
   }
 }
+
+test "a node that an out-of-date free list leads to isn't freed, and its records stay readable" {
+  // Page 2 is the leaf that starts at the key 3, and either change would free it.
+  var tree = tree_of(numbers(1, 9))
+  counters = header.encode_counters(header.Counters { ..tree.pager.counters, first_free: 2 })
+  tree.pager.device.bytes[header.counters_at..header.intent_at].copy_from(counters)
+  tree.start()
+  expect tree.make(each(:delete(1), :drop(Span { first: 3, last: 4 }))) fails _
+  expect started(tree.pager.device).keys() == numbers(1, 9)
+}
+
+test "a drop removes nothing if a branch in its range starts at the wrong key" {
+  var tree = tree_of(numbers(1, 13).map(key => 10 * key))
+  tree.load(tree.pager.counters.root)
+  branch = tree.node.child(1)
+  tree.forge(branch, (edit node) => node.set_key(0, node.key(0) + 1))
+  expect tree.drop(Span { first: 20, last: 110 }) fails Damage.page(branch)
+  expect tree.keys().size == 12
+}
