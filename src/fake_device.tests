@@ -26,6 +26,8 @@ pub data FakeDevice {
   page_reads: Int = 0,
   // The read that's made when `page_reads` is this gets a wrong bit.
   garbled_read: Int? = none,
+  // Every read that starts here fails, as that of a bad sector does.
+  unreadable_at: Int? = none,
   loads: List<(BufferName, PageNumber)> = [],
   changes: List<ChangeKind> = [],
 }
@@ -36,6 +38,8 @@ pub fn FakeDevice.new(shape: Shape) -> FakeDevice {
 
 pub FakeDevice is Device {
   fn read(edit self, at: Offset, edit into: [u8]) -> Int {
+    if @unreadable_at == at { fail io.error("fake", :other) }
+
     found = @bytes[min(at, @bytes.size)..].first_items(into.size)
     into[..found.size].copy_from(found)
     if at >= header.size {

@@ -1007,3 +1007,16 @@ test "a drop removes nothing if a branch in its range starts at the wrong key" {
   expect tree.drop(Span { first: 20, last: 110 }) fails Damage.page(branch)
   expect tree.keys().size == 12
 }
+
+test "a drop beside an unreadable page leaves the other records readable and writable" {
+  var tree = tree_of(numbers(1, 101), Shape { page_size: 512, value_size: 32 })
+
+  // This is page 4, which has the keys 19 to 27.
+  tree.pager.device.unreadable_at = 7 * 512
+  expect tree.drop(Span { last: 17 }) fails _
+
+  tree = started(tree.pager.device)
+  expect tree.value_of(50) == "50"
+  tree.put(50, "new")
+  expect tree.delete(51) and tree.keys(Span { first: 49, last: 52 }) == [49, 50, 52]
+}
