@@ -1020,3 +1020,45 @@ test "a drop beside an unreadable page leaves the other records readable and wri
   tree.put(50, "new")
   expect tree.delete(51) and tree.keys(Span { first: 49, last: 52 }) == [49, 50, 52]
 }
+
+// The records below 40 that a lookup finds, however the others fail.
+fn Tree.reachable_records(edit self) -> List<(Int, Text)> {
+  numbers(0, 40).filter_map(key => (key, try (@value_of(key) catch _ { none })))
+}
+
+test "whichever page is unreadable, a drop costs no other record" (
+  seed: u8,
+  first: SmallKey,
+  length: SmallKey,
+) {
+  (sound, range) = (tree_of(shuffled(40, seed)).pager, Span { first, last: first + length })
+  for number in 1..=Int(sound.counters.page_count) {
+    var tree = started(FakeDevice { bytes: sound.device.bytes, unreadable_at: page_at(number) })
+    readable = outside(range, tree.reachable_records())
+    _ = tree.drop(range) catch Damage(cause) | DropStopped { cause } {
+      expect "{cause}" == "page {number} can't be read"
+      0
+    }
+
+    expect not tree.pager.needs_recovery()
+    expect outside(range, tree.reachable_records()) == readable
+  }
+}
+
+test "whichever page goes bad once a drop is killed, its recovery ends it and spares the rest" {
+  var victim = tree_of(shuffled(40, 23))
+  (range, before) = (Span { first: 7, last: 30 }, victim.records())
+  victim.pager.device.writes_left = each(2..60)
+  expect victim.drop(range) fails io.Error(_)
+
+  for number in 1..=Int(victim.pager.counters.page_count) {
+    device = FakeDevice { bytes: victim.pager.device.bytes, unreadable_at: page_at(number) }
+    var tree = Tree(Pager(device))
+    tree.start() catch DropStopped { cause } { expect "{cause}" == "page {number} can't be read" }
+    expect not tree.pager.needs_recovery()
+
+    tree.pager.device.unreadable_at = none
+    expect outside(range, tree.records()) == outside(range, before)
+    expect tree.check() succeeds
+  }
+}
