@@ -26,8 +26,8 @@ None.
 10. Unless damage stops it, a drop removes all of its range or none of it, wherever it or its
     recovery is killed. If a page that holds part of the range is damaged, it removes nothing.
 11. A drop never loses or changes a record outside its range, or one that's stored after it. Even if
-    damage stops it, I can still read every record outside its range that I could read before,
-    except for README.md's limit on a damaged staging slot.
+    damage or an unreadable page stops it, I can still read every record outside its range that I
+    could read before, except for README.md's limit on a damaged staging slot.
 12. A drop never lengthens the file, and its work grows only with the pages in its range and the
     height of the tree.
 13. A moved record keeps its value byte for byte, and no other record changes. Wherever a move is
@@ -53,6 +53,8 @@ None.
   `scan` can still read through it.
 - A drop that damage stops is over. The command that was running or recovering it exits with 4 and
   does nothing more, even if it's a reader, and later commands don't take it up again.
+- A page is unreadable if a disk error fails two reads of it, while the header can still be read. A
+  drop that's under way treats it as damaged. Otherwise the command names it, and exits with 3.
 - An old file that has no room for a drop still takes `--dry-run`, and a drop that finds no records.
 - A move refills before it splits, so it can use the pages that it frees, and may not need to split.
 - If a move's merge fills a branch, the merge below that it was made for never becomes a borrow.

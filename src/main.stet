@@ -318,7 +318,8 @@ fn main() -> u8 {
       OutOfPageNumbers(_) => report(:file_failed, "the file has as many pages as it can number")
       NoRoomForDrop(_) =>
         report(:file_failed, "an older build made this file, and left no room in it for a drop")
-      Damage(damage) => report(:damaged, "{damage}")
+      Damage(damage) =>
+        report(if damage is :unreadable(_) { :file_failed } else { :damaged }, "{damage}")
       DropStopped { cause } =>
         report(:damaged, "{cause}, so a drop was stopped and may be partly done")
     }

@@ -610,3 +610,35 @@ test "a sound file takes every kind of change" with scenarios {
     expect output("scan log") == "20 x\n45 x\n50 x\n60 x\n70 x\n80 x\n90 x\n100 x\n"
   })
 }
+
+// The leaves of `with_log(8)` are pages 1, 2 and 4. This drop empties the last, with page 2's help.
+fn drop_despite(failing_calls: [Int]) -> CommandResult {
+  scenarios.main_host().edit_disk((edit disk) => disk.failing_calls = failing_calls)
+  result = run_command("drop log --from 6")
+  scenarios.main_host().edit_disk((edit disk) => disk.failing_calls = [])
+  expect output("scan log --to 5") == "1 v1\n2 v2\n3 v3\n4 v4\n5 v5\n"
+  result
+}
+
+test "a passing fault doesn't leave a drop partly done" with scenarios {
+  with_log(8, () => {
+    failing_calls: List<Int> = [each(0..60)].list() + List.filled(each(0..3), 0)
+    expect drop_despite(failing_calls).exit_code is 0 | 3
+    expect output("scan log --from 6") is "" | "6 v6\n7 v7\n8 v8\n"
+  })
+}
+
+test "a drop names a page that keeps failing while the header can be read" with scenarios {
+  with_log(8, () => {
+    bytes = read_file_bytes("log") else panic("the log was created")
+    results = List.filled_by(60, calls => {
+      write_file("log", bytes)
+      drop_despite([calls, 1])
+    })
+
+    expect results.has(refused(3, "page 4 can't be read"))
+    expect results.has(
+      refused(4, "page 2 can't be read, so a drop was stopped and may be partly done")
+    )
+  })
+}

@@ -20,11 +20,12 @@ import ./snapshot { Snapshot }
 import ./shape { Shape }
 import ./stored { File, block_start, has_distinct_steps }
 
-// The file holds something that the engine didn't write there.
+// The file holds something that the engine didn't write there, or can't give a page back.
 pub type Damage =
   | not_a_store
   | counters
   | page(PageNumber)
+  | unreadable(PageNumber)
   | unfinished_change
   | drop_range
   | totals
@@ -35,6 +36,7 @@ pub Damage is Shown {
       :not_a_store => "not a twobuf file"
       :counters => "the counters are damaged"
       :page(number) => "page {number} is damaged"
+      :unreadable(number) => "page {number} can't be read"
       :unfinished_change => "a change was cut short, and the pages that would finish it are damaged"
       :drop_range => "the range of a drop is damaged"
       :totals => "the numbers of pages and records don't match the counters"
@@ -191,6 +193,17 @@ fn Pager.read(edit self, edit buffer: Buffer, number: PageNumber, place: Place) 
   is_sound
 }
 
+// Reads a page from its own place. A drop gives up at one that's unreadable, so this first rules
+// out a passing fault, and a disk that's failing as a whole.
+fn Pager.read_home(edit self, edit buffer: Buffer, number: PageNumber) -> Bool {
+  @read(edit buffer, number, :home) catch io.Error { reason: :other, .. } {
+    _ = @read_counters()
+    @read(edit buffer, number, :home) catch io.Error { reason: :other, .. } {
+      fail Damage.unreadable(number)
+    }
+  }
+}
+
 fn Pager.write(edit self, buffer: Buffer, place: Place) {
   spec before = (old self).file()
   spec target = position_of(buffer.number, place)
@@ -210,7 +223,7 @@ fn Pager.write(edit self, buffer: Buffer, place: Place) {
 }
 
 fn Pager.load(edit self, edit buffer: Buffer, number: PageNumber) {
-  if not (1 <= number <= @counters.page_count and @read(edit buffer, number, :home)) {
+  if not (1 <= number <= @counters.page_count and @read_home(edit buffer, number)) {
     fail Damage.page(number)
   }
 }

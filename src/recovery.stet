@@ -60,8 +60,14 @@ fn Pager.is_untouched(edit self, intent: Intent, edit buffer: Buffer) -> Bool {
     }
 
     if step.page > intent.old_page_count { continue }
-    is_torn = not @read(edit buffer, step.page, :home)
-    if is_torn or buffer.checksum() == step.checksum { return false }
+
+    // To a drop, a page that can't be read is as good as torn.
+    is_whole = @read_home(edit buffer, step.page) catch Damage(cause) {
+      if not intent.counters.is_dropping { fail cause }
+      false
+    }
+
+    if not is_whole or buffer.checksum() == step.checksum { return false }
   }
 
   true
