@@ -3,6 +3,7 @@ import server/scenarios {
   CommandResult, check_all_or_nothing, check_concurrent, power_loss, read_file_bytes, run_command,
   write_file,
 }
+import file_details
 import sim
 import ./header
 
@@ -640,5 +641,59 @@ test "a drop names a page that keeps failing while the header can be read" with 
     expect results.has(
       refused(4, "page 2 can't be read, so a drop was stopped and may be partly done")
     )
+  })
+}
+
+// Each is given the input "put 5 v5" and "put 6 v6".
+table Writer | arguments: Str {
+  put        | "put log 5 v5"
+  delete     | "delete log 1"
+  move       | "move log 1 9"
+  drop       | "drop log --to 1"
+  batch      | "batch log"
+  sync_once  | "batch log --sync-once"
+}
+
+type NameChange = rename | swap | unlink
+
+// Takes the name "log" from its file, which is then called "old", and copies that to "seen".
+fn change_name(change: NameChange) {
+  write_file("seen", read_file_bytes("log") else panic("the log was created"))
+  scenarios.main_host()
+    .run_function(
+      () => {
+        if change is :unlink {
+          file_details.make_hard_link("log", "old")
+          io.remove("log")
+        } else {
+          io.rename("log", "old")
+        }
+
+        if change is :swap { io.rename("new", "log") }
+      } catch _ {
+        panic("the disk is sound")
+      }
+    )
+}
+
+test "whenever its file loses its name, a writer acknowledges nothing more" with scenarios {
+  set_time_limit(120s)
+  (writer, change, operation) = (each(Writer.all), each(NameChange.all), each(1..=70))
+  with_log(2, () => {
+    expect output("create new") == ""
+    (result, paused) = sim.pause_at_file_operation(
+      operation,
+      1m,
+      () => run_command(writer.arguments, "put 5 v5\nput 6 v6\n"),
+      _ => change_name(change),
+    )
+
+    if paused is none { return }
+    expect operation < 70  // So no operation was left out.
+
+    // It may have been done by then, or may not have opened the file yet.
+    if read_file_bytes("old") == read_file_bytes("seen") { return }
+    expect result.exit_code == 3 and result.stderr.starts_with("twobuf: log: ")
+    expect result.stdout == "" or (result.stdout == "ok 1\n" and output("get seen 5") == "v5\n")
   })
 }
