@@ -34,6 +34,7 @@ None.
     cut short, the record has one of its two keys, and never both or neither.
 14. A move that's refused, because its key is missing or its new key is taken, changes nothing.
 15. A change that meets an out-of-date page costs me no other record that I could read before.
+16. Whatever is acknowledged is durable, in the file that I named.
 
 ## Other rules that a user would notice
 - A record is a signed 64-bit key and a short value, whose largest size is chosen when the file is
@@ -76,6 +77,8 @@ None.
 - A build from before drops can't open a file that this one created, or one with a drop under way.
 - An older build that can open a file also recovers a move that was cut short in it, which its trace
   calls a put.
-- A writer fails with exit code 3 if its file is removed or replaced. It doesn't notice a program
-  that ignores the lock and writes into the file, as `cp` does, and the file may then be damaged.
+- A writer checks its file's name once it has the lock, before each acknowledgement and as it ends.
+  So a change that it then refuses to acknowledge may be in the file that was renamed.
+- A writer doesn't notice a program that ignores the lock and writes into the file, as `cp` does,
+  and the file may then be damaged.
 - `create` never replaces a file. If it's killed, the file is either missing or usable.

@@ -126,19 +126,22 @@ type FileTree = Tree<FileDevice>
 fn run(arguments: Arguments) {
   options = tree_file.Options { is_tracing: arguments.trace, lock_wait: arguments.wait }
   match arguments.command {
-    :create(file, sizes) => _ = tree_file.create(file.path(), shape_of(sizes), options)
+    :create(file, sizes) => check_name(tree_file.create(file.path(), shape_of(sizes), options))
     :put(file, key, value) => {
       var tree = tree_file.open(file.path(), :write, options)
       put(edit tree, key, system.raw_name_bytes(value.text()))
+      check_name(tree)
     }
     :get(file, key) => print_value(tree_file.open(file.path(), :read, options), key)
     :delete(file, key) => {
       var tree = tree_file.open(file.path(), :write, options)
       _ = tree.delete(key)
+      check_name(tree)
     }
     :move(file, key, new_key) => {
       var tree = tree_file.open(file.path(), :write, options)
       move(edit tree, key, new_key)
+      check_name(tree)
     }
     :drop(file, removal) => {
       access: tree_file.Access = if removal.dry_run { :read } else { :write }
@@ -150,6 +153,8 @@ fn run(arguments: Arguments) {
     :pages(file) => print_pages(tree_file.open(file.path(), :read, options))
   }
 }
+
+fn check_name(tree: FileTree) { tree.pager.device.check_name() }
 
 fn shape_of(sizes: Sizes) -> Shape {
   limit = shape.max_value_size(sizes.page_size)
@@ -184,7 +189,9 @@ fn run_drop(take tree: FileTree, removal: Removal) {
   if removal.dry_run {
     io.write_stdout("would drop {tree.count(range)}\n")
   } else {
-    io.write_stdout("dropped {tree.drop(range)}\n")
+    count = tree.drop(range)
+    check_name(tree)
+    io.write_stdout("dropped {count}\n")
   }
 }
 
@@ -228,9 +235,9 @@ fn run_lines(take tree: FileTree, batch: Batch) {
   each_whole_line(line => {
     apply(edit tree, line)
     done += 1
-    if not batch.sync_once { acknowledge(done) }
+    if not batch.sync_once { acknowledge(tree, done) }
   }) catch failure {
-    if batch.sync_once { sync_and_acknowledge(tree, done) }
+    end_batch(tree, batch, done)
     match failure {
       Refusal(refusal) => fail bad_line(done + 1, refusal.message)
       streams.LineTooLong(_) => fail bad_line(done + 1, "it's too long")
@@ -238,14 +245,19 @@ fn run_lines(take tree: FileTree, batch: Batch) {
     }
   }
 
-  if batch.sync_once { sync_and_acknowledge(tree, done) }
+  end_batch(tree, batch, done)
 }
 
-fn acknowledge(lines: Int) { io.write_stdout("ok {lines}\n") }
+fn acknowledge(tree: FileTree, lines: Int) {
+  check_name(tree)
+  io.write_stdout("ok {lines}\n")
+}
 
-fn sync_and_acknowledge(tree: FileTree, lines: Int) {
+fn end_batch(tree: FileTree, batch: Batch, lines: Int) {
+  if not batch.sync_once { return check_name(tree) }
+
   tree.pager.device.flush()
-  acknowledge(lines)
+  acknowledge(tree, lines)
 }
 
 fn bad_line(number: Int, message: Str) -> Refusal { bad_input("line {number}: {message}") }

@@ -697,3 +697,15 @@ test "whenever its file loses its name, a writer acknowledges nothing more" with
     expect result.stdout == "" or (result.stdout == "ok 1\n" and output("get seen 5") == "v5\n")
   })
 }
+
+test "a batch exits with 3 if its file loses its name, even after its last line" with scenarios {
+  with_log(0, () => {
+    batch = scenarios.start_command("batch log")
+    batch.type_text("put 1 a\n")
+    scenarios.wait(1s)
+    change_name(:rename)
+    batch.type_text(each("", "put 1 a\n", "nonsense\n"))
+    batch.close_input()
+    expect batch.wait_for_exit(1s) == 3 and batch.stdout() == "ok 1\n"
+  })
+}

@@ -13,7 +13,13 @@ pub type Access = read | write
 
 pub data Options { is_tracing: Bool = false, lock_wait: Duration = forever }
 
-pub type FileDevice { file: io.File, pub readonly options: Options, defers_syncs: Bool = false }
+pub type FileDevice {
+  file: io.File,
+  path: Path,
+  opened: io.Stat,  // This says which file it is, whatever its name.
+  pub readonly options: Options,
+  defers_syncs: Bool = false,
+}
   // It keeps nothing of the pages that pass through it.
   claim every method except [defer_syncs] { identical(self, old self) }
 
@@ -51,6 +57,13 @@ pub fn FileDevice.defer_syncs(edit self) { @defers_syncs = true }
 
 pub fn FileDevice.flush(self) { @file.sync() }
 
+// Fails unless the name that the file was opened by still leads to it. No lock keeps a name from
+// changing, so a writer asks this last, just before it says that a change is made.
+pub fn FileDevice.check_name(self) {
+  named = io.stat(@path) else fail @file.error(:missing)
+  if not named.is_same_file(@opened) { fail @file.error(:changed) }
+}
+
 // Fails if the name is taken. If this is cut short once the file exists, `open` finishes the job.
 pub fn create(path: Path, shape: Shape, options: Options = Options {}) -> Tree<FileDevice> {
   io.save_new(path, header.new_file(shape))
@@ -62,10 +75,11 @@ pub fn open(path: Path, access: Access, options: Options = Options {}) -> Tree<F
   claim if succeeds { not result.pager.device.defers_syncs }
 
   file = if access is :read { io.open(path) } else { io.open_to_write(path, create: false) }
-  var pager = locked_pager(file, access, options)
+  var pager = locked_pager(file, path, access, options)
+  if access is :write { pager.device.check_name() }  // It may have waited for the lock.
   if pager.needs_recovery() {
     if access is :read {
-      pager = locked_pager(io.open_to_write(path, create: false), :read, options)
+      pager = locked_pager(io.open_to_write(path, create: false), path, :read, options)
     }
 
     io.sync_parent(path)  // `create` may have been killed before the file's name was durable.
@@ -82,9 +96,15 @@ pub fn open(path: Path, access: Access, options: Options = Options {}) -> Tree<F
   tree
 }
 
-fn locked_pager(take file: io.File, access: Access, options: Options) -> Pager<FileDevice> {
+fn locked_pager(
+  take file: io.File,
+  path: Path,
+  access: Access,
+  options: Options,
+) -> Pager<FileDevice> {
   file.lock(options.lock_wait, shared: access is :read)
-  Pager(FileDevice { file, options })
+  opened = file.stat()
+  Pager(FileDevice { file, path, opened, options })
 }
 
 // A reader waits no longer than this to have the file alone before it looks again, since another
