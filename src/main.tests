@@ -709,3 +709,29 @@ test "a batch exits with 3 if its file loses its name, even after its last line"
     expect batch.wait_for_exit(1s) == 3 and batch.stdout() == "ok 1\n"
   })
 }
+
+test "a killed split and a full disk leave reads, deletes and drops working" with scenarios {
+  scenarios.run(main, autostart: false, () => {
+    expect output("create log") == ""
+    expect run_command("batch log", puts_of(List.filled_by(12, i => i + 1))).exit_code == 0
+
+    // A kill at the ninth write, which comes after three syncs, leaves the file as it is then.
+    scenarios.main_host().edit_disk((edit disk) => disk.snapshot_at = 11)
+    expect output("put log 13 x") == ""
+    killed = scenarios.main_host().edit_disk((edit disk) => copy disk.at_snapshot().files["log"])
+    expect killed.size == 3584 and killed[header.intent_at..header.drop_at] != header.no_intent
+    write_file("log", killed)
+
+    scenarios.main_host().edit_disk((edit disk) => disk.max_file_size = 2560)
+    (command, printed, records) = each(
+      ("get log 1", "x\n", 12),
+      ("scan log --from 12", "12 x\n", 12),
+      ("delete log 1", "", 11),
+      ("delete log 12", "", 11),
+      ("drop log --from 3", "dropped 10\n", 2),
+    )
+
+    expect output(command) == printed
+    expect output("check log").starts_with("records: {records}\n")
+  })
+}
