@@ -1,4 +1,5 @@
 // These tests cut the power on a simulated disk, which then loses or garbles unsynced writes.
+import arrays
 import crc
 import sim
 import system { FakeDisk }
@@ -481,4 +482,94 @@ test "the device makes no copy of a page that it writes" {
   device.sync()
   by_device = sim.bytes_allocated(() => device.write(large.page_size, page))
   expect (by_device - by_file).abs() < large.page_size / 8
+}
+
+// Each kind of change, and the keys that are toggled to lead up to it. The last leaves one page
+// free, where a new root takes two.
+table Change        | toggled: List<Int> {
+  put               | one_to(5)
+  delete            | one_to(7)
+  move              | one_to(8)
+  drop              | one_to(16)
+  split             | one_to(6)
+  grow              | one_to(4)
+  grow_branch       | one_to(10)
+  grow_on_free_page | one_to(22) + [-1, -2, -3, -3, -2].list()
+}
+
+fn one_to(last: Int) -> List<Int> { List.filled_by(last, i => i + 1) }
+
+fn make(change: Change) {
+  var tree = open("log", :write)
+  match change {
+    :delete => _ = tree.delete(1)
+    :move => _ = tree.move(1, 23)
+    :drop => _ = tree.drop(doomed)
+    else => tree.put(23, "23")
+  }
+}
+
+// Cuts the power during the change, and then leaves the file no more room than it had before that.
+// Returns the keys that recovery finds in a copy with room to spare.
+fn cut_short_and_fill_disk(change: Change, cut: Int, seed: Int) -> List<Int> {
+  _ = create("log", tiny)
+  var committed = 0
+  toggle(change.toggled, edit committed)
+  size = Disk.files["log"].size
+
+  Disk.garbles_torn_writes = true
+  Disk.power_loss_after = cut
+  make(change) catch io.Error(_) {}
+  Disk.restart(seed)
+  Disk.power_loss_after = -1
+
+  io.copy_file("log", "twin")
+  keys = keys_in(open("twin", :read))
+  Disk.max_file_size = size
+  keys
+}
+
+fn keys_in(take tree: Tree<FileDevice>) -> List<Int> {
+  var keys = List<Int>()
+  tree.scan(Span {}, :ascending, (key, _) => {
+    keys.push(key)
+    :go_on
+  })
+
+  keys
+}
+
+test "wherever a change was cut short, a full disk doesn't keep me from reading" {
+  set_time_limit(120s)
+  keys = cut_short_and_fill_disk(each(Change.all), each(0..45), each(0..6))
+
+  // A disk that copies on write has no room to change a page in place, either.
+  Disk.fullness = each(:not_full, :full)
+  expect keys_in(open("log", :read)) == keys and open("log", :read).check() succeeds
+  for key in -1..=23 {
+    expect open("log", :read).get(key, _ => {}) == keys.has(key)
+  }
+
+  Disk.fullness = :not_full
+  Disk.max_file_size = 1 << 30
+  expect checked_keys() == keys
+}
+
+test "wherever a change was cut short, deletes and drops go on in the room that the file has" {
+  set_time_limit(120s)
+  keys = cut_short_and_fill_disk(each(Change.all), each(0..45), each(0..6))
+  Disk.max_file_size = settled_size()
+
+  expect open("log", :write).delete(keys[0])
+  expect checked_keys() == keys[1..]
+  expect open("log", :write).drop(Span {}) == keys.size - 1
+  expect checked_keys().is_empty()
+}
+
+// The size of the file's pages, apart from any that an unfinished change has added.
+fn settled_size() -> Int {
+  bytes = Disk.files["log"]
+  record = arrays.filled_by<header.intent_size, u8>(i => bytes[header.intent_at + i])
+  intent = header.decode_intent(record) else return bytes.size
+  128 + 64 * (3 + Int(intent.old_page_count))
 }
