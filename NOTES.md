@@ -71,7 +71,8 @@ None.
 - A batch skips a UTF-8 byte-order mark at the start of its input.
 - Reading a file that needs recovery takes permission to write it.
 - On a full disk, an insert or a move that needs a new page fails, and the record that was to move
-  keeps its key. Reads, deletes, drops and other puts and moves go on.
+  keeps its key. Reads, deletes, drops and other puts and moves go on. Recovery undoes a split that
+  it has no room to finish.
 - Pages that an older build sealed with a CRC-32C can still be read, and get the hash when they next
   change. An older build reports such a changed page as damaged.
 - A build from before drops can't open a file that this one created, or one with a drop under way.

@@ -39,7 +39,9 @@ claim before pager.Pager.install(_, _, _) inside pager.Pager.commit, pager.Pager
   is_synced()
 }
 
-claim before pager.Pager.clear(_, _, _) inside pager.Pager.commit, pager.Pager.recover {
+claim before pager.Pager.clear(_, _, _) inside pager.Pager.commit,
+    pager.Pager.recover,
+    pager.Pager.undo_split {
   is_synced()
 }
 

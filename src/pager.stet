@@ -8,10 +8,10 @@
 //   4. The intent is cleared.
 //
 // The tree isn't touched before step 3, and that step can be repeated from the intent alone.
-part recovery, dropping, traced
+part recovery, full_disk, dropping, traced
 
 import io
-import ./buffer { Buffer, PageNumber, level_limit, no_page }
+import ./buffer { Buffer, PageNumber, divide, level_limit, no_page }
 import ./device { Device, Offset, Place, Progress }
 import ./header { ChangeKind, Counters, Intent, Step, max_steps }
 import ./key_span { Span }

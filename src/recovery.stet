@@ -16,6 +16,27 @@ fn Pager.read_intent(edit self) -> Intent? {
   header.decode_intent(record)
 }
 
+// How far a change has come.
+type Standing =
+  | untouched  // The old tree is as it was.
+  | staged     // The old tree may have been touched, and the slots have all the new images.
+  | installed  // The next change had begun to reuse the slots, and a power cut undid the clearing.
+  | undone     // The same, but this was a split that there was no room for.
+
+fn Pager.standing_of(edit self, intent: Intent, edit buffer: Buffer) -> Standing {
+  claim @file() == (old self).file()
+  claim if @is_making(intent) and buffer.shape == @shape {
+    succeeds
+      and result == if @file().looks_untouched(intent) { Standing.untouched } else { :staged }
+  }
+
+  if @is_untouched(intent, edit buffer) { return :untouched }
+  if @is_staged(intent, edit buffer) { return :staged }
+  if @is_installed(intent, edit buffer) { return :installed }
+  if @is_undone(intent, edit buffer) { return :undone }
+  fail Damage.unfinished_change
+}
+
 // Being able to read an intent doesn't show that it's durable, since its sync may have failed or
 // never run. A change to the old tree does show it, because none is made before that sync returns.
 // So a change is finished if it has touched the old tree, and abandoned if it hasn't.
@@ -29,18 +50,17 @@ fn Pager.recover(edit self, intent: Intent, edit buffer: Buffer) {
   // This run may have just made some of the change's writes, if a drop met damage.
   @device.sync()
   @device.trace_intent(intent, :recovering)
-  if @is_untouched(intent, edit buffer) {
-    @drop_new_pages(intent)
-    @clear(intent, :abandoned)
-  } else if @is_staged(intent, edit buffer) {
-    // Steps that look done are repeated too, since they may only have reached the system's cache.
-    @drop_new_pages(intent)
-    @install(intent, edit buffer)
-  } else if @is_installed(intent, edit buffer) {
-    // The next change had begun to reuse the slots, and the power cut undid this one's clearing.
-    @clear(intent, :finished)
-  } else {
-    fail Damage.unfinished_change
+  match @standing_of(intent, edit buffer) {
+    :untouched | :undone => {
+      @drop_new_pages(intent)
+      @clear(intent, :abandoned)
+    }
+    :staged => {
+      // Steps that look done are repeated too, since they may only have reached the system's cache.
+      @drop_new_pages(intent)
+      @install(intent, edit buffer)
+    }
+    :installed => @clear(intent, :finished)
   }
 }
 
@@ -51,7 +71,16 @@ fn Pager.is_untouched(edit self, intent: Intent, edit buffer: Buffer) -> Bool {
   claim if is_expected { succeeds and result == @file().looks_untouched(intent) }
 
   counters = @read_counters() else return false
-  if counters.changes == intent.counters.changes { return false }
+  counters.changes != intent.counters.changes and @has_old_pages(intent, edit buffer)
+}
+
+fn Pager.has_old_pages(edit self, intent: Intent, edit buffer: Buffer) -> Bool {
+  spec is_expected = D.is_ideal and old buffer.shape == old @shape and has_distinct_steps(intent)
+  claim @file() == (old self).file()
+  claim if is_expected {
+    succeeds
+      and result == every slot in 0..intent.step_count { @file().is_untouched_by(intent, slot) }
+  }
 
   for slot, step in intent.steps[..intent.step_count] {
     invariant @file() == (old self).file()

@@ -70,6 +70,9 @@ pub fn Tree.start(edit self) {
   if @pager.counters.is_dropping { @finish_drop() }
 }
 
+// If `start` found no room to finish a split, this lets it go on without. Returns whether it did.
+pub fn Tree.undo_split(edit self) -> Bool { @pager.undo_split(edit @node, edit @other) }
+
 // Lends the key's value to `use`, straight from the buffer. Returns false if there's no such key.
 pub fn Tree.get<D: Device, E>(edit self, key: Int, use: fn([u8]) fails E) -> Bool {
   index = @locate(key) else return false

@@ -77,23 +77,35 @@ pub fn open(path: Path, access: Access, options: Options = Options {}) -> Tree<F
   file = if access is :read { io.open(path) } else { io.open_to_write(path, create: false) }
   var pager = locked_pager(file, path, access, options)
   if access is :write { pager.device.check_name() }  // It may have waited for the lock.
-  if pager.needs_recovery() {
-    if access is :read {
-      pager = locked_pager(io.open_to_write(path, create: false), path, :read, options)
-    }
-
-    io.sync_parent(path)  // `create` may have been killed before the file's name was durable.
+  if access is :read and pager.needs_recovery() {
+    pager = locked_pager(io.open_to_write(path, create: false), path, :read, options)
   }
 
   var tree = Tree(pager)
   match access {
-    // A killed run may have deferred its syncs, and repeating one of its puts writes nothing.
-    :write => tree.pager.device.flush()
+    :write => {
+      // A killed run may have deferred its syncs, and repeating one of its puts writes nothing.
+      tree.pager.device.flush()
+      recover(edit tree)
+    }
     :read => recover_and_share(edit tree)
   }
 
-  tree.start()
   tree
+}
+
+fn is_out_of_room(error: io.Error) -> Bool { error.reason is :full | :too_large }
+
+// Starts a tree that has its file alone.
+fn recover(edit tree: Tree<FileDevice>) {
+  // `create` may have been killed before the file's name was durable.
+  if tree.pager.needs_recovery() { io.sync_parent(tree.pager.device.path) }
+
+  tree.start() catch io.Error(error) {
+    is_undone = is_out_of_room(error) and (tree.undo_split() catch io.Error(_) { false })
+    if not is_undone { fail error }
+    tree.start()
+  }
 }
 
 fn locked_pager(
@@ -119,7 +131,7 @@ fn recover_and_share(edit tree: Tree<FileDevice>) {
   while tree.pager.needs_recovery() {
     tree.pager.device.file.unlock()
     if tree.pager.device.try_lock(min(lock_wait, recovery_wait)) {
-      tree.start()
+      recover(edit tree)
       tree.pager.device.sync()
     } else if Clock.monotonic() - started >= lock_wait {
       fail tree.pager.device.file.error(:busy)
@@ -127,6 +139,8 @@ fn recover_and_share(edit tree: Tree<FileDevice>) {
 
     tree.pager.device.file.lock(lock_wait, shared: true)
   }
+
+  tree.start()
 }
 
 // Returns whether it got the file alone in time.

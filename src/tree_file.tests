@@ -571,5 +571,54 @@ fn settled_size() -> Int {
   bytes = Disk.files["log"]
   record = arrays.filled_by<header.intent_size, u8>(i => bytes[header.intent_at + i])
   intent = header.decode_intent(record) else return bytes.size
-  128 + 64 * (3 + Int(intent.old_page_count))
+
+  // Once the next change has reused a slot, this one is over, and its pages are in use.
+  is_over = List.filled_by(intent.step_count, slot => slot).any(slot => {
+    bytes.load_le32(128 + 64 * slot) != intent.steps[slot].checksum
+  })
+
+  if is_over { bytes.size } else { 128 + 64 * (3 + Int(intent.old_page_count)) }
+}
+
+// Fails the last sync of a split that lengthens the file, and then leaves no room for its pages.
+fn strand_split() -> Change {
+  change: Change = each(:split, :grow, :grow_on_free_page)
+  _ = create("log", tiny)
+  var committed = 0
+  toggle(change.toggled, edit committed)
+  size = Disk.files["log"].size
+
+  Disk.syncs_before_failure = 2
+  expect make(change) fails io.Error(_)
+  Disk.syncs_before_failure = none
+  expect Disk.files["log"].size > size
+  Disk.max_file_size = size
+  change
+}
+
+test "an undone split's intent does no harm if it comes back after its slots were reused" {
+  change = strand_split()
+  intent = Disk.files["log"][header.intent_at..header.drop_at].list()
+  expect checked_keys() == keys_after(change.toggled)
+
+  Disk.files["log"][header.intent_at..header.drop_at].copy_from(intent)
+  slot = each(0..3)
+  Disk.files["log"][128 + 64 * slot + 10] ^= 1
+  expect checked_keys() == keys_after(change.toggled)
+}
+
+test "a split that's being undone outlasts a failed write or sync, and then a power cut" {
+  set_time_limit(120s)
+  change = strand_split()
+  Disk.failing_changes = [each(0..14)]
+  open("log", :write).put(1, "1") catch io.Error(_) {}
+  Disk.failing_changes = []
+
+  Disk.garbles_torn_writes = true
+  (cut, seed) = (each(0..20), each(0..4))
+  Disk.power_loss_after = cut
+  open("log", :write).put(1, "new") catch io.Error(_) {}
+  Disk.restart(cut + seed)
+  Disk.power_loss_after = -1
+  expect checked_keys() == keys_after(change.toggled)
 }

@@ -10,6 +10,10 @@ export fn start(edit engine: Engine) {
   engine.tree.start() catch _ {}
 }
 
+export fn undo_split(edit engine: Engine) -> Bool {
+  engine.tree.undo_split() catch _ { false }
+}
+
 export fn put(edit engine: Engine, key: Int, value: [u8]) {
   engine.tree.put(key, value) catch _ {}
 }

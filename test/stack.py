@@ -24,8 +24,8 @@ assert "_stet_tests_stack 0" in (library / "firmware_rt.h").read_text(), "the en
 # The most stack that each operation can take, on any input and with pages of any size. Each budget
 # leaves less than 256 bytes spare. If a fair change needs more, raise it by what the change took.
 budgets = {
-    "start": 2384, "get": 1168, "scan": 1440, "check": 1536,
-    "put": 1856, "delete": 1872, "drop": 2432, "move": 2192,
+    "start": 2384, "get": 1488, "scan": 1760, "check": 1856,
+    "put": 2000, "delete": 1872, "drop": 2432, "move": 2192, "undo_split": 1856,
 }
 pattern = r"// (\w+) .* Its own frames take about (\d+) bytes of stack"
 taken = dict(re.findall(pattern, (library / "firmware.h").read_text()))
