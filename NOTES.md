@@ -35,6 +35,7 @@ None.
 14. A move that's refused, because its key is missing or its new key is taken, changes nothing.
 15. A change that meets an out-of-date page costs me no other record that I could read before.
 16. Whatever is acknowledged is durable, in the file that I named.
+17. A full disk never keeps me from reading my records.
 
 ## Other rules that a user would notice
 - A record is a signed 64-bit key and a short value, whose largest size is chosen when the file is
@@ -73,6 +74,9 @@ None.
 - On a full disk, an insert or a move that needs a new page fails, and the record that was to move
   keeps its key. Reads, deletes, drops and other puts and moves go on. Recovery undoes a split that
   it has no room to finish.
+- If the disk has no room even to change a page in place, a reader finds the records that recovery
+  would leave, and such readers take turns. `check` and `pages` then still count and show the
+  records that an unfinished drop has yet to remove.
 - Pages that an older build sealed with a CRC-32C can still be read, and get the hash when they next
   change. An older build reports such a changed page as damaged.
 - A build from before drops can't open a file that this one created, or one with a drop under way.

@@ -8,8 +8,13 @@ part of tree
 // Damage ended a drop, which may have removed only some of its records.
 pub data DropStopped { cause: Damage }
 
-// How many records a scan of this range would give. It loads the same pages as that scan.
-pub fn Tree.count(edit self, range: Span) -> Int {
+// How many records a drop of this range would remove.
+pub fn Tree.would_drop(edit self, range: Span) -> Int {
+  @count(range) - @count(range.overlap(@pager.dropped))
+}
+
+// How many records the leaves have in this range. It loads the same pages as a scan of it.
+fn Tree.count(edit self, range: Span) -> Int {
   spec pages = (old self).pages()
   spec is_expected = (old self).is_ready()
   claim @has_only_read(old self)

@@ -75,3 +75,16 @@ fn Pager.restore(edit self, edit buffer: Buffer) {
   buffer.seal()
   @write(buffer, :home)
 }
+
+// Makes the file ready to be read as recovery would leave it, without writing to it. Call it in
+// place of `start`, and then make no changes.
+pub fn Pager.start_read_only(edit self, edit buffer: Buffer) {
+  if @read_intent() is some(intent) and @standing_of(intent, edit buffer) is :staged {
+    for slot, step in intent.steps[..intent.step_count] { @in_slots[slot] = step.page }
+    @counters = intent.counters
+  } else {
+    @counters = @read_counters() else fail Damage.counters
+  }
+
+  if @counters.is_dropping { @dropped = @read_drop() }
+}

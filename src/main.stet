@@ -189,7 +189,7 @@ fn range_of(from: Int?, to: Int?) -> Span {
 fn run_drop(take tree: FileTree, removal: Removal) {
   range = range_of(removal.from, removal.to)
   if removal.dry_run {
-    io.write_stdout("would drop {tree.count(range)}\n")
+    io.write_stdout("would drop {tree.would_drop(range)}\n")
   } else {
     count = tree.drop(range)
     check_name(tree)

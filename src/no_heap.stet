@@ -19,6 +19,7 @@ pub fn run_every_operation(
   claim never allocates
 
   _ = tree.pager.needs_recovery()
+  tree.start_read_only()
   _ = tree.undo_split()
   tree.start()
   tree.put(key, value)

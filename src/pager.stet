@@ -14,7 +14,7 @@ import io
 import ./buffer { Buffer, PageNumber, divide, level_limit, no_page }
 import ./device { Device, Offset, Place, Progress }
 import ./header { ChangeKind, Counters, Intent, Step, max_steps }
-import ./key_span { Span }
+import ./key_span { Span, no_keys }
 import ./page { Page, page_in }
 import ./snapshot { Snapshot }
 import ./shape { Shape }
@@ -50,9 +50,17 @@ pub type Pager<D: Device> {
   pub device: D,
   pub readonly shape: Shape,
   pub readonly counters: Counters = Counters {},
+  // These two are set only for a file that's read without being recovered: the page that each slot
+  // stands in for, and the keys that a drop has yet to remove.
+  in_slots: [PageNumber; max_steps] = [no_page; max_steps],
+  pub readonly dropped: Span = no_keys,
 }
 
-pub spec fn Pager.is_ideal(self) -> Bool { D.is_ideal }
+// The device is ideal, and its pages are taken as they stand.
+pub spec fn Pager.is_ideal(self) -> Bool {
+  D.is_ideal and @in_slots == [no_page; max_steps] and @dropped == no_keys
+}
+
 pub spec fn Pager.file(self) -> File { File { bytes: @device.held_bytes(), shape: @shape } }
 pub spec fn Pager.snapshot(self) -> Snapshot { @file().snapshot(@counters) }
 
@@ -71,6 +79,7 @@ spec fn Pager.is_making(self, intent: Intent) -> Bool {
 
 pub fn Pager.new<D: Device>(take device: D) -> Pager<D> {
   claim if succeeds { result.device.held_bytes() == device.held_bytes() }
+  claim if succeeds and D.is_ideal { result.is_ideal() }
   claim every shape: Shape {
     if D.is_ideal and File { bytes: device.held_bytes(), shape }.states_its_shape() {
       succeeds and result.shape == shape
@@ -223,9 +232,15 @@ fn Pager.write(edit self, buffer: Buffer, place: Place) {
 }
 
 fn Pager.load(edit self, edit buffer: Buffer, number: PageNumber) {
-  if not (1 <= number <= @counters.page_count and @read_home(edit buffer, number)) {
-    fail Damage.page(number)
+  if not 1 <= number <= @counters.page_count { fail Damage.page(number) }
+
+  is_sound = if @in_slots.find(number) is some(slot) {
+    @read(edit buffer, number, :slot(slot))
+  } else {
+    @read_home(edit buffer, number)
   }
+
+  if not is_sound { fail Damage.page(number) }
 }
 
 pub spec fn Pager.can_load(self, number: Int, kind: page.Kind) -> Bool {
@@ -403,7 +418,8 @@ fn Pager.install(edit self, intent: Intent, edit buffer: Buffer) {
 // Takes the steps for the pages that are new, or else for those that aren't.
 fn Pager.copy_slots(edit self, intent: Intent, edit buffer: Buffer, is_new: Bool) {
   spec before = (old self).file()
-  spec is_expected = D.is_ideal and old buffer.shape == old @shape and before.is_staged(intent)
+  spec is_expected =
+    (old self).is_ideal() and old buffer.shape == old @shape and before.is_staged(intent)
   claim if is_expected {
     (succeeds or fails io.Error) and @file().has_only_copied(before, intent, is_new)
   }

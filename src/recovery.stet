@@ -66,7 +66,8 @@ fn Pager.recover(edit self, intent: Intent, edit buffer: Buffer) {
 
 // Whether the counters and pages from before the change are all still there.
 fn Pager.is_untouched(edit self, intent: Intent, edit buffer: Buffer) -> Bool {
-  spec is_expected = D.is_ideal and old buffer.shape == old @shape and has_distinct_steps(intent)
+  spec is_expected =
+    (old self).is_ideal() and old buffer.shape == old @shape and has_distinct_steps(intent)
   claim @file() == (old self).file()
   claim if is_expected { succeeds and result == @file().looks_untouched(intent) }
 
@@ -75,7 +76,8 @@ fn Pager.is_untouched(edit self, intent: Intent, edit buffer: Buffer) -> Bool {
 }
 
 fn Pager.has_old_pages(edit self, intent: Intent, edit buffer: Buffer) -> Bool {
-  spec is_expected = D.is_ideal and old buffer.shape == old @shape and has_distinct_steps(intent)
+  spec is_expected =
+    (old self).is_ideal() and old buffer.shape == old @shape and has_distinct_steps(intent)
   claim @file() == (old self).file()
   claim if is_expected {
     succeeds

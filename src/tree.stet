@@ -73,8 +73,14 @@ pub fn Tree.start(edit self) {
 // If `start` found no room to finish a split, this lets it go on without. Returns whether it did.
 pub fn Tree.undo_split(edit self) -> Bool { @pager.undo_split(edit @node, edit @other) }
 
+// For a reader that has no room to recover the file. It finds the records that recovery would
+// leave.
+pub fn Tree.start_read_only(edit self) { @pager.start_read_only(edit @node) }
+
 // Lends the key's value to `use`, straight from the buffer. Returns false if there's no such key.
 pub fn Tree.get<D: Device, E>(edit self, key: Int, use: fn([u8]) fails E) -> Bool {
+  if @pager.dropped.has(key) { return false }
+
   index = @locate(key) else return false
   use(@node.value(index))
   true

@@ -131,8 +131,13 @@ fn recover_and_share(edit tree: Tree<FileDevice>) {
   while tree.pager.needs_recovery() {
     tree.pager.device.file.unlock()
     if tree.pager.device.try_lock(min(lock_wait, recovery_wait)) {
-      recover(edit tree)
-      tree.pager.device.sync()
+      {
+        recover(edit tree)
+        tree.pager.device.sync()
+      } catch io.Error(error) {
+        if not is_out_of_room(error) { fail error }
+        return share_unrecovered(edit tree)
+      }
     } else if Clock.monotonic() - started >= lock_wait {
       fail tree.pager.device.file.error(:busy)
     }
@@ -141,6 +146,15 @@ fn recover_and_share(edit tree: Tree<FileDevice>) {
   }
 
   tree.start()
+}
+
+// A disk that copies on write may have no room even to change a page in place.
+fn share_unrecovered(edit tree: Tree<FileDevice>) {
+  tree.pager.device.file.lock(tree.pager.device.options.lock_wait, shared: true)
+  tree.start_read_only()
+
+  // If its creation was cut short, it has no records to read, nor a root to look for them in.
+  if tree.pager.counters.page_count == 0 { fail tree.pager.device.file.error(:full) }
 }
 
 // Returns whether it got the file alone in time.

@@ -546,6 +546,7 @@ test "wherever a change was cut short, a full disk doesn't keep me from reading"
   // A disk that copies on write has no room to change a page in place, either.
   Disk.fullness = each(:not_full, :full)
   expect keys_in(open("log", :read)) == keys and open("log", :read).check() succeeds
+  expect open("log", :read).would_drop(Span { first: 10 }) == keys.count(key => key >= 10)
   for key in -1..=23 {
     expect open("log", :read).get(key, _ => {}) == keys.has(key)
   }

@@ -10,6 +10,10 @@ export fn start(edit engine: Engine) {
   engine.tree.start() catch _ {}
 }
 
+export fn start_read_only(edit engine: Engine) {
+  engine.tree.start_read_only() catch _ {}
+}
+
 export fn undo_split(edit engine: Engine) -> Bool {
   engine.tree.undo_split() catch _ { false }
 }
