@@ -735,3 +735,26 @@ test "a killed split and a full disk leave reads, deletes and drops working" wit
     expect output("check log").starts_with("records: {records}\n")
   })
 }
+
+// Runs a command whose syncs all fail, once this many have worked.
+fn run_with_syncs(count: Int, arguments: Str, input: Str) -> CommandResult {
+  scenarios.main_host().edit_disk((edit disk) => disk.syncs_before_failure = count)
+  result = run_command(arguments, input)
+  scenarios.main_host().edit_disk((edit disk) => disk.syncs_before_failure = none)
+  result
+}
+
+fn drop_cache() {
+  scenarios.main_host().edit_disk((edit disk) => disk.drop_cache())
+}
+
+test "a batch that's repeated after a failed sync is durable" with scenarios {
+  with_log(1, () => {
+    input = "put 1 new\nput 2 b\n"
+    result = run_with_syncs(each(0..6), "batch log --sync-once", input)
+    expect (result.exit_code, result.stdout) is (3, "") | (0, "ok 2\n")
+    expect run_command("batch log", input) == CommandResult { stdout: "ok 1\nok 2\n" }
+    drop_cache()
+    expect output("scan log") == "1 new\n2 b\n"
+  })
+}
