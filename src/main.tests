@@ -644,11 +644,10 @@ test "a drop names a page that keeps failing while the header can be read" with 
   })
 }
 
-// Each is given the input "put 5 v5" and "put 6 v6".
 table Writer | arguments: Str {
   put        | "put log 5 v5"
   delete     | "delete log 1"
-  move       | "move log 1 9"
+  move       | "move log 1 99"
   drop       | "drop log --to 1"
   batch      | "batch log"
   sync_once  | "batch log --sync-once"
@@ -756,5 +755,33 @@ test "a batch that's repeated after a failed sync is durable" with scenarios {
     expect run_command("batch log", input) == CommandResult { stdout: "ok 1\nok 2\n" }
     drop_cache()
     expect output("scan log") == "1 new\n2 b\n"
+  })
+}
+
+// With 40 records in pages of 512 bytes, these change old blocks of the disk and add new ones.
+fn bulk_lines() -> Text {
+  "put 2 new\ndelete 3\ndrop 12 30\n" + puts_of(List.filled_by(400, i => 100 + i))
+}
+
+test "after any failed sync, the first writer to succeed leaves every record durable"
+    with scenarios {
+  set_time_limit(120s)
+  (syncs, writer) = (each(0..8), each(Writer.all))
+  scenarios.run(main, autostart: false, () => {
+    expect output("create log") == ""
+    expect run_command("batch log", puts_of(List.filled_by(40, i => i + 1))).exit_code == 0
+    bulk = run_with_syncs(syncs, "batch log --sync-once", bulk_lines())
+    expect bulk.exit_code == 0 or syncs < 7  // So no sync was left out.
+
+    // A reader may come between, or a writer whose own sync fails.
+    (between, more_syncs) = each(("scan log", 9), ("delete log 0", 0), ("delete log 0", 2), ("", 0))
+    if between != "" { _ = run_with_syncs(more_syncs, between, "") }
+
+    expect run_command(writer.arguments, "put 5 x\n").exit_code == 0
+    records = output("scan log")
+    drop_cache()
+    expect output("scan log") == records
+    power_loss()
+    expect output("scan log") == records and output("check log").starts_with("records: ")
   })
 }
