@@ -9,7 +9,8 @@ None.
 2. A record that was reported as stored is still there after a kill at any moment, even during
    recovery. A power cut counts as a kill, even if it tears a write, within README.md's limit on the
    32-bit hash. A change that was cut short happens completely or not at all. Only
-   `batch --sync-once` gives this up, for power cuts, until its syncs have been made.
+   `batch --sync-once` gives this up, for power cuts and failed syncs, until it prints its `ok` or a
+   later writer succeeds.
 3. I get back exactly the records that I stored and haven't deleted or dropped, in key order, each
    under the key that I last gave it.
 4. A node is split only if this insert would overflow it, and refilled only if this delete would
@@ -67,6 +68,11 @@ None.
 - A batch isn't one transaction. It stops at the first line that fails or that it refuses, including
   a blank one, and keeps and acknowledges those before it. With `--sync-once`, its one `ok N`
   counts only those, even if that's 0.
+- A `--sync-once` batch prints no `ok` if the disk won't take the few bytes that mark it as over.
+- While a `--sync-once` batch is adding pages, it sets room aside at the end of the file. It gives
+  that back as it ends, or else the next writer does.
+- After a `--sync-once` batch is killed or its sync fails, the next writer first writes every page
+  again, apart from any that's damaged or unreadable. A reader doesn't.
 - A batch's line of more than 65,536 bytes, counting its line break, is refused as too long, even if
   it's also unfinished.
 - A batch skips a UTF-8 byte-order mark at the start of its input.

@@ -33,13 +33,31 @@ pub data Counters {
   root: PageNumber = no_page,
   page_count: u32 = 0,
   first_free: PageNumber = no_page,
-  changes: u32 = 0,  // It wraps, since it only has to tell a change from the one before.
+  changes: u32 = 0,  // It only has to tell a change from the one before, so its low 31 bits wrap.
   records: Size = 0,
   is_dropping: Bool = false,  // The keys in the drop's record are being removed.
 }
 
 // It's kept in the top bit of the number of records.
 const dropping_flag: u64 = 1 << 63
+
+// It's kept in the top bit of the number of changes, which older builds carry along.
+const unsynced_flag: u32 = 1 << 31
+
+// A batch has deferred its syncs, and no sync since then is known to have saved every page.
+pub fn Counters.is_unsynced(self) -> Bool { @changes >= unsynced_flag }
+
+pub fn Counters.with_unsynced(self, is_unsynced: Bool) -> Counters {
+  Counters {
+    ..self,
+    changes: @changes % unsynced_flag + if is_unsynced { unsynced_flag } else { 0 },
+  }
+}
+
+// The value of `changes` once the next one is made.
+pub fn Counters.next_change(self) -> u32 {
+  Counters { changes: @changes +% 1 }.with_unsynced(@is_unsynced()).changes
+}
 
 pub type ChangeKind =
   | create
@@ -55,6 +73,8 @@ pub type ChangeKind =
   | trim
   | unlink
   | move
+  | defer_syncs
+  | resume_syncs
 
 // Step n of a change copies staging slot n to this page. The checksum identifies the new image.
 pub data Step { page: PageNumber = no_page, checksum: u32 = 0 }

@@ -30,6 +30,7 @@ expect decode_intent(no_intent) is none
 // Files that people have saved depend on these numbers.
 expect ChangeKind.all.map(kind => kind.name).join(" ")
   == "create put delete split grow borrow merge shrink begin_drop end_drop trim unlink move"
+    + " defer_syncs resume_syncs"
 
 test "a move's intent is a put's, apart from a spare byte and the checksum" (intent: Intent) {
   put = encode_intent(Intent { ..intent, kind: :put })
@@ -48,4 +49,11 @@ test "an older file keeps its layout, and lacks room for a drop just at 108 to 1
     expect has_room_for_drop(older) == (size_of_page is not 108..=127)
     expect has_room_for_drop(newer)
   }
+}
+
+test "the number of changes wraps without setting or clearing the flag beside it" {
+  is_unsynced = each(false, true)
+  counters = Counters { changes: each(0, (1 << 31) - 1) }.with_unsynced(is_unsynced)
+  next = Counters { changes: counters.next_change() }
+  expect next != counters and next.is_unsynced() == is_unsynced
 }

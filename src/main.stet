@@ -219,18 +219,19 @@ fn each_whole_line<E>(handle: fn([u8]) fails E | Refusal | io.Error) {
 fn run_batch(take tree: FileTree, batch: Batch) {
   // Only --sync-once defers syncs.
   claim if not batch.sync_once { FileDevice.defer_syncs never called }
-  claim never uses FileDevice.write except [run_lines]
+  claim never uses FileDevice.write except [tree_file.defer_syncs, run_lines]
 
-  if batch.sync_once { tree.pager.device.defer_syncs() }
+  if batch.sync_once { tree_file.defer_syncs(edit tree) }
   run_lines(tree, batch)
 }
 
 // Prints "ok N" once the first N lines are durable, and stops at a line that it refuses or that
 // fails.
 fn run_lines(take tree: FileTree, batch: Batch) {
-  // However it ends, it tries to sync everything that it wrote.
+  // However it ends, it tries to sync everything that its lines wrote.
+  claim never uses FileDevice.write except [apply, tree_file.resume_syncs]
   claim if batch.sync_once {
-    after FileDevice.write returned _ { io.File.sync called }
+    (after apply returned _ { io.File.sync called }) and after apply failed { io.File.sync called }
   }
 
   var done = 0
@@ -239,7 +240,7 @@ fn run_lines(take tree: FileTree, batch: Batch) {
     done += 1
     if not batch.sync_once { acknowledge(tree, done) }
   }) catch failure {
-    end_batch(tree, batch, done)
+    end_batch(edit tree, batch, done)
     match failure {
       Refusal(refusal) => fail bad_line(done + 1, refusal.message)
       streams.LineTooLong(_) => fail bad_line(done + 1, "it's too long")
@@ -247,7 +248,7 @@ fn run_lines(take tree: FileTree, batch: Batch) {
     }
   }
 
-  end_batch(tree, batch, done)
+  end_batch(edit tree, batch, done)
 }
 
 fn acknowledge(tree: FileTree, lines: Int) {
@@ -255,10 +256,10 @@ fn acknowledge(tree: FileTree, lines: Int) {
   io.write_stdout("ok {lines}\n")
 }
 
-fn end_batch(tree: FileTree, batch: Batch, lines: Int) {
+fn end_batch(edit tree: FileTree, batch: Batch, lines: Int) {
   if not batch.sync_once { return check_name(tree) }
 
-  tree.pager.device.flush()
+  tree_file.resume_syncs(edit tree)
   acknowledge(tree, lines)
 }
 

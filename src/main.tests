@@ -785,3 +785,11 @@ test "after any failed sync, the first writer to succeed leaves every record dur
     expect output("scan log") == records and output("check log").starts_with("records: ")
   })
 }
+
+test "a batch that syncs once and changes no record leaves every byte as it was" with scenarios {
+  with_log(6, () => {
+    before = read_file_bytes("log")
+    expect run_command("batch log --sync-once", "put 1 v1\ndrop 8 9\nmove 1 2\n").stdout == "ok 2\n"
+    expect read_file_bytes("log") == before
+  })
+}

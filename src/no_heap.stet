@@ -22,6 +22,8 @@ pub fn run_every_operation(
   tree.start_read_only()
   _ = tree.undo_split()
   tree.start()
+  tree.flag_unsynced()
+  tree.save_unsynced()
   tree.put(key, value)
   _ = tree.get(key, _ => {})
   tree.scan(range, order, (_, _) => Next.go_on)

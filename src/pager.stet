@@ -8,7 +8,7 @@
 //   4. The intent is cleared.
 //
 // The tree isn't touched before step 3, and that step can be repeated from the intent alone.
-part recovery, full_disk, dropping, traced
+part recovery, full_disk, dropping, unsynced, traced
 
 import io
 import ./buffer { Buffer, PageNumber, divide, level_limit, no_page }
@@ -276,7 +276,7 @@ pub spec fn Pager.is_drafting(self, intent: Intent) -> Bool {
 
 // Starts a change. Nothing that's done with the intent takes effect until it's committed.
 pub fn Pager.begin(self, kind: ChangeKind) -> Intent {
-  counters = Counters { ..@counters, changes: @counters.changes +% 1 }
+  counters = Counters { ..@counters, changes: @counters.next_change() }
   Intent { kind, old_page_count: @counters.page_count, counters }
 }
 

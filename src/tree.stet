@@ -77,6 +77,18 @@ pub fn Tree.undo_split(edit self) -> Bool { @pager.undo_split(edit @node, edit @
 // leave.
 pub fn Tree.start_read_only(edit self) { @pager.start_read_only(edit @node) }
 
+// These go before and after a run of changes whose syncs the device defers.
+pub fn Tree.flag_unsynced(edit self) { @pager.flag_unsynced(edit @node) }
+pub fn Tree.flag_synced(edit self) { @pager.flag_synced(edit @node) }
+
+// Makes every record durable, if such a run was cut short or one of its syncs failed.
+pub fn Tree.save_unsynced(edit self) {
+  if not @pager.counters.is_unsynced() { return }
+
+  @pager.rewrite_pages(edit @node)
+  @flag_synced()
+}
+
 // Lends the key's value to `use`, straight from the buffer. Returns false if there's no such key.
 pub fn Tree.get<D: Device, E>(edit self, key: Int, use: fn([u8]) fails E) -> Bool {
   if @pager.dropped.has(key) { return false }

@@ -19,9 +19,19 @@ pub type FileDevice {
   opened: io.Stat,  // This says which file it is, whatever its name.
   pub readonly options: Options,
   defers_syncs: Bool = false,
+  growth: Growth = Growth {},
 }
   // It keeps nothing of the pages that pass through it.
-  claim every method except [defer_syncs] { identical(self, old self) }
+  claim every method except [defer_syncs, resume_syncs] {
+    identical(self, FileDevice { ..old self, growth: @growth })
+  }
+
+// What a device counts while it defers its syncs.
+data Growth {
+  synced_size: Int = 0,  // The file is known to have this many bytes' worth of blocks on the disk.
+  last_step: Int = 0,
+  writes: Int = 0,
+}
 
 pub FileDevice is Device {
   fn read(edit self, at: Offset, edit into: [u8]) -> Int {
@@ -30,8 +40,18 @@ pub FileDevice is Device {
     @file.read_at(at, edit into)
   }
 
-  fn write(edit self, at: Offset, bytes: [u8]) { @file.write_at(at, bytes) }
-  fn truncate(edit self, size: Offset) { @file.resize(size) }
+  fn write(edit self, at: Offset, bytes: [u8]) {
+    @file.write_at(at, bytes)
+    if not @defers_syncs { return }
+
+    @growth.writes += 1
+    if at + bytes.size > @growth.synced_size { @grow_past(at + bytes.size) }
+  }
+
+  fn truncate(edit self, size: Offset) {
+    @growth.synced_size = min(@growth.synced_size, size)
+    @file.resize(size)
+  }
 
   fn sync(edit self) {
     claim if succeeds and not @defers_syncs { io.File.sync returned _ }
@@ -52,16 +72,63 @@ pub FileDevice is Device {
   }
 }
 
-// Later changes still survive a kill, but a power cut before `flush` may damage the file.
-pub fn FileDevice.defer_syncs(edit self) { @defers_syncs = true }
+const zeros = List.filled(16384, u8(0))
 
-pub fn FileDevice.flush(self) { @file.sync() }
+// Filling this much room costs a small part of what one write does.
+const room_per_write = 32
+
+// If a new block's first sync fails, some file systems never save it until it's cut off, which is
+// only safe while the tree doesn't need it. So that sync isn't deferred. To make it rare, this adds
+// twice as much room each time, or more if the batch has done enough work to be worth it.
+fn FileDevice.grow_past(edit self, end: Int) {
+  step = max(zeros.size, max(2 * @growth.last_step, room_per_write * @growth.writes))
+  var size = end
+  while size < end + step {
+    @file.write_at(size, zeros) catch io.Error(error) {
+      if is_out_of_room(error) { break }
+      fail error
+    }
+
+    size += zeros.size
+  }
+
+  @file.sync()
+  @growth = Growth { ..@growth, synced_size: size, last_step: size - end }
+}
+
+fn FileDevice.defer_syncs(edit self, size: Offset) {
+  (@defers_syncs, @growth) = (true, Growth { synced_size: size })
+}
+
+fn FileDevice.resume_syncs(edit self) { @defers_syncs = false }
+
+fn FileDevice.flush(self) { @file.sync() }
 
 // Fails unless the name that the file was opened by still leads to it. No lock keeps a name from
 // changing, so a writer asks this last, just before it says that a change is made.
 pub fn FileDevice.check_name(self) {
   named = io.stat(@path) else fail @file.error(:missing)
   if not named.is_same_file(@opened) { fail @file.error(:changed) }
+}
+
+// Later changes still survive a kill, but a power cut before `resume_syncs` may damage the file.
+pub fn defer_syncs(edit tree: Tree<FileDevice>) {
+  size = tree.pager.size()
+  tree.pager.device.defer_syncs(size)
+  tree.flag_unsynced()
+  tree.pager.device.flush()
+}
+
+// Every change is durable when this returns.
+pub fn resume_syncs(edit tree: Tree<FileDevice>) {
+  claim io.File.sync called
+
+  tree.pager.device.resume_syncs()
+  tree.flag_synced() catch failure {
+    // The next writer has to save the pages again, but until then they're better off on the disk.
+    tree.pager.device.flush() catch _ {}
+    fail failure
+  }
 }
 
 // Fails if the name is taken. If this is cut short once the file exists, `open` finishes the job.
@@ -84,9 +151,10 @@ pub fn open(path: Path, access: Access, options: Options = Options {}) -> Tree<F
   var tree = Tree(pager)
   match access {
     :write => {
-      // A killed run may have deferred its syncs, and repeating one of its puts writes nothing.
+      // An older build defers its syncs with no flag, and repeating one of its puts writes nothing.
       tree.pager.device.flush()
       recover(edit tree)
+      tree.save_unsynced()
     }
     :read => recover_and_share(edit tree)
   }

@@ -360,7 +360,7 @@ test "a reader gives up on recovery if another program keeps a shared lock" {
 test "repeating a put whose sync was deferred makes it durable" {
   for defers_syncs in [true, false] {
     var tree = if defers_syncs { create("log", tiny) } else { open("log", :write) }
-    if defers_syncs { tree.pager.device.defer_syncs() }
+    if defers_syncs { tree.pager.device.defer_syncs(1 << 20) }
     tree.put(1, "a")
   }
 
@@ -622,4 +622,51 @@ test "a split that's being undone outlasts a failed write or sync, and then a po
   Disk.restart(cut + seed)
   Disk.power_loss_after = -1
   expect checked_keys() == keys_after(change.toggled)
+}
+
+// Puts the keys 1 to 12 with deferred syncs, and is killed before it makes them.
+fn defer_and_die() {
+  var tree = create("log", tiny)
+  defer_syncs(edit tree)
+  for key in one_to(12) { tree.put(key, "") }
+}
+
+test "a killed batch's records are saved by the next writer, even on a full disk" {
+  defer_and_die()
+  Disk.free_bytes = 0
+  expect checked_keys() == one_to(12) and open("log", :read).pager.counters.is_unsynced()
+
+  expect open("log", :write).delete(12)
+  Disk.restart(each(0..10))
+  expect checked_keys() == one_to(11)
+
+  // The flag is cleared, and the room that the batch set aside is given back.
+  tree = open("log", :read)
+  expect not tree.pager.counters.is_unsynced() and Disk.files["log"].size == tree.pager.size()
+}
+
+test "a damaged page doesn't keep a writer from saving a killed batch's others" {
+  defer_and_die()
+  Disk.files["log"][128 + 3 * 64 + 20] ^= 1
+  open("log", :write).put(12, "new")
+  Disk.restart(each(0..10))
+  expect open("log", :read).get(5, _ => {})
+}
+
+test "once its syncs are resumed, power cuts cost a batch no record" {
+  {
+    var tree = create("log", tiny)
+    defer_syncs(edit tree)
+    for key in one_to(12) { tree.put(key, "") }
+    resume_syncs(edit tree)
+  }
+
+  Disk.garbles_torn_writes = true
+  Disk.restart(each(0..4))
+  cut = each(0..16)
+  Disk.power_loss_after = cut
+  open("log", :write).put(1, "new") catch io.Error(_) {}
+  Disk.restart(cut)
+  Disk.power_loss_after = -1
+  expect checked_keys() == one_to(12)
 }

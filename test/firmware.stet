@@ -18,6 +18,10 @@ export fn undo_split(edit engine: Engine) -> Bool {
   engine.tree.undo_split() catch _ { false }
 }
 
+export fn save_unsynced(edit engine: Engine) {
+  engine.tree.save_unsynced() catch _ {}
+}
+
 export fn put(edit engine: Engine, key: Int, value: [u8]) {
   engine.tree.put(key, value) catch _ {}
 }

@@ -26,7 +26,7 @@ assert "_stet_tests_stack 0" in (library / "firmware_rt.h").read_text(), "the en
 budgets = {
     "start": 2384, "get": 1520, "scan": 1808, "check": 1904,
     "put": 2000, "delete": 1872, "drop": 2432, "move": 2192,
-    "undo_split": 1856, "start_read_only": 1728,
+    "undo_split": 1856, "start_read_only": 1728, "save_unsynced": 2096,
 }
 pattern = r"// (\w+) .* Its own frames take about (\d+) bytes of stack"
 taken = dict(re.findall(pattern, (library / "firmware.h").read_text()))

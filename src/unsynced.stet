@@ -1,0 +1,32 @@
+// Remembers that changes were made without their syncs, until they're known to be durable.
+//
+// After a sync fails, what it lost still reads back from the system's cache, and no later sync
+// saves it. So a flag in the counters is made durable before such changes, and a writer that finds
+// it still set writes every page again. It can't tell a failed sync from a kill, and treats them
+// alike.
+part of pager
+
+// Where the last page ends.
+pub fn Pager.size(self) -> Offset {
+  offset(@shape, @counters.page_count, :home) + @shape.page_size
+}
+
+pub fn Pager.flag_unsynced(edit self, edit buffer: Buffer) {
+  @commit(Intent { ..@begin(:defer_syncs), counters: @counters.with_unsynced(true) }, edit buffer)
+}
+
+// The first sync of this change saves all earlier writes, and the flag stays set if that fails.
+pub fn Pager.flag_synced(edit self, edit buffer: Buffer) {
+  @start(edit buffer)  // The last change may have failed.
+  @device.truncate(@size())
+  @commit(Intent { ..@begin(:resume_syncs), counters: @counters.with_unsynced(false) }, edit buffer)
+}
+
+// Writes each page as it reads now, so that the next sync saves it.
+pub fn Pager.rewrite_pages(edit self, edit buffer: Buffer) {
+  for number in 1..=@counters.page_count {
+    // A page that's damaged or unreadable has nothing left to save.
+    is_sound = @read_home(edit buffer, number) catch Damage(_) { false }
+    if is_sound { @write(buffer, :home) }
+  }
+}
