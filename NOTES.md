@@ -89,7 +89,8 @@ None.
 - An older build that can open a file also recovers a move that was cut short in it, which its trace
   calls a put.
 - A writer checks its file's name once it has the lock, before each acknowledgement and as it ends.
-  So a change that it then refuses to acknowledge may be in the file that was renamed.
+  So a change that it then refuses to acknowledge may be in the file that was renamed. A mount on top
+  of the file may only be noticed as a batch ends.
 - A writer doesn't notice a program that ignores the lock and writes into the file, as `cp` does,
   and the file may then be damaged.
 - `create` never replaces a file. If it's killed, the file is either missing or usable.

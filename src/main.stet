@@ -236,9 +236,19 @@ fn run_lines(take tree: FileTree, batch: Batch) {
 
   var done = 0
   each_whole_line(line => {
+    before = tree.pager.counters
     apply(edit tree, line)
     done += 1
-    if not batch.sync_once { acknowledge(tree, done) }
+    if not batch.sync_once {
+      // Among lines that write nothing, a stat is the cheaper check.
+      if tree.pager.counters == before {
+        check_name(tree)
+      } else {
+        tree.pager.device.check_name_by_path()
+      }
+
+      acknowledge(done)
+    }
   }) catch failure {
     end_batch(edit tree, batch, done)
     match failure {
@@ -251,16 +261,12 @@ fn run_lines(take tree: FileTree, batch: Batch) {
   end_batch(edit tree, batch, done)
 }
 
-fn acknowledge(tree: FileTree, lines: Int) {
-  check_name(tree)
-  io.write_stdout("ok {lines}\n")
-}
+fn acknowledge(lines: Int) { io.write_stdout("ok {lines}\n") }
 
 fn end_batch(edit tree: FileTree, batch: Batch, lines: Int) {
-  if not batch.sync_once { return check_name(tree) }
-
-  tree_file.resume_syncs(edit tree)
-  acknowledge(tree, lines)
+  if batch.sync_once { tree_file.resume_syncs(edit tree) }
+  check_name(tree)
+  if batch.sync_once { acknowledge(lines) }
 }
 
 fn bad_line(number: Int, message: Str) -> Refusal { bad_input("line {number}: {message}") }

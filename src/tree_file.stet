@@ -1,5 +1,6 @@
 // A tree that's kept in a file.
 import io
+import unix { FileInfo }
 import ./buffer { Buffer }
 import ./device { Device, Event, Offset, Progress }
 import ./header { Intent }
@@ -109,6 +110,14 @@ fn FileDevice.flush(self) { @file.sync() }
 pub fn FileDevice.check_name(self) {
   named = io.stat(@path) else fail @file.error(:missing)
   if not named.is_same_file(@opened) { fail @file.error(:changed) }
+}
+
+// The same, for a writer that's between changes. After a stat, Linux gives the next write a new
+// time, which its sync then has to save. So this asks for none while the file has the path that the
+// name resolves to. That misses only a mount on top of it.
+pub fn FileDevice.check_name_by_path(self) {
+  named = io.real_path(@path) catch io.Error(_) { return @check_name() }
+  if not (FileInfo.real_path_of(@file.handle) is :ok(actual) and actual == named) { @check_name() }
 }
 
 // Later changes still survive a kill, but a power cut before `resume_syncs` may damage the file.

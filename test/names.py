@@ -65,8 +65,17 @@ for name, change in [
         put.communicate()
         assert put.returncode == 3 and os.pread(reader.fileno(), 1 << 16, 0) == before, change
 
+# The name may also leave its file and come back.
+set_up()
+batch = start("batch", "d/f")
+print("put 1 a", file=batch.stdin, flush=True)
+assert batch.stdout.readline() == "ok 1\n"
+shell("ln d/f b; rm d/f; ln b d/f")
+assert batch.communicate("put 2 b\n")[0] == "ok 2\n" and batch.returncode == 0
+
 # A link of either kind is as good as the file's first name.
 set_up()
 shell('ln d/f hard; "$PROGRAM" put link 1 a; "$PROGRAM" put hard 2 b')
 assert shell('echo "put 3 c" | "$PROGRAM" batch link --sync-once') == "ok 1\n"
-assert shell('"$PROGRAM" scan d/f') == "1 a\n2 b\n3 c\n"
+assert shell('echo "put 4 d" | "$PROGRAM" batch link') == "ok 1\n"
+assert shell('"$PROGRAM" scan d/f') == "1 a\n2 b\n3 c\n4 d\n"
