@@ -1,6 +1,7 @@
 // These tests cut the power on a simulated disk, which then loses or garbles unsynced writes.
 import arrays
 import crc
+import random
 import sim
 import system { FakeDisk }
 import tasks
@@ -669,4 +670,84 @@ test "once its syncs are resumed, power cuts cost a batch no record" {
   Disk.restart(cut)
   Disk.power_loss_after = -1
   expect checked_keys() == one_to(12)
+}
+
+fn toggled(keys: [Int], key: Int) -> List<Int> {
+  if keys.has(key) { keys.filter(other => other != key) } else { (keys + [key].list()).sorted() }
+}
+
+// Opens the file and makes some changes. `states` has the keys that it may then be found with.
+fn write_some(
+  edit rng: random.Rng,
+  edit states: List<List<Int>>,
+  edit is_at_risk: Bool,
+  may_defer: Bool,
+) {
+  var tree = open("log", :write), keys = List<Int>()
+  is_at_risk = false
+  tree.scan(Span {}, :ascending, (key, _) => {
+    keys.push(key)
+    :go_on
+  })
+
+  expect states.has(keys)
+  states = [keys]
+  if may_defer and rng.below(3) == 0 {
+    is_at_risk = true
+    defer_syncs(edit tree)
+  }
+
+  for _ in 0..rng.below(if is_at_risk { 40 } else { 8 }) {
+    key = rng.below(200)
+    if rng.below(20) == 0 {
+      range = Span { first: key, last: key + 20 }
+      states.push(states[0].filter(other => not range.has(other)))
+      _ = tree.drop(range)
+    } else {
+      states.push(toggled(states[0], key))
+      if not tree.delete(key) { tree.put(key, "") }
+    }
+
+    _ = states.remove(0)
+  }
+
+  // A batch that doesn't resume its syncs has been killed.
+  if is_at_risk and rng.below(4) > 0 {
+    resume_syncs(edit tree)
+    is_at_risk = false
+  }
+}
+
+test "failed syncs, full disks, kills and power cuts in any order lose nothing" (seed: u32) {
+  set_time_limit(120s)
+  var rng = random.new(seed), states: List<List<Int>> = [[]], is_at_risk = false
+  shape = if seed % 2 == 0 { tiny } else { Shape { page_size: 1500, value_size: 350 } }
+  _ = create("log", shape)
+  Disk.garbles_torn_writes = true
+  for _ in 0..30 {
+    fault = rng.below(7)
+    match fault {
+      0 => Disk.syncs_before_failure = rng.below(8)
+      1 => Disk.failing_changes = [rng.below(60), rng.below(20)]
+      2 => Disk.max_file_size = max(0, Disk.files["log"].size - rng.below(3) * shape.page_size)
+      3 => Disk.write_errors_one_in = 12
+      4 if not is_at_risk => Disk.power_loss_after = rng.below(40)
+      else => {}
+    }
+
+    // A power cut may damage a file whose syncs are deferred, so the two aren't tried together.
+    write_some(edit rng, edit states, edit is_at_risk, may_defer: fault != 4) catch io.Error(_) {}
+    if fault == 4 and not is_at_risk { Disk.restart(rng.below(100)) }
+    Disk.power_loss_after = -1
+    (Disk.syncs_before_failure, Disk.failing_changes) = (none, [])
+    (Disk.max_file_size, Disk.write_errors_one_in) = (1 << 30, 0)
+
+    if not is_at_risk and rng.below(3) == 0 { Disk.drop_cache() }
+    if not is_at_risk and rng.below(3) == 0 { Disk.restart(rng.below(100)) }
+    if rng.below(3) == 0 {
+      Disk.fullness = if rng.below(2) == 0 { :full } else { :not_full }
+      expect states.has(checked_keys())
+      Disk.fullness = :not_full
+    }
+  }
 }
