@@ -7,6 +7,9 @@ pub fn Pager.needs_recovery(edit self) -> Bool {
   @read_counters() is some(counters) and (counters.page_count == 0 or counters.is_dropping)
 }
 
+// Whether the file has yet to get its root.
+pub fn Pager.is_new(edit self) -> Bool { @read_counters()?.page_count == 0 }
+
 fn Pager.read_intent(edit self) -> Intent? {
   claim if @is_ideal() { succeeds and result == @file().intent() }
   claim @file() == (old self).file()

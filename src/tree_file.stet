@@ -176,7 +176,7 @@ fn is_out_of_room(error: io.Error) -> Bool { error.reason is :full | :too_large 
 // Starts a tree that has its file alone.
 fn recover(edit tree: Tree<FileDevice>) {
   // `create` may have been killed before the file's name was durable.
-  if tree.pager.needs_recovery() { io.sync_parent(tree.pager.device.path) }
+  if tree.pager.is_new() { io.sync_parent(tree.pager.device.path) }
 
   tree.start() catch io.Error(error) {
     is_undone = is_out_of_room(error) and (tree.undo_split() catch io.Error(_) { false })

@@ -1,5 +1,4 @@
 // These tests cut the power on a simulated disk, which then loses or garbles unsynced writes.
-import arrays
 import crc
 import random
 import sim
@@ -571,7 +570,8 @@ test "wherever a change was cut short, deletes and drops go on in the room that 
 // The size of the file's pages, apart from any that an unfinished change has added.
 fn settled_size() -> Int {
   bytes = Disk.files["log"]
-  record = arrays.filled_by<header.intent_size, u8>(i => bytes[header.intent_at + i])
+  var record = header.no_intent
+  record.copy_from(bytes[header.intent_at..header.drop_at])
   intent = header.decode_intent(record) else return bytes.size
 
   // Once the next change has reused a slot, this one is over, and its pages are in use.
@@ -580,6 +580,12 @@ fn settled_size() -> Int {
   })
 
   if is_over { bytes.size } else { 128 + 64 * (3 + Int(intent.old_page_count)) }
+}
+
+test "a reader goes on if it's a sync that finds the disk full" {
+  keys = cut_short_and_fill_disk(each(Change.all), 8, seed: 1)
+  Disk.sync_yielding.answer_next(:failed(:full))
+  expect keys_in(open("log", :read)) == keys
 }
 
 // Fails the last sync of a split that lengthens the file, and then leaves no room for its pages.
