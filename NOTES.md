@@ -1,7 +1,12 @@
 # Notes
 
 ## Open questions about the spec
-None.
+- Is it acceptable that some batches slowed by more than a tenth? To keep rule 16, `--sync-once` makes
+  two more syncs, and one each time it needs more room, which it first fills with zeros. On a disk
+  that syncs in 0.1 ms, a batch of under 2,000 lines takes 0.1 to 1.3 ms longer (12 to 33%), and
+  one that loads the largest pages takes a third longer. On a slower disk, a short batch loses more.
+  A line that changes nothing takes about 1 µs longer (40%), to check the file's name. Single
+  commands, ordinary batches and a year's load with the default sizes are within a tenth.
 
 ## Rules that must always hold
 1. No operation, including a scan, a check, a drop, a move or recovery, holds more than two pages in
@@ -89,8 +94,8 @@ None.
 - An older build that can open a file also recovers a move that was cut short in it, which its trace
   calls a put.
 - A writer checks its file's name once it has the lock, before each acknowledgement and as it ends.
-  So a change that it then refuses to acknowledge may be in the file that was renamed. A mount on top
-  of the file may only be noticed as a batch ends.
+  So a change that it then refuses to acknowledge may be in the file that was renamed. A mount on
+  top of the file may only be noticed as a batch ends.
 - A writer doesn't notice a program that ignores the lock and writes into the file, as `cp` does,
   and the file may then be damaged.
 - `create` never replaces a file. If it's killed, the file is either missing or usable.
