@@ -1,8 +1,8 @@
 # Notes
 
 ## Open questions about the spec
-- Is it acceptable that some batches slowed by more than a tenth? To keep rule 16, `--sync-once` makes
-  two more syncs, and one each time it needs more room, which it first fills with zeros. On a disk
+- Is it acceptable that some batches slowed by more than a tenth? To keep rule 16, `--sync-once`
+  makes two more syncs, and one each time it needs more room, which it fills with zeros. On a disk
   that syncs in 0.1 ms, a batch of under 2,000 lines takes 0.1 to 1.3 ms longer (12 to 33%), and
   one that loads the largest pages takes a third longer. On a slower disk, a short batch loses more.
   A line that changes nothing takes about 1 µs longer (40%), to check the file's name. Single

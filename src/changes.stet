@@ -83,6 +83,15 @@ pub spec fn Supply.rest(self, pages: Snapshot) -> Supply {
   }
 }
 
+// The next two pages that the supply gives are different, and neither is a node.
+pub proof fn supply_has_two_pages(pages: Snapshot) {
+  require pages.has_free_list()
+
+  spec (first, rest) = (pages.supply(), pages.supply().rest(pages))
+  claim rest.first_free == 0 or pages.is_free(rest.first_free)
+  claim first.next() != rest.next() and not pages.is_node(rest.next())
+}
+
 // The parent's child at this index gave its upper entries to a new page.
 pub spec fn is_split(
   before: Snapshot,

@@ -198,7 +198,13 @@ fn Tree.grow(edit self, key: Int) -> PageNumber {
   @load(intent.counters.root)
   halves = @stage_halves(edit intent, key)
 
+  proof if is_expected { snapshot.supply_has_two_pages(before) }
   @pager.allocate(edit intent, edit @node, @node.level + 1)
+  prove if is_expected {
+    @node.number == before.supply().rest(before).next()
+      and supply_of(intent) == before.supply().rest(before).rest(before)
+  }
+
   @node.insert_child(0, Int.min_value(), halves.left)
   @node.insert_child(1, halves.separator, halves.right)
   intent.counters.root = @node.number
