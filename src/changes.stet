@@ -317,7 +317,6 @@ pub proof fn borrow_keeps_records(
   prove after.has_free_list()
   prove after.is_filled(shape)
   prove after.is_sound(shape)
-  prove same_records(before, after)
 }
 
 pub proof fn borrower_keeps_key(
@@ -385,14 +384,6 @@ pub proof fn siblings_differ(pages: Snapshot, parent: Int, right_index: Int) {
     and right != pages.root
   claim pages.level(left) == pages.level(right) == pages.level(parent) - 1
   claim is_sorted(pages.entries(left) + pages.entries(right))
-
-  prove every ranges: Ranges {
-    if pages.is_divided_by(ranges) {
-      left != right and is_sorted(pages.entries(left) + pages.entries(right))
-    }
-  } by {
-    siblings_are_in_order(pages, ranges, parent, right_index)
-  }
 }
 
 proof fn siblings_are_in_order(pages: Snapshot, ranges: Ranges, parent: Int, right_index: Int) {

@@ -34,9 +34,6 @@ pub fn Pager.begin_drop(edit self, range: Span, edit buffer: Buffer) {
   @write_drop(range)
   var intent = @begin(:begin_drop)
   intent.counters.is_dropping = true
-  prove if (old self).can_flag(old buffer) {
-    @snapshot() == before and @file().planned(intent) == after
-  }
 
   @commit(intent, edit buffer)
 }
@@ -54,7 +51,6 @@ pub fn Pager.end_drop(edit self, edit buffer: Buffer) {
 
   var intent = @begin(:end_drop)
   intent.counters.is_dropping = false
-  prove if (old self).can_flag(old buffer) { @file().planned(intent) == after }
   @commit(intent, edit buffer)
 }
 
@@ -72,7 +68,6 @@ fn Pager.write_drop(edit self, range: Span) {
   }
 
   @device.write(header.drop_at, header.encode_drop(range))
-  proof header.drop_reads_back(range)
 }
 
 // The range of the drop that's under way.

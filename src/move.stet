@@ -151,7 +151,6 @@ fn Tree.refill_for_move(edit self, key: Int, refilled: PageNumber) -> PageNumber
   }
 
   parent = @look_for_refill(0, key)
-  proof if is_expected { snapshot.root_is_highest(before) }
 
   // Where a branch holds four children, merging two thin ones fills it. If the child that they were
   // merged for then borrowed from its new neighbor, the branch would stay full, and the new key

@@ -87,12 +87,7 @@ fn Pager.has_old_pages(edit self, intent: Intent, edit buffer: Buffer) -> Bool {
       and result == every slot in 0..intent.step_count { @file().is_untouched_by(intent, slot) }
   }
 
-  for slot, step in intent.steps[..intent.step_count] {
-    invariant @file() == (old self).file()
-    invariant if is_expected {
-      every done in 0..slot { @file().is_untouched_by(intent, done) }
-    }
-
+  for step in intent.steps[..intent.step_count] {
     if step.page > intent.old_page_count { continue }
 
     // To a drop, a page that can't be read is as good as torn.

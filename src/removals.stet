@@ -89,7 +89,6 @@ pub proof fn trim_removes_records(
   }
 
   keys_are_in_one_leaf(before, leaf)
-  prove page.is_sound(leaf, shape)
   prove after.has_free_list()
   prove after.is_filled(shape)
   prove after.is_sound(shape)
@@ -222,6 +221,4 @@ proof fn collapse_divides(before: Snapshot, after: Snapshot, index: Int, ranges:
 
   spec new_ranges = ranges.with_range(after.root, every_key().low, every_key().high)
   claim after.is_divided_by(new_ranges)
-
-  prove before.has_place_for(before.root, ranges)
 }

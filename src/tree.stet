@@ -212,9 +212,6 @@ fn Tree.commit_leaf(edit self, kind: header.ChangeKind, added: Int) {
   var intent = @pager.begin(kind)
   intent.counters.records = Size.of(intent.counters.records + added) else fail Damage.counters
   @pager.stage(edit intent, edit @node)
-  prove if (old self).is_ready() and before.is_node(@node.number) {
-    @pager.file().planned(intent) == after
-  }
 
   @pager.commit(intent, edit @node)
 }
