@@ -22,10 +22,20 @@ pub type FileDevice {
   defers_syncs: Bool = false,
   growth: Growth = Growth {},
 }
-  // It keeps nothing of the pages that pass through it.
-  claim every method except [defer_syncs, resume_syncs] {
-    identical(self, FileDevice { ..old self, growth: @growth })
+  // It keeps nothing of the pages that pass through it. This names each number that may change, so
+  // that it also covers any field that's added to `Growth`.
+  claim every method {
+    growth = Growth {
+      ..old @growth,
+      synced_size: @growth.synced_size,
+      last_step: @growth.last_step,
+      writes: @growth.writes,
+    }
+
+    identical(self, FileDevice { ..old self, defers_syncs: @defers_syncs, growth })
   }
+
+  claim every method except [defer_syncs, resume_syncs] { @defers_syncs == old @defers_syncs }
 
 // What a device counts while it defers its syncs.
 data Growth {
@@ -98,7 +108,8 @@ fn FileDevice.grow_past(edit self, end: Int) {
 }
 
 fn FileDevice.defer_syncs(edit self, size: Offset) {
-  (@defers_syncs, @growth) = (true, Growth { synced_size: size })
+  @defers_syncs = true
+  (@growth.synced_size, @growth.last_step, @growth.writes) = (size, 0, 0)
 }
 
 fn FileDevice.resume_syncs(edit self) { @defers_syncs = false }

@@ -475,11 +475,12 @@ test "opening and reading a file takes the memory of two pages" with Stderr = Fa
 }
 
 // The fake disk copies what's written, so this compares the device with its bare file.
-test "the device makes no copy of a page that it writes" {
+test "the device makes no copy of a page that it writes, whether or not it defers its syncs" {
   var device = create("log", large).pager.device
+  if each(false, true) { device.defer_syncs(1 << 20) }
   page = List.filled(large.page_size, u8(7))
   by_file = sim.bytes_allocated(() => device.file.write_at(large.page_size, page))
-  device.sync()
+  device.flush()
   by_device = sim.bytes_allocated(() => device.write(large.page_size, page))
   expect (by_device - by_file).abs() < large.page_size / 8
 }
