@@ -5,11 +5,13 @@ import streams
 import system
 import ./buffer { Buffer }
 import ./edits
+import ./file_device { Access, FileDevice, Options }
 import ./key_span { Span }
 import ./pager { Damage, NoRoomForDrop, OutOfPageNumbers }
 import ./shape { PageSize, Shape, ValueSize }
-import ./tree { DropStopped, Next, Order, Tree, ValueTooLong }
-import ./tree_file { FileDevice }
+import ./sync_once
+import ./tree { DropStopped, Next, Order, ValueTooLong }
+import ./tree_file { FileTree }
 import ./wording
 
 // A run has at most two buffers.
@@ -123,10 +125,8 @@ fn no_record(key: Int) -> Refusal {
   Refusal { outcome: :not_found, message: "no record has the key {key}" }
 }
 
-type FileTree = Tree<FileDevice>
-
 fn run(arguments: Arguments) {
-  options = tree_file.Options { is_tracing: arguments.trace, lock_wait: arguments.wait }
+  options = Options { is_tracing: arguments.trace, lock_wait: arguments.wait }
   match arguments.command {
     :create(file, sizes) => check_name(tree_file.create(file.path(), shape_of(sizes), options))
     :put(file, key, value) => {
@@ -146,7 +146,7 @@ fn run(arguments: Arguments) {
       check_name(tree)
     }
     :drop(file, removal) => {
-      access: tree_file.Access = if removal.dry_run { :read } else { :write }
+      access: Access = if removal.dry_run { :read } else { :write }
       run_drop(tree_file.open(file.path(), access, options), removal)
     }
     :batch(file, batch) => run_batch(tree_file.open(file.path(), :write, options), batch)
@@ -219,9 +219,9 @@ fn each_whole_line<E>(handle: fn([u8]) fails E | Refusal | io.Error) {
 fn run_batch(take tree: FileTree, batch: Batch) {
   // Only --sync-once defers syncs.
   claim if not batch.sync_once { FileDevice.defer_syncs never called }
-  claim never uses FileDevice.write except [tree_file.defer_syncs, run_lines]
+  claim never uses FileDevice.write except [sync_once.begin, run_lines]
 
-  if batch.sync_once { tree_file.defer_syncs(edit tree) }
+  if batch.sync_once { sync_once.begin(edit tree) }
   run_lines(tree, batch)
 }
 
@@ -229,7 +229,7 @@ fn run_batch(take tree: FileTree, batch: Batch) {
 // fails.
 fn run_lines(take tree: FileTree, batch: Batch) {
   // However it ends, it tries to sync everything that its lines wrote.
-  claim never uses FileDevice.write except [apply, tree_file.resume_syncs]
+  claim never uses FileDevice.write except [apply, sync_once.finish]
   claim if batch.sync_once {
     (after apply returned _ { io.File.sync called }) and after apply failed { io.File.sync called }
   }
@@ -264,7 +264,7 @@ fn run_lines(take tree: FileTree, batch: Batch) {
 fn acknowledge(lines: Int) { io.write_stdout("ok {lines}\n") }
 
 fn end_batch(edit tree: FileTree, batch: Batch, lines: Int) {
-  if batch.sync_once { tree_file.resume_syncs(edit tree) }
+  if batch.sync_once { sync_once.finish(edit tree) }
   check_name(tree)
   if batch.sync_once { acknowledge(lines) }
 }

@@ -3,7 +3,7 @@
 part of pager
 
 import io
-import ./tree_file { FileDevice }
+import ./file_device { FileDevice }
 import ./wording
 
 fn load_from_file(

@@ -7,6 +7,7 @@ import tasks
 import ./fake_device { tiny }
 import ./key_span { Span }
 import ./pager { Damage }
+import ./sync_once
 import ./tree { Next }
 
 with Fs, Disk, FileInfo, FileControl = FakeDisk.new()
@@ -635,7 +636,7 @@ test "a split that's being undone outlasts a failed write or sync, and then a po
 // Puts the keys 1 to 12 with deferred syncs, and is killed before it makes them.
 fn defer_and_die() {
   var tree = create("log", tiny)
-  defer_syncs(edit tree)
+  sync_once.begin(edit tree)
   for key in one_to(12) { tree.put(key, "") }
 }
 
@@ -664,9 +665,9 @@ test "a damaged page doesn't keep a writer from saving a killed batch's others" 
 test "once its syncs are resumed, power cuts cost a batch no record" {
   {
     var tree = create("log", tiny)
-    defer_syncs(edit tree)
+    sync_once.begin(edit tree)
     for key in one_to(12) { tree.put(key, "") }
-    resume_syncs(edit tree)
+    sync_once.finish(edit tree)
   }
 
   Disk.garbles_torn_writes = true
@@ -701,7 +702,7 @@ fn write_some(
   states = [keys]
   if may_defer and rng.below(3) == 0 {
     is_at_risk = true
-    defer_syncs(edit tree)
+    sync_once.begin(edit tree)
   }
 
   for _ in 0..rng.below(if is_at_risk { 40 } else { 8 }) {
@@ -720,7 +721,7 @@ fn write_some(
 
   // A batch that doesn't resume its syncs has been killed.
   if is_at_risk and rng.below(4) > 0 {
-    resume_syncs(edit tree)
+    sync_once.finish(edit tree)
     is_at_risk = false
   }
 }
