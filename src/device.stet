@@ -43,8 +43,8 @@ pub trait Device {
       @held_bytes()[i] == (old self).held_bytes()[i]
     }
 
-  // Makes all earlier writes survive a power cut.
-  sync(edit self) fails io.Error
+  // Makes all earlier writes survive a power cut, unless the device was told to defer its syncs.
+  request_sync(edit self) fails io.Error
     claim @held_bytes() == (old self).held_bytes()
 
   trace_buffer(edit self, buffer: Buffer, event: Event)

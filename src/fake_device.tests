@@ -60,7 +60,7 @@ pub FakeDevice is Device {
   }
 
   fn truncate(edit self, size: Offset) { @bytes.truncate(size) }
-  fn sync(edit self) {}
+  fn request_sync(edit self) {}
 
   fn trace_buffer(edit self, buffer: Buffer, event: Event) {
     if event is :loaded(_, _) { @loads.push((buffer.name, buffer.number)) }

@@ -62,7 +62,7 @@ pub FileDevice is Device {
     @file.resize(size)
   }
 
-  fn sync(edit self) {
+  fn request_sync(edit self) {
     claim if succeeds and not @defers_syncs { io.File.sync returned _ }
 
     if not @defers_syncs { @file.sync() }
@@ -81,7 +81,8 @@ pub FileDevice is Device {
   }
 }
 
-// The file's first `size` bytes have to be on the disk already.
+// Ignores the engine's requests to sync, until `resume_syncs`. The file's first `size` bytes have
+// to be on the disk already.
 pub fn FileDevice.defer_syncs(edit self, size: Offset) {
   @defers_syncs = true
   (@growth.synced_size, @growth.last_step, @growth.writes) = (size, 0, 0)
@@ -89,6 +90,7 @@ pub fn FileDevice.defer_syncs(edit self, size: Offset) {
 
 pub fn FileDevice.resume_syncs(edit self) { @defers_syncs = false }
 
-pub fn FileDevice.flush(self) { @file.sync() }
+// This is never deferred.
+pub fn FileDevice.sync_now(self) { @file.sync() }
 
 pub fn is_out_of_room(error: io.Error) -> Bool { error.reason is :full | :too_large }

@@ -33,7 +33,7 @@ pub Flash is Device {
     @bytes[size..].fill(0)
   }
 
-  fn sync(edit self) { take_step(edit @steps_left) }
+  fn request_sync(edit self) { take_step(edit @steps_left) }
   fn trace_buffer(edit self, _buffer: Buffer, _event: Event) {}
   fn trace_intent(edit self, _intent: Intent, _progress: Progress) {}
 }

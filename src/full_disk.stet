@@ -19,7 +19,7 @@ pub fn Pager.undo_split(edit self, edit buffer: Buffer, edit other: Buffer) -> B
 
   // From here on, the split can't pass for untouched just because the cache has the old pages.
   @write_counters(counters)
-  @device.sync()
+  @device.request_sync()
 
   @load_slot(edit buffer, intent, left_slot)
   @load_slot(edit other, intent, right_slot)
@@ -40,7 +40,7 @@ pub fn Pager.undo_split(edit self, edit buffer: Buffer, edit other: Buffer) -> B
   }
 
   @drop_new_pages(intent)
-  @device.sync()
+  @device.request_sync()
   @clear(intent, :abandoned)
   true
 }

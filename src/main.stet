@@ -32,7 +32,8 @@ claim before FileDevice.read(_, _, _) inside pager.Pager.read,
 // cleared as finished until the pages and the counters have. A commit or a recovery makes a sync of
 // its own first, which covers all that the run wrote before it.
 spec fn is_synced() -> Bool {
-  FileDevice.sync returned _ and after FileDevice.write returned _ { FileDevice.sync returned _ }
+  FileDevice.request_sync returned _
+    and after FileDevice.write returned _ { FileDevice.request_sync returned _ }
 }
 
 claim never uses Disk.write_at except [FileDevice.write, io.save_new]

@@ -386,7 +386,7 @@ pub fn Pager.commit(edit self, intent: Intent, edit buffer: Buffer) {
   }
 
   prove if is_expected { declared.is_recoverable() }
-  @device.sync()
+  @device.request_sync()
   @device.trace_intent(intent, :declared)
   @install(intent, edit buffer)
 }
@@ -410,7 +410,7 @@ fn Pager.install(edit self, intent: Intent, edit buffer: Buffer) {
   }
 
   @write_counters(intent.counters)
-  @device.sync()
+  @device.request_sync()
   @counters = intent.counters
   @clear(intent, :finished)
 }

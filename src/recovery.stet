@@ -51,7 +51,7 @@ fn Pager.recover(edit self, intent: Intent, edit buffer: Buffer) {
   }
 
   // This run may have just made some of the change's writes, if a drop met damage.
-  @device.sync()
+  @device.request_sync()
   @device.trace_intent(intent, :recovering)
   match @standing_of(intent, edit buffer) {
     :untouched | :undone => {

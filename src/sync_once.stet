@@ -7,7 +7,7 @@ pub fn begin(edit tree: FileTree) {
   size = tree.pager.size()
   tree.pager.device.defer_syncs(size)
   tree.flag_unsynced()
-  tree.pager.device.flush()
+  tree.pager.device.sync_now()
 }
 
 // Every change is durable when this returns.
@@ -17,7 +17,7 @@ pub fn finish(edit tree: FileTree) {
   tree.pager.device.resume_syncs()
   tree.flag_synced() catch failure {
     // The next writer has to save the pages again, but until then they're better off on the disk.
-    tree.pager.device.flush() catch _ {}
+    tree.pager.device.sync_now() catch _ {}
     fail failure
   }
 }

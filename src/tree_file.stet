@@ -30,7 +30,7 @@ fn open_alone(path: Path, options: Options) -> FileTree {
 
   // An older build defers its syncs with no flag, and repeating one of its puts writes nothing.
   var tree = Tree(pager)
-  tree.pager.device.flush()
+  tree.pager.device.sync_now()
   recover(edit tree)
   tree.save_unsynced()
   tree
@@ -67,7 +67,7 @@ fn recover_and_share(edit tree: FileTree) {
     if tree.pager.device.try_lock_alone(trying_since: started) {
       {
         recover(edit tree)
-        tree.pager.device.flush()
+        tree.pager.device.sync_now()
       } catch io.Error(error) {
         if not is_out_of_room(error) { fail error }
         return share_unrecovered(edit tree)

@@ -481,7 +481,7 @@ test "the device makes no copy of a page that it writes, whether or not it defer
   if each(false, true) { device.defer_syncs(1 << 20) }
   page = List.filled(large.page_size, u8(7))
   by_file = sim.bytes_allocated(() => device.file.write_at(large.page_size, page))
-  device.flush()
+  device.sync_now()
   by_device = sim.bytes_allocated(() => device.write(large.page_size, page))
   expect (by_device - by_file).abs() < large.page_size / 8
 }
