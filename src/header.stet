@@ -28,36 +28,27 @@ pub fn block_count(shape: Shape) -> Int {
 // A short header keeps the drop's record in its padding, unless its pages have 108 to 127 bytes.
 pub fn has_room_for_drop(shape: Shape) -> Bool { block_count(shape) * shape.page_size >= size }
 
-// All that the engine remembers between operations.
+// The top bits of two numbers in the file hold `is_unsynced` and `is_dropping`. Older builds take
+// the first for part of the number of changes, and carry it along.
+const unsynced_flag: u32 = 1 << 31
+const dropping_flag: u64 = 1 << 63
+
+// It only has to tell a change from the one before, so it wraps.
+pub type ChangeNumber = u32 where it < unsynced_flag
+
+// Where the tree and the free list start, how large they are, and what's under way.
 pub data Counters {
   root: PageNumber = no_page,
   page_count: u32 = 0,
   first_free: PageNumber = no_page,
-  changes: u32 = 0,  // It only has to tell a change from the one before, so its low 31 bits wrap.
+  changes: ChangeNumber = 0,
   records: Size = 0,
   is_dropping: Bool = false,  // The keys in the drop's record are being removed.
-}
-
-// It's kept in the top bit of the number of records.
-const dropping_flag: u64 = 1 << 63
-
-// It's kept in the top bit of the number of changes, which older builds carry along.
-const unsynced_flag: u32 = 1 << 31
-
-// A batch has deferred its syncs, and no sync since then is known to have saved every page.
-pub fn Counters.is_unsynced(self) -> Bool { @changes >= unsynced_flag }
-
-pub fn Counters.with_unsynced(self, is_unsynced: Bool) -> Counters {
-  Counters {
-    ..self,
-    changes: @changes % unsynced_flag + if is_unsynced { unsynced_flag } else { 0 },
-  }
+  is_unsynced: Bool = false,  // Syncs were deferred, and none is known to have saved every page.
 }
 
 // The value of `changes` once the next one is made.
-pub fn Counters.next_change(self) -> u32 {
-  Counters { changes: @changes +% 1 }.with_unsynced(@is_unsynced()).changes
-}
+pub fn Counters.next_change(self) -> ChangeNumber { (@changes + 1) % unsynced_flag }
 
 pub type ChangeKind =
   | create
@@ -121,7 +112,7 @@ fn store_counters(edit bytes: [u8], counters: Counters) {
   bytes.store_le32(0, counters.root)
   bytes.store_le32(4, counters.page_count)
   bytes.store_le32(8, counters.first_free)
-  bytes.store_le32(12, counters.changes)
+  bytes.store_le32(12, counters.changes + if counters.is_unsynced { unsynced_flag } else { 0 })
   bytes.store_le64(16, u64(counters.records) + if counters.is_dropping { dropping_flag } else { 0 })
 }
 
@@ -130,9 +121,10 @@ fn load_counters(bytes: [u8]) -> Counters? {
     root: bytes.load_le32(0),
     page_count: bytes.load_le32(4),
     first_free: bytes.load_le32(8),
-    changes: bytes.load_le32(12),
+    changes: bytes.load_le32(12) % unsynced_flag,
     records: try Size.of(bytes.load_le64(16) % dropping_flag),
     is_dropping: bytes.load_le64(16) >= dropping_flag,
+    is_unsynced: bytes.load_le32(12) >= unsynced_flag,
   }
 }
 

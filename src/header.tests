@@ -51,9 +51,11 @@ test "an older file keeps its layout, and lacks room for a drop just at 108 to 1
   }
 }
 
-test "the number of changes wraps without setting or clearing the flag beside it" {
-  is_unsynced = each(false, true)
-  counters = Counters { changes: each(0, (1 << 31) - 1) }.with_unsynced(is_unsynced)
-  next = Counters { changes: counters.next_change() }
-  expect next != counters and next.is_unsynced() == is_unsynced
+test "the number of changes wraps without setting or clearing the flag in its top bit" {
+  (is_unsynced, flag) = each((false, 0), (true, 1 << 31))
+  (changes, next_number) = each((0, 1), ((1 << 31) - 1, 0))
+  counters = Counters { changes: ChangeNumber(changes), is_unsynced }
+  next = Counters { ..counters, changes: counters.next_change() }
+  expect encode_counters(next).load_le32(12) == flag + next_number
+  expect decode_counters(encode_counters(next)) == next
 }

@@ -165,3 +165,26 @@ test "a range is kept clear of the slots, or else refused before anything is wri
     expect slots_at >= header.size and pager.device.bytes[slots_at..] == before[slots_at..]
   }
 }
+
+// Its writes are the intent, the counters and the clearing.
+fn Pager.flip_unsynced(edit self) {
+  var buffer = Buffer(:a, tiny)
+  if @counters.is_unsynced { @flag_synced(edit buffer) } else { @flag_unsynced(edit buffer) }
+}
+
+test "a change to the flag for deferred syncs is abandoned unless it has touched the counters" {
+  var victim = started(FakeDevice(tiny))
+  if each(false, true) { victim.flip_unsynced() }
+  before = victim.counters
+  victim.device.writes_left = 2
+  expect victim.flip_unsynced() fails _
+
+  var bytes = copy victim.device.bytes
+  is_touched = each(false, true)
+  if not is_touched {
+    bytes[header.counters_at..header.intent_at].copy_from(header.encode_counters(before))
+  }
+
+  expect started(FakeDevice { bytes }).counters
+    == Counters { ..before, is_unsynced: before.is_unsynced != is_touched }
+}

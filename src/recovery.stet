@@ -75,7 +75,14 @@ fn Pager.is_untouched(edit self, intent: Intent, edit buffer: Buffer) -> Bool {
   claim if is_expected { succeeds and result == @file().looks_untouched(intent) }
 
   counters = @read_counters() else return false
-  counters.changes != intent.counters.changes and @has_old_pages(intent, edit buffer)
+  not are_written(counters, intent) and @has_old_pages(intent, edit buffer)
+}
+
+// Whether these are the counters from after the change. Each change gives them a new number, or
+// else sets or clears the flag for deferred syncs.
+fn are_written(counters: Counters, intent: Intent) -> Bool {
+  counters.changes == intent.counters.changes
+    and counters.is_unsynced == intent.counters.is_unsynced
 }
 
 fn Pager.has_old_pages(edit self, intent: Intent, edit buffer: Buffer) -> Bool {

@@ -159,7 +159,8 @@ pub spec fn File.is_untouched_by(self, intent: Intent, slot: Int) -> Bool {
 
 pub spec fn File.looks_untouched(self, intent: Intent) -> Bool {
   @counters() is some(counters)
-    and counters.changes != intent.counters.changes
+    and (counters.changes != intent.counters.changes
+      or counters.is_unsynced != intent.counters.is_unsynced)
     and every slot in 0..intent.step_count { @is_untouched_by(intent, slot) }
 }
 

@@ -83,7 +83,7 @@ pub fn Tree.flag_synced(edit self) { @pager.flag_synced(edit @node) }
 
 // Makes every record durable, if such a run was cut short or one of its syncs failed.
 pub fn Tree.save_unsynced(edit self) {
-  if not @pager.counters.is_unsynced() { return }
+  if not @pager.counters.is_unsynced { return }
 
   @pager.rewrite_pages(edit @node)
   @flag_synced()

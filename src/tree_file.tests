@@ -643,7 +643,7 @@ fn defer_and_die() {
 test "a killed batch's records are saved by the next writer, even on a full disk" {
   defer_and_die()
   Disk.free_bytes = 0
-  expect checked_keys() == one_to(12) and open("log", :read).pager.counters.is_unsynced()
+  expect checked_keys() == one_to(12) and open("log", :read).pager.counters.is_unsynced
 
   expect open("log", :write).delete(12)
   Disk.restart(each(0..10))
@@ -651,7 +651,7 @@ test "a killed batch's records are saved by the next writer, even on a full disk
 
   // The flag is cleared, and the room that the batch set aside is given back.
   tree = open("log", :read)
-  expect not tree.pager.counters.is_unsynced() and Disk.files["log"].size == tree.pager.size()
+  expect not tree.pager.counters.is_unsynced and Disk.files["log"].size == tree.pager.size()
 }
 
 test "a damaged page doesn't keep a writer from saving a killed batch's others" {

@@ -12,14 +12,20 @@ pub fn Pager.size(self) -> Offset {
 }
 
 pub fn Pager.flag_unsynced(edit self, edit buffer: Buffer) {
-  @commit(Intent { ..@begin(:defer_syncs), counters: @counters.with_unsynced(true) }, edit buffer)
+  @commit(@flagging(:defer_syncs, is_unsynced: true), edit buffer)
 }
 
 // The first sync of this change saves all earlier writes, and the flag stays set if that fails.
 pub fn Pager.flag_synced(edit self, edit buffer: Buffer) {
   @start(edit buffer)  // The last change may have failed.
   @device.truncate(@size())
-  @commit(Intent { ..@begin(:resume_syncs), counters: @counters.with_unsynced(false) }, edit buffer)
+  @commit(@flagging(:resume_syncs, is_unsynced: false), edit buffer)
+}
+
+// This change takes no new number, so a run that changes no record leaves the counters as they
+// were.
+fn Pager.flagging(self, kind: ChangeKind, is_unsynced: Bool) -> Intent {
+  Intent { ..@begin(kind), counters: Counters { ..@counters, is_unsynced } }
 }
 
 // Writes each page as it reads now, so that the next sync saves it.
