@@ -10,7 +10,7 @@ pub data DropStopped { cause: Damage }
 
 // How many records a drop of this range would remove.
 pub fn Tree.would_drop(edit self, range: Span) -> Int {
-  @count(range) - @count(range.overlap(@pager.dropped))
+  @count(range) - @count(range.overlap(@pager.keys_to_drop))
 }
 
 // How many records the leaves have in this range. It loads the same pages as a scan of it.

@@ -57,7 +57,7 @@ pub fn Pager.end_drop(edit self, edit buffer: Buffer) {
 fn Pager.write_drop(edit self, range: Span) {
   spec before = (old self).file()
   claim if fails { @file() == before }
-  claim if succeeds and @is_ideal() and header.has_room_for_drop(@shape) {
+  claim if succeeds and @is_ideal_and_direct() and header.has_room_for_drop(@shape) {
     @file().drop_range() == range
       and @file().states_its_shape() == before.states_its_shape()
       and @file().counters() == before.counters()
@@ -73,7 +73,9 @@ fn Pager.write_drop(edit self, range: Span) {
 // The range of the drop that's under way.
 pub fn Pager.read_drop(edit self) -> Span {
   claim @file() == (old self).file()
-  claim if @is_ideal() and @file().drop_range() is some(range) { succeeds and result == range }
+  claim if @is_ideal_and_direct() and @file().drop_range() is some(range) {
+    succeeds and result == range
+  }
 
   var record = [u8(0); header.drop_size]
   _ = @device.read(header.drop_at, edit record)

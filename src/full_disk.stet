@@ -39,7 +39,7 @@ pub fn Pager.undo_split(edit self, edit buffer: Buffer, edit other: Buffer) -> B
     @restore(edit buffer)
   }
 
-  @drop_new_pages(intent)
+  @cut_off_new_pages(intent)
   @device.request_sync()
   @clear(intent, :abandoned)
   true
@@ -86,5 +86,5 @@ pub fn Pager.start_read_only(edit self, edit buffer: Buffer) {
     @counters = @read_counters() else fail Damage.counters
   }
 
-  if @counters.is_dropping { @dropped = @read_drop() }
+  if @counters.is_dropping { @keys_to_drop = @read_drop() }
 }

@@ -53,12 +53,13 @@ pub type Pager<D: Device> {
   // These two are set only for a file that's read without being recovered: the page that each slot
   // stands in for, and the keys that a drop has yet to remove.
   in_slots: [PageNumber; max_steps] = [no_page; max_steps],
-  pub readonly dropped: Span = no_keys,
+  pub readonly keys_to_drop: Span = no_keys,
 }
 
-// The device is ideal, and its pages are taken as they stand.
-pub spec fn Pager.is_ideal(self) -> Bool {
-  D.is_ideal and @in_slots == [no_page; max_steps] and @dropped == no_keys
+// The device is ideal, and its pages are taken as they stand, with no slot standing in for one and
+// no key hidden.
+pub spec fn Pager.is_ideal_and_direct(self) -> Bool {
+  D.is_ideal and @in_slots == [no_page; max_steps] and @keys_to_drop == no_keys
 }
 
 pub spec fn Pager.file(self) -> File { File { bytes: @device.held_bytes(), shape: @shape } }
@@ -66,7 +67,7 @@ pub spec fn Pager.snapshot(self) -> Snapshot { @file().snapshot(@counters) }
 
 // The device is ideal, and the file is between changes.
 pub spec fn Pager.is_at_rest(self) -> Bool {
-  @is_ideal()
+  @is_ideal_and_direct()
     and @file().states_its_shape()
     and @file().intent() is none
     and @file().counters() == @counters
@@ -74,12 +75,12 @@ pub spec fn Pager.is_at_rest(self) -> Bool {
 
 // The device is ideal, and the file is in the middle of this change.
 spec fn Pager.is_making(self, intent: Intent) -> Bool {
-  @is_ideal() and @file().intent() == intent and @file().is_recoverable()
+  @is_ideal_and_direct() and @file().intent() == intent and @file().is_recoverable()
 }
 
 pub fn Pager.new<D: Device>(take device: D) -> Pager<D> {
   claim if succeeds { result.device.held_bytes() == device.held_bytes() }
-  claim if succeeds and D.is_ideal { result.is_ideal() }
+  claim if succeeds and D.is_ideal { result.is_ideal_and_direct() }
   claim every shape: Shape {
     if D.is_ideal and File { bytes: device.held_bytes(), shape }.states_its_shape() {
       succeeds and result.shape == shape
@@ -97,7 +98,7 @@ pub fn Pager.start(edit self, edit buffer: Buffer) {
   spec before = (old self).file()
 
   // Recovery finds no damage, and comes to the same pages however often it's killed.
-  claim if @is_ideal()
+  claim if @is_ideal_and_direct()
       and buffer.shape == @shape
       and before.is_recoverable()
       and before.recovered().pages.size > 1 {
@@ -111,7 +112,7 @@ pub fn Pager.start(edit self, edit buffer: Buffer) {
   }
 
   // A new file gets its root, or is still new.
-  claim if @is_ideal()
+  claim if @is_ideal_and_direct()
       and buffer.shape == @shape
       and before.is_recoverable()
       and before.recovered().is_blank() {
@@ -128,7 +129,7 @@ pub fn Pager.start(edit self, edit buffer: Buffer) {
 }
 
 fn Pager.read_counters(edit self) -> Counters? {
-  claim if @is_ideal() { succeeds and result == @file().counters() }
+  claim if @is_ideal_and_direct() { succeeds and result == @file().counters() }
   claim @file() == (old self).file()
 
   var record = [u8(0); header.counters_size]
@@ -184,10 +185,18 @@ fn offset(shape: Shape, number: PageNumber, place: Place) -> Offset {
   (header.block_count(shape) + position) * shape.page_size
 }
 
+// How long a file with this many pages is.
+fn file_size(shape: Shape, page_count: u32) -> Offset {
+  offset(shape, page_count, :home) + shape.page_size
+}
+
+// Where the last page ends.
+pub fn Pager.size(self) -> Offset { file_size(@shape, @counters.page_count) }
+
 // Every page that enters memory comes through here. Returns whether it's sound.
 fn Pager.read(edit self, edit buffer: Buffer, number: PageNumber, place: Place) -> Bool {
   claim @file() == (old self).file() and buffer.number == number
-  claim if @is_ideal() and buffer.shape == @shape {
+  claim if @is_ideal_and_direct() and buffer.shape == @shape {
     image = @file().block(position_of(number, place))
     found = page_in(image, number, @shape)
     succeeds
@@ -217,7 +226,7 @@ fn Pager.write(edit self, buffer: Buffer, place: Place) {
   spec before = (old self).file()
   spec target = position_of(buffer.number, place)
   claim if fails { @file() == before }
-  claim if succeeds and @is_ideal() and buffer.shape == @shape {
+  claim if succeeds and @is_ideal_and_direct() and buffer.shape == @shape {
     @file().block(target) == buffer.bytes
       and @file().has_header_of(before)
       and every position: Int {
@@ -244,7 +253,7 @@ fn Pager.load(edit self, edit buffer: Buffer, number: PageNumber) {
 }
 
 pub spec fn Pager.can_load(self, number: Int, kind: page.Kind) -> Bool {
-  @is_ideal() and @snapshot().is_sound(@shape) and @snapshot().page(number).kind == kind
+  @is_ideal_and_direct() and @snapshot().is_sound(@shape) and @snapshot().page(number).kind == kind
 }
 
 pub fn Pager.load_node(edit self, edit buffer: Buffer, number: PageNumber) {
@@ -288,7 +297,7 @@ pub fn Pager.allocate(edit self, edit intent: Intent, edit buffer: Buffer, level
     buffer.page() == Page { kind: :node, level } and level < level_limit
   }
 
-  claim if @is_ideal()
+  claim if @is_ideal_and_direct()
       and buffer.shape == @shape
       and (before.first_free == no_page or @can_load(before.first_free, :free)) {
     succeeds or fails OutOfPageNumbers
@@ -419,7 +428,7 @@ fn Pager.install(edit self, intent: Intent, edit buffer: Buffer) {
 fn Pager.copy_slots(edit self, intent: Intent, edit buffer: Buffer, is_new: Bool) {
   spec before = (old self).file()
   spec is_expected =
-    (old self).is_ideal() and old buffer.shape == old @shape and before.is_staged(intent)
+    (old self).is_ideal_and_direct() and old buffer.shape == old @shape and before.is_staged(intent)
   claim if is_expected {
     (succeeds or fails io.Error) and @file().has_only_copied(before, intent, is_new)
   }
@@ -440,7 +449,7 @@ fn Pager.copy_slots(edit self, intent: Intent, edit buffer: Buffer, is_new: Bool
 fn Pager.write_intent(edit self, intent: Intent) {
   spec before = (old self).file()
   claim if fails { @file() == before }
-  claim if succeeds and @is_ideal() {
+  claim if succeeds and @is_ideal_and_direct() {
     @file().intent() == intent
       and @file().counters() == before.counters()
       and @file().has_blocks_of(before)
@@ -453,7 +462,7 @@ fn Pager.write_intent(edit self, intent: Intent) {
 fn Pager.write_counters(edit self, counters: Counters) {
   spec before = (old self).file()
   claim if fails { @file() == before }
-  claim if succeeds and @is_ideal() {
+  claim if succeeds and @is_ideal_and_direct() {
     @file().counters() == counters
       and @file().intent() == before.intent()
       and @file().has_blocks_of(before)
@@ -467,7 +476,7 @@ fn Pager.write_counters(edit self, counters: Counters) {
 fn Pager.clear(edit self, intent: Intent, progress: Progress) {
   spec before = (old self).file()
   claim if fails { @file() == before }
-  claim if succeeds and @is_ideal() {
+  claim if succeeds and @is_ideal_and_direct() {
     @file().intent() is none
       and @file().counters() == before.counters()
       and @file().has_blocks_of(before)

@@ -11,7 +11,7 @@ pub fn Pager.needs_recovery(edit self) -> Bool {
 pub fn Pager.is_new(edit self) -> Bool { @read_counters()?.page_count == 0 }
 
 fn Pager.read_intent(edit self) -> Intent? {
-  claim if @is_ideal() { succeeds and result == @file().intent() }
+  claim if @is_ideal_and_direct() { succeeds and result == @file().intent() }
   claim @file() == (old self).file()
 
   var record = [u8(0); header.intent_size]
@@ -55,12 +55,12 @@ fn Pager.recover(edit self, intent: Intent, edit buffer: Buffer) {
   @device.trace_intent(intent, :recovering)
   match @standing_of(intent, edit buffer) {
     :untouched | :undone => {
-      @drop_new_pages(intent)
+      @cut_off_new_pages(intent)
       @clear(intent, :abandoned)
     }
     :staged => {
       // Steps that look done are repeated too, since they may only have reached the system's cache.
-      @drop_new_pages(intent)
+      @cut_off_new_pages(intent)
       @install(intent, edit buffer)
     }
     :installed => @clear(intent, :finished)
@@ -69,8 +69,9 @@ fn Pager.recover(edit self, intent: Intent, edit buffer: Buffer) {
 
 // Whether the counters and pages from before the change are all still there.
 fn Pager.is_untouched(edit self, intent: Intent, edit buffer: Buffer) -> Bool {
-  spec is_expected =
-    (old self).is_ideal() and old buffer.shape == old @shape and has_distinct_steps(intent)
+  spec is_expected = (old self).is_ideal_and_direct()
+    and old buffer.shape == old @shape
+    and has_distinct_steps(intent)
   claim @file() == (old self).file()
   claim if is_expected { succeeds and result == @file().looks_untouched(intent) }
 
@@ -86,8 +87,9 @@ fn are_written(counters: Counters, intent: Intent) -> Bool {
 }
 
 fn Pager.has_old_pages(edit self, intent: Intent, edit buffer: Buffer) -> Bool {
-  spec is_expected =
-    (old self).is_ideal() and old buffer.shape == old @shape and has_distinct_steps(intent)
+  spec is_expected = (old self).is_ideal_and_direct()
+    and old buffer.shape == old @shape
+    and has_distinct_steps(intent)
   claim @file() == (old self).file()
   claim if is_expected {
     succeeds
@@ -111,7 +113,7 @@ fn Pager.has_old_pages(edit self, intent: Intent, edit buffer: Buffer) -> Bool {
 
 fn Pager.is_staged(edit self, intent: Intent, edit buffer: Buffer) -> Bool {
   claim @file() == (old self).file()
-  claim if @is_ideal() and buffer.shape == @shape and @file().is_staged(intent) {
+  claim if @is_ideal_and_direct() and buffer.shape == @shape and @file().is_staged(intent) {
     succeeds and result
   }
 
@@ -132,7 +134,7 @@ fn Pager.is_installed(edit self, intent: Intent, edit buffer: Buffer) -> Bool {
 
 // After a failed sync, some file systems never save a newly added block, even if it's written
 // again. Cutting it off makes them start over.
-fn Pager.drop_new_pages(edit self, intent: Intent) {
+fn Pager.cut_off_new_pages(edit self, intent: Intent) {
   spec before = (old self).file()
   claim @file().has_header_of(before)
   claim every position in 0..max_steps + intent.old_page_count {
@@ -145,5 +147,5 @@ fn Pager.drop_new_pages(edit self, intent: Intent) {
       and @file().looks_untouched(intent) == before.looks_untouched(intent)
   }
 
-  @device.truncate(offset(@shape, intent.old_page_count, :home) + @shape.page_size)
+  @device.truncate(file_size(@shape, intent.old_page_count))
 }

@@ -14,12 +14,12 @@ pub fn Tree.scan<D: Device, E>(
   order: Order,
   visit: fn(Int, [u8]) -> Next fails E,
 ) {
-  dropped = @pager.dropped
+  keys_to_drop = @pager.keys_to_drop
   @walk(0, range, order, (leaf, _) => {
     for i in 0..leaf.count {
       index = if order is :ascending { i } else { leaf.count - 1 - i }
       key = leaf.key(index)
-      if not range.has(key) or dropped.has(key) { continue }
+      if not range.has(key) or keys_to_drop.has(key) { continue }
       if visit(key, leaf.value(index)) is :stop { return Next.stop }
     }
 

@@ -91,7 +91,7 @@ pub fn Tree.save_unsynced(edit self) {
 
 // Lends the key's value to `use`, straight from the buffer. Returns false if there's no such key.
 pub fn Tree.get<D: Device, E>(edit self, key: Int, use: fn([u8]) fails E) -> Bool {
-  if @pager.dropped.has(key) { return false }
+  if @pager.keys_to_drop.has(key) { return false }
 
   index = @locate(key) else return false
   use(@node.value(index))
@@ -165,7 +165,7 @@ spec fn is_child(pages: Snapshot, shape: Shape, number: Int, level: Int) -> Bool
 // Checking the level means that every descent ends, even in a damaged file.
 fn load_child<D: Device>(edit pager: Pager<D>, edit buffer: Buffer, number: PageNumber, level: u8) {
   claim pager.file() == (old pager).file()
-  claim if pager.is_ideal()
+  claim if pager.is_ideal_and_direct()
       and buffer.shape == pager.shape
       and is_child(pager.snapshot(), pager.shape, number, level) {
     succeeds and holds(buffer, pager.snapshot(), number)

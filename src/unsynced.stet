@@ -6,11 +6,6 @@
 // alike.
 part of pager
 
-// Where the last page ends.
-pub fn Pager.size(self) -> Offset {
-  offset(@shape, @counters.page_count, :home) + @shape.page_size
-}
-
 pub fn Pager.flag_unsynced(edit self, edit buffer: Buffer) {
   @commit(@flagging(:defer_syncs, is_unsynced: true), edit buffer)
 }
