@@ -8,7 +8,7 @@
 //   4. The intent is cleared.
 //
 // The tree isn't touched before step 3, and that step can be repeated from the intent alone.
-part recovery, full_disk, dropping, unsynced, traced
+part recovery, full_disk, pending_drop, unsynced, traced
 
 import io
 import ./buffer { Buffer, PageNumber, divide, level_limit, no_page }

@@ -1,5 +1,5 @@
 // The pages of a file at one moment, in the words that claims use. None of this is compiled.
-part changes, needs, relocations, removals, spans
+part change_lemmas, needs, move_lemmas, drop_lemmas, span_lemmas
 
 import ./key_span { Span }
 import ./page {
