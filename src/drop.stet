@@ -187,27 +187,6 @@ fn Tree.sweep(edit self, range: Span) {
   }
 }
 
-fn Tree.seek_from_root(edit self, level: u8, key: Int) -> Span {
-  spec pages = (old self).pages()
-  claim @has_only_read(old self)
-  claim if (old self).is_ready() and pages.level(pages.root) >= level {
-    succeeds and @is_in_span(result, key) and @node.level == level and @has_child_of_other()
-  }
-
-  var parent: Span? = none
-  @seek(level, key, edit parent, is_for_change: true)
-}
-
-// `node` has the root, or else a child of the node in `other`.
-spec fn Tree.has_child_of_other(self) -> Bool {
-  pages = @pages()
-  holds(@node, pages, @node.number)
-    and (@node.number == pages.root
-      or (holds(@other, pages, @other.number)
-        and @other.level == @node.level + 1
-        and any link in @other.entries() { child_of(link) == @node.number }))
-}
-
 // Makes at most one change toward removing the range's records from the leaf in `node`, whose
 // parent is in `other`. Returns whether they're all gone.
 fn Tree.clear_leaf(edit self, range: Span) -> Bool {
@@ -264,48 +243,6 @@ fn Tree.clear_leaf(edit self, range: Span) -> Bool {
     @trim(start, min(end - start, spare))
     end - start <= spare
   }
-}
-
-// How many entries this node can lose without being underfilled.
-fn Tree.spare_entries(self, node: Buffer) -> Int {
-  node.count - if node.number == @pager.counters.root { 0 } else { fill.minimum(node.capacity()) }
-}
-
-// The key's node of this level is thin, and about to lose an entry. Returns the parent of the
-// highest node which that would underfill.
-fn Tree.look_for_refill(edit self, level: u8, key: Int) -> Subtree {
-  spec before = (old self).pages()
-  spec is_expected = (old self).is_ready() and any thin in 1..before.pages.size {
-    before.leads_to(thin, key)
-      and before.level(thin) == level
-      and not before.can_spare(thin, old @pager.shape)
-      and (level > 0 or has_key(before.entries(thin), key))
-  }
-
-  claim @has_only_read(old self)
-  claim if is_expected {
-    succeeds
-      and @has_subtree(result)
-      and @can_refill_under(result.top, key)
-      and before.would_underfill(before.child_for(result.top, key), level, key, @pager.shape)
-  }
-
-  proof if is_expected {
-    snapshot.search_starts_at_root(before, key)
-    snapshot.root_is_highest(before)
-    snapshot.every_node_ends(before, before.root)
-  }
-
-  parent = @look_for_safe_node(Subtree { top: @pager.counters.root }, level, key)
-  prove if is_expected {
-    every thin in 1..before.pages.size {
-      if before.leads_to(thin, key) and before.level(thin) == level { thin == @node.number }
-    }
-  } by {
-    snapshot.searches_agree(before, @node.number, key)
-  }
-
-  parent
 }
 
 // The next run will find a tree, with the records of these pages or with just these entries gone.

@@ -3,7 +3,7 @@
 // An insert or a delete first looks down its path, and remembers one page: the lowest that can
 // absorb the change. It then descends from there, and prepares each node before it steps into it,
 // so it never has to go back up.
-part insert, delete, drop, move, scan, check, fit
+part insert, delete, refill, drop, move, scan, seek, check, fit
 
 import io
 import ./buffer { Buffer, PageNumber, divide, no_page }
