@@ -47,10 +47,7 @@ fn Tree.count(edit self, range: Span) -> Int {
 
 // The next run will find a tree, with the records of these pages apart from some in the range.
 spec fn Tree.recovers_within(self, before: Snapshot, range: Span) -> Bool {
-  file = @pager.file()
-  file.is_recoverable()
-    and file.recovered().is_tree(file.shape)
-    and only_removes_from(range, before, file.recovered())
+  @recovers_to_tree() and only_removes_from(range, before, @recovered())
 }
 
 // Removes the records in the range, and returns how many there were. That's committed when this
@@ -65,12 +62,9 @@ pub fn Tree.drop(edit self, range: Span) -> Int {
   // If it's killed at any step, the next run ends up with that or with the records from before.
   // The only damage that it can find is a count of records that's too low.
   claim if is_expected and fails {
-    fails DropStopped { cause: :counters } or {
-      file = @pager.file()
-      file.is_recoverable()
-        and file.recovered().is_tree(file.shape)
-        and (same_outcome(before, file.recovered()) or drops(range, before, file.recovered()))
-    }
+    fails DropStopped { cause: :counters }
+      or (@recovers_to_tree()
+        and (same_outcome(before, @recovered()) or drops(range, before, @recovered())))
   }
 
   // Counting checks each of the range's pages, before anything is removed.
@@ -96,13 +90,8 @@ fn Tree.finish_drop(edit self) {
   spec is_expected = (old self).is_ready() and before.dropping is :keys(_)
   claim if is_expected and succeeds { @is_settled() and same_outcome(before, @pages()) }
   claim if is_expected and fails {
-    fails DropStopped { cause: :counters } or {
-      file = @pager.file()
-      fails io.Error
-        and file.is_recoverable()
-        and file.recovered().is_tree(file.shape)
-        and same_outcome(before, file.recovered())
-    }
+    fails DropStopped { cause: :counters }
+      or (fails io.Error and @recovers_to_tree() and same_outcome(before, @recovered()))
   }
 
   @remove_range(@pager.read_drop()) catch Damage(cause) {
@@ -247,10 +236,7 @@ fn Tree.clear_leaf(edit self, range: Span) -> Bool {
 
 // The next run will find a tree, with the records of these pages or with just these entries gone.
 spec fn Tree.may_have_removed(self, entries: [List<u8>], before: Snapshot) -> Bool {
-  file = @pager.file()
-  file.is_recoverable()
-    and file.recovered().is_tree(file.shape)
-    and (file.recovered() == before or removes(entries, before, file.recovered()))
+  @recovers_to_tree() and (@recovered() == before or removes(entries, before, @recovered()))
 }
 
 // Removes a run of records from the leaf in `node`.

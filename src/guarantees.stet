@@ -14,15 +14,11 @@ import ./snapshot { drops, only_moves, only_sets, same_outcome, same_records }
 import ./stored { File }
 import ./tree { DropStopped, MoveResult, Tree }
 
-spec fn is_tree(file: File) -> Bool {
-  file.is_recoverable() and file.recovered().is_tree(file.shape)
-}
-
 // Starts again from the device's bytes alone. Each attempt but the last is killed after that many
 // steps.
 fn restart(take flash: Flash, shape: ProofOnly<Shape>, kills: [Size]) -> Tree<Flash> {
   spec file = File { bytes: (old flash).bytes, shape }
-  claim if is_tree(file) and file.recovered().dropping is :nothing {
+  claim if file.recovers_to_tree() and file.recovered().dropping is :nothing {
     if succeeds {
       result.is_settled() and result.pages() == file.recovered()
     } else {
@@ -31,7 +27,7 @@ fn restart(take flash: Flash, shape: ProofOnly<Shape>, kills: [Size]) -> Tree<Fl
   }
 
   // A drop that was under way is finished.
-  claim if is_tree(file) and file.recovered().dropping is not :unknown {
+  claim if file.recovers_to_tree() and file.recovered().dropping is not :unknown {
     if succeeds {
       result.is_settled() and same_outcome(file.recovered(), result.pages())
     } else {
@@ -45,13 +41,13 @@ fn restart(take flash: Flash, shape: ProofOnly<Shape>, kills: [Size]) -> Tree<Fl
 
   var bytes = take flash.bytes
   for steps in kills {
-    invariant if is_tree(file) and file.recovered().dropping is :nothing {
+    invariant if file.recovers_to_tree() and file.recovered().dropping is :nothing {
       File { bytes, shape }.is_recoverable()
         and File { bytes, shape }.recovered() == file.recovered()
     }
 
-    invariant if is_tree(file) and file.recovered().dropping is not :unknown {
-      is_tree(File { bytes, shape })
+    invariant if file.recovers_to_tree() and file.recovered().dropping is not :unknown {
+      File { bytes, shape }.recovers_to_tree()
         and same_outcome(file.recovered(), File { bytes, shape }.recovered())
     }
 

@@ -9,10 +9,7 @@ pub type MoveResult = moved | missing | taken
 
 // The next run will find a tree, with the records of these pages apart from this move.
 spec fn Tree.recovers_moved(self, before: Snapshot, key: Int, new_key: Int) -> Bool {
-  file = @pager.file()
-  file.is_recoverable()
-    and file.recovered().is_tree(file.shape)
-    and only_moves(key, new_key, before, file.recovered())
+  @recovers_to_tree() and only_moves(key, new_key, before, @recovered())
 }
 
 // The move is committed when this returns. One that's refused writes nothing.

@@ -188,6 +188,11 @@ pub spec fn File.recovered(self) -> Snapshot {
   @snapshot(@counters() else Counters {})
 }
 
+// The next run will be able to recover the file, and will then find a tree.
+pub spec fn File.recovers_to_tree(self) -> Bool {
+  @is_recoverable() and @recovered().is_tree(@shape)
+}
+
 // Some of the change's steps have been taken since `earlier`, and nothing else of the old tree
 // differs.
 pub spec fn File.is_further_on(self, earlier: File, intent: Intent) -> Bool {

@@ -177,20 +177,17 @@ fn load_child<D: Device>(edit pager: Pager<D>, edit buffer: Buffer, number: Page
   }
 }
 
+spec fn Tree.recovers_to_tree(self) -> Bool { @pager.file().recovers_to_tree() }
+spec fn Tree.recovered(self) -> Snapshot { @pager.file().recovered() }
+
 // The next run will find a tree, with the same records as these pages.
 pub spec fn Tree.recovers_as(self, before: Snapshot) -> Bool {
-  file = @pager.file()
-  file.is_recoverable()
-    and file.recovered().is_tree(file.shape)
-    and same_records(before, file.recovered())
+  @recovers_to_tree() and same_records(before, @recovered())
 }
 
 // The same, but with the key set to this value, or to none.
 pub spec fn Tree.recovers_with(self, before: Snapshot, key: Int, value: List<u8>?) -> Bool {
-  file = @pager.file()
-  file.is_recoverable()
-    and file.recovered().is_tree(file.shape)
-    and only_sets(key, value, before, file.recovered())
+  @recovers_to_tree() and only_sets(key, value, before, @recovered())
 }
 
 // Commits the leaf in `node`, which now has this many more records.
@@ -205,7 +202,7 @@ fn Tree.commit_leaf(edit self, kind: header.ChangeKind, added: Int) {
     } else {
       (fails io.Error or fails Damage.counters)
         and @pager.file().is_recoverable()
-        and (@pager.file().recovered() == before or @pager.file().recovered() == after)
+        and (@recovered() == before or @recovered() == after)
     }
   }
 
