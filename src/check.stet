@@ -10,8 +10,8 @@ pub fn Tree.each_page<D: Device, E>(edit self, visit: fn(Buffer) fails E) {
   root_level = Int(@node.level)
   for level in reverse 0..=root_level {
     @walk(u8(level), Span {}, :ascending, (node, span) => {
-      // That key becomes a boundary if the branch is merged with the one before it.
-      if not node.is_leaf() and node.key(0) != span.first { fail Damage.page(node.number) }
+      // A walk asks only what a scan does, which is all that a leaf needs, and nothing of the root.
+      if not node.is_leaf() { check_keys(node, span, :exact) }
       visit(node)
       :go_on
     })

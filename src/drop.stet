@@ -30,7 +30,7 @@ fn Tree.count(edit self, range: Span) -> Int {
       count > 0 or pages.has_no_records(range.first, min(key - 1, range.last))
     }
 
-    span = @seek(0, key, edit parent, is_for_change: true)
+    span = @seek(0, key, edit parent, :exact)
     proof if is_expected {
       snapshot.span_has_the_records(pages, @node.number, span.first, span.last)
     }

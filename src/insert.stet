@@ -93,7 +93,7 @@ fn Tree.look_for_room(edit self, top: PageNumber, key: Int) -> PageNumber? {
   claim if is_expected and succeeds { @overflows_together(top, result, key) }
 
   // If `top` isn't the root, the pass from the root has checked that these nodes end in time.
-  var lowest: PageNumber? = none, last = Int.max_value()
+  var lowest: PageNumber? = none, span = Span {}
   proof if is_expected { snapshot.every_node_ends(pages, top) }
   @load(top)
   while not @node.is_leaf() {
@@ -104,11 +104,11 @@ fn Tree.look_for_room(edit self, top: PageNumber, key: Int) -> PageNumber? {
     }
 
     invariant if is_expected { @overflows_together(top, lowest, key) }
-    invariant if is_expected { pages.ends_by(@node.number, last) }
+    invariant if is_expected { pages.ends_by(@node.number, span.last) }
 
     if not @node.is_full() { lowest = @node.number }
     proof if is_expected { snapshot.search_goes_down(pages, @node.number, key) }
-    last = @descend_to_change(@node.child_index(key), last)
+    span = @descend(@node.child_index(key), :exact, span)
   }
 
   lowest
@@ -158,7 +158,7 @@ fn Tree.split_child(edit self, parent: PageNumber, key: Int) -> PageNumber {
   var intent = @pager.begin(:split)
   @load(parent)
   index = @node.child_index(key)
-  @descend(index)
+  _ = @descend(index, :rough)  // `look_for_room` has just checked its keys.
   halves = @stage_halves(edit intent, key)
 
   // The halves needed both buffers, so the parent has to be loaded again.

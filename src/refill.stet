@@ -47,7 +47,7 @@ fn Tree.look_for_safe_node(edit self, start: Subtree, level: u8, key: Int) -> Su
       and @has_subtree(result)
   }
 
-  var lowest = start, last = start.last
+  var lowest = start, span = start.span
   @load(start.top)
   while @node.level > level {
     invariant @has_only_read(old self)
@@ -58,22 +58,25 @@ fn Tree.look_for_safe_node(edit self, start: Subtree, level: u8, key: Int) -> Su
         and @has_found_safe_node(lowest.top, level, key)
     }
 
-    invariant if is_expected { @has_subtree(lowest) and pages.ends_by(@node.number, last) }
+    invariant if is_expected {
+      @has_subtree(lowest) and pages.ends_by(@node.number, span.last)
+    }
 
     proof if is_expected {
       snapshot.search_goes_down(pages, @node.number, key)
       snapshot.children_are_nodes(pages, @node.number)
     }
 
-    parent = Subtree { top: @node.number, last }
+    parent = Subtree { top: @node.number, span }
     index = @node.child_index(key)
-    sibling = @node.child(sibling_index(@node, index))
-    last = @descend_to_change(index, last)
+    sibling = Subtree { top: @node.child(sibling_index(@node, index)) }
+    span = @descend(index, :exact, span)
 
     if not @node.is_thin() {
-      lowest = Subtree { top: @node.number, last }
+      lowest = Subtree { top: @node.number, span }
     } else if lowest.top != parent.top {
-      load_child(edit @pager, edit @other, sibling, @node.level)
+      // This only counts its entries. A refill checks its keys before it takes any.
+      load_child(edit @pager, edit @other, sibling, @node.level, :rough)
       if not fill.merges(@other.capacity(), @other.count) { lowest = parent }
     }
   }
@@ -146,17 +149,16 @@ fn Tree.refill_child(edit self, subtree: Subtree, key: Int, from_left: Bool = fa
   @load(parent)
   index = @node.child_index(key)
   right_index = if from_left { index } else { max(index, sibling_index(@node, index)) }
-  (left, right) = (@node.child(right_index - 1), @node.child(right_index))
   is_last_pair = parent == @pager.counters.root and @node.count == 2
 
   proof if is_expected {
-    snapshot.child_fits(before, parent, subtree.last, right_index)
+    snapshot.child_fits(before, parent, subtree.span.last, right_index)
   }
 
-  right_share = share_of(@node, right_index, subtree.last)
-  _ = @descend_to_change(right_index - 1, subtree.last)
-  load_child(edit @pager, edit @other, right, @node.level)
-  check_fit(@other, right_share)
+  (left, right) = (@node.child(right_index - 1), child_at(@node, right_index, subtree.span, :exact))
+  first = @descend(right_index - 1, :exact, subtree.span).first
+  last = right.span.last
+  load_child(edit @pager, edit @other, right, @node.level, :exact)
   is_left_thin = index < right_index
   prove if is_expected { @has_siblings(parent, right_index) }
 
@@ -167,18 +169,14 @@ fn Tree.refill_child(edit self, subtree: Subtree, key: Int, from_left: Bool = fa
     boundary = @borrow(parent, right_index, if is_left_thin { refilled } else { total - refilled })
     proof if is_expected {
       snapshot.borrower_keeps_key(before, @pages(), @pager.shape, parent, right_index, key)
-      snapshot.borrow_keeps_end(
-        before,
-        @pages(),
-        @pager.shape,
-        parent,
-        right_index,
-        right_share.last,
-      )
+      snapshot.borrow_keeps_end(before, @pages(), @pager.shape, parent, right_index, last)
     }
 
-    if is_left_thin { return Subtree { top: left, last: boundary - 1 } }
-    return Subtree { top: right, last: right_share.last }
+    if is_left_thin {
+      return Subtree { top: left, span: Span { first, last: boundary - 1 } }
+    }
+
+    return Subtree { top: right.top, span: Span { first: boundary, last } }
   }
 
   prove if is_expected {
@@ -200,10 +198,10 @@ fn Tree.refill_child(edit self, subtree: Subtree, key: Int, from_left: Bool = fa
   @merge(parent, right_index)
   proof if is_expected {
     snapshot.merged_node_has_key(before, @pages(), parent, right_index, key)
-    snapshot.merge_keeps_end(before, @pages(), parent, right_index, right_share.last)
+    snapshot.merge_keeps_end(before, @pages(), parent, right_index, last)
   }
 
-  Subtree { top: left, last: right_share.last }
+  Subtree { top: left, span: Span { first, last } }
 }
 
 // The three ways to refill start with the left sibling in `node` and the right one in `other`.

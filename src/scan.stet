@@ -38,7 +38,7 @@ fn Tree.walk<D: Device, E>(
   var key = if order is :ascending { range.first } else { range.last }
   var parent: Span? = none
   while range.has(key) {
-    span = @seek(level, key, edit parent, is_for_change: false)
+    span = @seek(level, key, edit parent, :within)
     if visit(@node, span) is :stop { return }
     next = if order is :ascending { span.last.checked_add(1) } else { span.first.checked_sub(1) }
     key = next else return

@@ -1,6 +1,7 @@
 // Finding a key's node of some level, with the keys that it may hold and with its parent at hand.
 part of tree
 
+// Loads the key's node of this level for a change, and returns its span.
 fn Tree.seek_from_root(edit self, level: u8, key: Int) -> Span {
   spec pages = (old self).pages()
   claim @has_only_read(old self)
@@ -9,7 +10,7 @@ fn Tree.seek_from_root(edit self, level: u8, key: Int) -> Span {
   }
 
   var parent: Span? = none
-  @seek(level, key, edit parent, is_for_change: true)
+  @seek(level, key, edit parent, :exact)
 }
 
 // `node` has the root, or else a child of the node in `other`.
@@ -45,7 +46,7 @@ spec fn Tree.has_come_from(self, parent: Span?, key: Int) -> Bool {
 
 // Loads the key's node of this level, and returns its span. Unless that's the root, it leaves the
 // node's parent in `other`, and that one's span in `parent`, where the next call can start from it.
-fn Tree.seek(edit self, level: u8, key: Int, edit parent: Span?, is_for_change: Bool) -> Span {
+fn Tree.seek(edit self, level: u8, key: Int, edit parent: Span?, fit: Fit) -> Span {
   spec pages = (old self).pages()
   spec is_expected = (old self).is_ready()
     and pages.level(pages.root) >= level
@@ -61,7 +62,7 @@ fn Tree.seek(edit self, level: u8, key: Int, edit parent: Span?, is_for_change: 
 
   var span = Span {}
   if parent is some(parent_span) and parent_span.has(key) {
-    span = @enter_child(parent_span, key, is_for_change)
+    span = @enter_child(parent_span, key, fit)
   } else {
     @load(@pager.counters.root)
     proof if is_expected { snapshot.root_spans_every_key(pages) }
@@ -79,15 +80,14 @@ fn Tree.seek(edit self, level: u8, key: Int, edit parent: Span?, is_for_change: 
 
     swap(edit @node, edit @other)
     parent = span
-    span = @enter_child(span, key, is_for_change)
+    span = @enter_child(span, key, fit)
   }
 
   span
 }
 
-// Loads the child of `other` that the key belongs under, and returns its span. A reader asks
-// less of that child than a change does, so that it can get more out of a damaged file.
-fn Tree.enter_child(edit self, parent: Span, key: Int, is_for_change: Bool) -> Span {
+// Loads the child of `other` that the key belongs under, and returns its span.
+fn Tree.enter_child(edit self, parent: Span, key: Int, fit: Fit) -> Span {
   spec pages = (old self).pages()
   spec is_expected = (old self).is_ready()
     and (old self).has_parent(parent, Int(old @other.level) - 1)
@@ -102,22 +102,16 @@ fn Tree.enter_child(edit self, parent: Span, key: Int, is_for_change: Bool) -> S
   }
 
   index = @other.child_index(key)
-  share = share_of(@other, index, parent.last)
-  span = if index == 0 { Span { ..share, first: parent.first } } else { share }
+  child = child_at(@other, index, parent, fit)
   proof if is_expected {
     prove is_sorted(@other.entries())
     snapshot.children_are_nodes(pages, @other.number)
     snapshot.child_has_its_share(pages, @other.number, parent.first, parent.last, index)
-    snapshot.span_leads_to_node(pages, pages.child(@other.number, index), span.first, span.last)
+    snapshot.span_leads_to_node(pages, child.top, child.span.first, child.span.last)
     snapshot.span_bounds_node(pages, @other.number, parent.first, parent.last)
     snapshot.child_fits(pages, @other.number, parent.last, index)
   }
 
-  load_child(edit @pager, edit @node, @other.child(index), @other.level - 1)
-  if not (span.has(@node.key(0)) and span.has(@node.key(@node.count - 1))) {
-    fail Damage.page(@node.number)
-  }
-
-  if is_for_change { check_fit(@node, share) }
-  span
+  load_child(edit @pager, edit @node, child, @other.level - 1, fit)
+  child.span
 }

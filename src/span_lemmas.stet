@@ -24,9 +24,10 @@ pub proof fn child_has_its_share(pages: Snapshot, parent: Int, first: Int, last:
 
   require pages.has_span(parent, first, last), pages.level(parent) != 0, 0 <= index < links.size
 
+  claim key_of(links[0]) == first
   claim pages.has_span(
     child_of(links[index]),
-    if index == 0 { first } else { key_of(links[index]) },
+    key_of(links[index]),
     if index + 1 == links.size { last } else { key_of(links[index + 1]) - 1 },
   )
 }
@@ -70,8 +71,13 @@ pub proof fn span_bounds_node(pages: Snapshot, number: Int, first: Int, last: In
   claim pages.ends_by(number, last)
 }
 
-// A child's keys are in the share that its parent gives it, and a branch's start just where that
-// does.
+// The node's keys are in this span, and a branch's start just where that does.
+pub spec fn Snapshot.fits(self, number: Int, first: Int, last: Int) -> Bool {
+  (every entry in @entries(number) { first <= key_of(entry) <= last })
+    and (@level(number) == 0 or @page(number).first_key() == first)
+}
+
+// A child fits the span that its parent gives it.
 pub proof fn child_fits(pages: Snapshot, parent: Int, last: Int, index: Int) {
   spec links = pages.entries(parent)
 
@@ -79,9 +85,7 @@ pub proof fn child_fits(pages: Snapshot, parent: Int, last: Int, index: Int) {
 
   spec (child, first) = (child_of(links[index]), key_of(links[index]))
   spec end = if index + 1 == links.size { last } else { key_of(links[index + 1]) - 1 }
-  claim pages.ends_by(child, end)
-  claim every entry in pages.entries(child) { first <= key_of(entry) <= end }
-  claim pages.level(child) == 0 or pages.page(child).first_key() == first
+  claim pages.ends_by(child, end) and pages.fits(child, first, end)
 }
 
 pub proof fn root_is_highest(pages: Snapshot) {

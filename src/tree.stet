@@ -120,7 +120,7 @@ fn Tree.locate(edit self, key: Int) -> Int? {
     invariant if (old self).is_ready() { @is_on_way_to(key) }
 
     proof if (old self).is_ready() { snapshot.search_goes_down(@pages(), @node.number, key) }
-    @descend(@node.child_index(key))
+    _ = @descend(@node.child_index(key), :rough)
   }
 
   proof if (old self).is_ready() {
@@ -137,44 +137,6 @@ fn Tree.load(edit self, number: PageNumber) {
   }
 
   @pager.load_node(edit @node, number)
-}
-
-// Replaces the branch in `node` with one of its children.
-fn Tree.descend(edit self, index: Int) {
-  claim @has_only_read(old self)
-  claim if (old self).is_ready()
-      and holds(old @node, @pages(), old @node.number)
-      and old @node.level > 0
-      and 0 <= index < old @node.count {
-    succeeds
-      and holds(@node, @pages(), child_of((old @node).entries()[index]))
-      and @node.level == old @node.level - 1
-      and is_sorted(@node.entries())
-  }
-
-  load_child(edit @pager, edit @node, @node.child(index), @node.level - 1)
-}
-
-spec fn is_child(pages: Snapshot, shape: Shape, number: Int, level: Int) -> Bool {
-  pages.is_tree(shape)
-    and pages.is_node(number)
-    and number != pages.root
-    and pages.level(number) == level
-}
-
-// Checking the level means that every descent ends, even in a damaged file.
-fn load_child<D: Device>(edit pager: Pager<D>, edit buffer: Buffer, number: PageNumber, level: u8) {
-  claim pager.file() == (old pager).file()
-  claim if pager.is_ideal_and_direct()
-      and buffer.shape == pager.shape
-      and is_child(pager.snapshot(), pager.shape, number, level) {
-    succeeds and holds(buffer, pager.snapshot(), number)
-  }
-
-  pager.load_node(edit buffer, number)
-  if buffer.level != level or buffer.count < fill.minimum(buffer.capacity()) {
-    fail Damage.page(number)
-  }
 }
 
 spec fn Tree.recovers_to_tree(self) -> Bool { @pager.file().recovers_to_tree() }

@@ -60,7 +60,7 @@ fn Tree.path(edit self, key: Int) -> List<NodeOnPath> {
       @node.child(if index == @node.count - 1 { index - 1 } else { index + 1 }),
     )
     sibling_count = @other.count
-    @descend(index)
+    _ = @descend(index, :rough)
   }
 }
 

@@ -25,6 +25,8 @@ pub fn open(path: Path, access: Access, options: Options = Options {}) -> FileTr
 }
 
 fn open_alone(path: Path, options: Options) -> FileTree {
+  claim if succeeds { not result.pager.device.defers_syncs }
+
   pager = Pager(FileDevice(io.open_to_write(path, create: false), path, :write, options))
   pager.device.check_name()  // It may have waited for the lock.
 
