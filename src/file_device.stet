@@ -1,8 +1,7 @@
 // The device that the command uses: a locked file, and standard error for the trace.
-part file_lock, file_name, spare_room
+part file_lock, spare_room
 
 import io
-import unix { FileInfo }
 import ./buffer { Buffer }
 import ./device { Device, Event, Offset, Progress }
 import ./header { Intent }
@@ -13,7 +12,7 @@ pub data Options { is_tracing: Bool = false, lock_wait: Duration = forever }
 pub type FileDevice {
   pub readonly file: io.File,
   pub readonly path: Path,
-  opened: io.Stat,  // This says which file it is, whatever its name.
+  pub readonly opened: io.Stat,  // This says which file it is, whatever its name.
   pub readonly options: Options,
   pub readonly defers_syncs: Bool = false,
   growth: Growth = Growth {},

@@ -1,11 +1,14 @@
 // The twobuf command: its arguments, its output and its exit codes.
+part batch
+
 import cli
 import io
 import streams
 import system
 import ./buffer { Buffer }
-import ./edits
-import ./file_device { Access, FileDevice, Options }
+import ./edits { Edit }
+import ./file_device { FileDevice, Options }
+import ./file_name
 import ./key_span { Span }
 import ./pager { Damage, NoRoomForDrop, OutOfPageNumbers }
 import ./shape { PageSize, Shape, ValueSize }
@@ -49,6 +52,9 @@ claim before pager.Pager.clear(_, _, _) inside pager.Pager.commit,
 }
 
 claim never uses FileDevice.defer_syncs except [run_batch]
+
+// A command can only change records by way of `write`, which checks the file's name.
+claim never uses FileDevice.write except [write, tree_file.create, tree_file.open]
 
 // Keeps ordered records in a crash-safe file, using only two page buffers.
 data Arguments {
@@ -121,6 +127,8 @@ table Outcome | exit_code: u8 {
 data Refusal { outcome: Outcome, message: Text }
 
 fn bad_input(message: Str) -> Refusal { Refusal { outcome: :bad_input, message } }
+fn file_failed(message: Str) -> Refusal { Refusal { outcome: :file_failed, message } }
+fn damaged(message: Str) -> Refusal { Refusal { outcome: :damaged, message } }
 
 fn no_record(key: Int) -> Refusal {
   Refusal { outcome: :not_found, message: "no record has the key {key}" }
@@ -129,41 +137,64 @@ fn no_record(key: Int) -> Refusal {
 fn run(arguments: Arguments) {
   options = Options { is_tracing: arguments.trace, lock_wait: arguments.wait }
   match arguments.command {
-    :create(file, sizes) => check_name(tree_file.create(file.path(), shape_of(sizes), options))
+    :create(file, sizes) => _ = tree_file.create(file.path(), shape_of(sizes), options)
     :put(file, key, value) => {
-      var tree = tree_file.open(file.path(), :write, options)
-      put(edit tree, key, system.raw_name_bytes(value.text()))
-      check_name(tree)
+      bytes = system.raw_name_bytes(value.text())
+      write(file, options, :one(:put(key, bytes)))
     }
     :get(file, key) => print_value(tree_file.open(file.path(), :read, options), key)
-    :delete(file, key) => {
-      var tree = tree_file.open(file.path(), :write, options)
-      _ = tree.delete(key)
-      check_name(tree)
-    }
-    :move(file, key, new_key) => {
-      var tree = tree_file.open(file.path(), :write, options)
-      move(edit tree, key, new_key)
-      check_name(tree)
-    }
+    :delete(file, key) => write(file, options, :one(:delete(key)))
+    :move(file, key, new_key) => write(file, options, :one(:move(key, new_key)))
     :drop(file, removal) => {
-      access: Access = if removal.dry_run { :read } else { :write }
-      run_drop(tree_file.open(file.path(), access, options), removal)
+      range = range_of(removal.from, removal.to)
+      if removal.dry_run {
+        print_would_drop(tree_file.open(file.path(), :read, options), range)
+      } else {
+        write(file, options, :one(:drop(range)))
+      }
     }
-    :batch(file, batch) => run_batch(tree_file.open(file.path(), :write, options), batch)
+    :batch(file, batch) => write(file, options, :batch(batch))
     :scan(file, selection) => print_records(tree_file.open(file.path(), :read, options), selection)
     :check(file) => print_census(tree_file.open(file.path(), :read, options))
     :pages(file) => print_pages(tree_file.open(file.path(), :read, options))
   }
 }
 
-fn check_name(tree: FileTree) { tree.pager.device.check_name() }
-
 fn shape_of(sizes: Sizes) -> Shape {
   limit = shape.max_value_size(sizes.page_size)
   Shape.of(sizes.page_size, sizes.value_size) else fail bad_input(
     "with pages of {sizes.page_size} bytes, --value-size can be at most {limit}"
   )
+}
+
+type Job = one(Edit) | batch(Batch)
+
+// What a writer has left to say. A batch that's stopped may still have lines to acknowledge.
+data Reply { acknowledgement: Text = "", refusal: Refusal? = none }
+
+// Does the job, and replies only if the file still has the name that the user gave.
+fn write(file: cli.File, options: Options, job: Job) {
+  var tree = tree_file.open(file.path(), :write, options)
+  reply = match job {
+    :one(change) => Reply { acknowledgement: apply(edit tree, change) }
+    :batch(batch) => run_batch(edit tree, batch)
+  }
+
+  file_name.check(tree.pager.device)
+  if not reply.acknowledgement.is_empty() { io.write_stdout(reply.acknowledgement) }
+  if reply.refusal is some(refusal) { fail refusal }
+}
+
+// Returns what a command prints for this change.
+fn apply(edit tree: FileTree, change: Edit) -> Text {
+  match change {
+    :put(key, value) => put(edit tree, key, value)
+    :delete(key) => _ = tree.delete(key)
+    :move(key, new_key) => move(edit tree, key, new_key)
+    :drop(range) => return "dropped {tree.drop(range)}\n"
+  }
+
+  ""
 }
 
 fn put(edit tree: FileTree, key: Int, value: [u8]) {
@@ -187,103 +218,12 @@ fn range_of(from: Int?, to: Int?) -> Span {
   Span { first: from else Int.min_value(), last: to else Int.max_value() }
 }
 
-fn run_drop(take tree: FileTree, removal: Removal) {
-  range = range_of(removal.from, removal.to)
-  if removal.dry_run {
-    io.write_stdout("would drop {tree.would_drop(range)}\n")
-  } else {
-    count = tree.drop(range)
-    check_name(tree)
-    io.write_stdout("dropped {count}\n")
-  }
-}
-
-// This is far more than any value that fits in a page, and only keeps the line's memory bounded.
-const max_line_bytes = 1 << 16
-
-const byte_order_mark = "\u{feff}"
-
-// Passes on each line of standard input, without its line break, once that has arrived. A pipe ends
-// the same way whether its writer finished or died, so anything after the last one is refused.
-fn each_whole_line<E>(handle: fn([u8]) fails E | Refusal | io.Error) {
-  var lines = streams.LineReader.new_fail_fast(max_line_bytes)
-  while lines.next(() => io.read_stdin_chunk()) {
-    if not lines.line_with_ending().ends_with("\n") {
-      fail bad_input("it's unfinished, since the input ended before its line break")
-    }
-
-    line = lines.line()
-    handle(if lines.number == 1 { line.strip_prefix(byte_order_mark) else line } else { line })
-  }
-}
-
-fn run_batch(take tree: FileTree, batch: Batch) {
-  // Only --sync-once defers syncs.
-  claim if not batch.sync_once { FileDevice.defer_syncs never called }
-  claim never uses FileDevice.write except [sync_once.begin, run_lines]
-
-  if batch.sync_once { sync_once.begin(edit tree) }
-  run_lines(tree, batch)
-}
-
-// Prints "ok N" once the first N lines are durable, and stops at a line that it refuses or that
-// fails.
-fn run_lines(take tree: FileTree, batch: Batch) {
-  // However it ends, it tries to sync everything that its lines wrote.
-  claim never uses FileDevice.write except [apply, sync_once.finish]
-  claim if batch.sync_once {
-    (after apply returned _ { io.File.sync called }) and after apply failed { io.File.sync called }
-  }
-
-  var done = 0
-  each_whole_line(line => {
-    before = tree.pager.counters
-    apply(edit tree, line)
-    done += 1
-    if not batch.sync_once {
-      // Among lines that write nothing, a stat is the cheaper check.
-      if tree.pager.counters == before {
-        check_name(tree)
-      } else {
-        tree.pager.device.check_name_by_path()
-      }
-
-      acknowledge(done)
-    }
-  }) catch failure {
-    end_batch(edit tree, batch, done)
-    match failure {
-      Refusal(refusal) => fail bad_line(done + 1, refusal.message)
-      streams.LineTooLong(_) => fail bad_line(done + 1, "it's too long")
-      else => fail failure
-    }
-  }
-
-  end_batch(edit tree, batch, done)
-}
-
-fn acknowledge(lines: Int) { io.write_stdout("ok {lines}\n") }
-
-fn end_batch(edit tree: FileTree, batch: Batch, lines: Int) {
-  if batch.sync_once { sync_once.finish(edit tree) }
-  check_name(tree)
-  if batch.sync_once { acknowledge(lines) }
-}
-
-fn bad_line(number: Int, message: Str) -> Refusal { bad_input("line {number}: {message}") }
-
-fn apply(edit tree: FileTree, line: [u8]) {
-  match edits.parse(line) {
-    some(:put(key, value)) => put(edit tree, key, value)
-    some(:delete(key)) => _ = tree.delete(key)
-    some(:move(key, new_key)) => move(edit tree, key, new_key)
-    some(:drop(range)) => _ = tree.drop(range)
-    none => fail bad_input("expected put KEY VALUE, delete KEY, drop FROM TO or move KEY NEW_KEY")
-  }
-}
-
 fn print_value(take tree: FileTree, key: Int) {
   if not tree.get(key, value => io.write_stdout(concat([value, "\n"]))) { fail no_record(key) }
+}
+
+fn print_would_drop(take tree: FileTree, range: Span) {
+  io.write_stdout("would drop {tree.would_drop(range)}\n")
 }
 
 fn print_records(take tree: FileTree, selection: Selection) {
@@ -327,25 +267,31 @@ fn entry_text(node: Buffer, index: Int) -> Text {
   if index == 0 { " [{node.child(0)}]" } else { " {node.key(index)} [{node.child(index)}]" }
 }
 
-fn report(outcome: Outcome, message: Str) -> u8 {
-  io.report(outcome.exit_code, "twobuf: {system.unquoted_line(message)}")
+// Does the work, and says why it stopped if it failed.
+fn refusal_from(
+  work: fn() fails Refusal | io.Error | OutOfPageNumbers | NoRoomForDrop | Damage | DropStopped,
+) -> Refusal? {
+  work() catch failure {
+    return match failure {
+      Refusal(refusal) => refusal
+      io.Error(error) => file_failed(error.unquoted())
+      OutOfPageNumbers(_) => file_failed("the file has as many pages as it can number")
+      NoRoomForDrop(_) =>
+        file_failed("an older build made this file, and left no room in it for a drop")
+      Damage(damage) => if damage is :unreadable(_) {
+        file_failed("{damage}")
+      } else {
+        damaged("{damage}")
+      }
+      DropStopped { cause } => damaged("{cause}, so a drop was stopped and may be partly done")
+    }
+  }
+
+  none
 }
 
 fn main() -> u8 {
   arguments = cli.read<Arguments>("twobuf") catch e { return cli.report(e) }
-  run(arguments) catch failure {
-    return match failure {
-      Refusal(refusal) => report(refusal.outcome, refusal.message)
-      io.Error(error) => report(:file_failed, error.unquoted())
-      OutOfPageNumbers(_) => report(:file_failed, "the file has as many pages as it can number")
-      NoRoomForDrop(_) =>
-        report(:file_failed, "an older build made this file, and left no room in it for a drop")
-      Damage(damage) =>
-        report(if damage is :unreadable(_) { :file_failed } else { :damaged }, "{damage}")
-      DropStopped { cause } =>
-        report(:damaged, "{cause}, so a drop was stopped and may be partly done")
-    }
-  }
-
-  0
+  refusal = refusal_from(() => run(arguments)) else return 0
+  io.report(refusal.outcome.exit_code, "twobuf: {system.unquoted_line(refusal.message)}")
 }

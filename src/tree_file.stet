@@ -1,6 +1,7 @@
 // Opening a tree that's kept in a file, and recovering it first if it needs that.
 import io
 import ./file_device { Access, FileDevice, Options, is_out_of_room }
+import ./file_name
 import ./header
 import ./pager { Pager }
 import ./shape { Shape }
@@ -11,7 +12,9 @@ pub type FileTree = Tree<FileDevice>
 // Fails if the name is taken. If this is cut short once the file exists, `open` finishes the job.
 pub fn create(path: Path, shape: Shape, options: Options = Options {}) -> FileTree {
   io.save_new(path, header.new_file(shape))
-  open(path, :write, options)
+  tree = open(path, :write, options)
+  file_name.check(tree.pager.device)
+  tree
 }
 
 // Recovers the file if it needs that, which takes permission to write even for a reader.
@@ -28,7 +31,7 @@ fn open_alone(path: Path, options: Options) -> FileTree {
   claim if succeeds { not result.pager.device.defers_syncs }
 
   pager = Pager(FileDevice(io.open_to_write(path, create: false), path, :write, options))
-  pager.device.check_name()  // It may have waited for the lock.
+  file_name.check(pager.device)  // It may have waited for the lock.
 
   // An older build defers its syncs with no flag, and repeating one of its puts writes nothing.
   var tree = Tree(pager)
