@@ -1,3 +1,5 @@
+import ./helpers { numbers }
+
 // The root is over two branches, and the second is over the leaves that start at 50, 70 and 90.
 fn tall_tree() -> (TestTree, PageNumber, PageNumber) {
   var tree = tree_of(numbers(1, 13).map(key => 10 * key))

@@ -5,7 +5,9 @@ import server/scenarios {
 }
 import file_details
 import sim
+import ./fake_device { tiny }
 import ./header
+import ./helpers { damage_page, default_shape, numbers, outdate_page, size_with_pages }
 
 fn output(arguments: Str) -> Text {
   result = run_command(arguments)
@@ -110,7 +112,7 @@ test "a batch refuses half of a move's line" with scenarios {
 test "a move works in an older file that has no room for a drop" with scenarios {
   scenarios.run(main, autostart: false, () => {
     sizes = Shape { page_size: each(108, 127), value_size: 4, has_short_header: true }
-    write_file("old", header.new_file(sizes)[..108])
+    write_file("old", header.new_file(sizes)[..header.drop_at])
     for key in 1..=12 { expect output("put old {key} v{key}") == "" }
     expect output("move old 1 99") == ""
     expect output("scan old --to 2") + output("scan old --from 12") == "2 v2\n12 v12\n99 v1\n"
@@ -151,7 +153,7 @@ test "a drop reports damage, and leaves the other records readable" with scenari
   // The leaves are pages 1, 2 and 4, which start at the keys 1, 3 and 5.
   with_log(8, () => {
     var bytes = read_file_bytes("log") else panic("the log was created")
-    bytes[128 + 4 * 64 + 20] ^= 1
+    damage_page(edit bytes, 2)
     write_file("log", bytes)
     expect run_command("drop log --to 6") == refused(4, "page 2 is damaged")
     expect run_command("drop log --to 6 --dry-run") == refused(4, "page 2 is damaged")
@@ -166,7 +168,7 @@ test "a drop reports damage, and leaves the other records readable" with scenari
 test "a drop refuses an older file that has no room for it, and changes nothing" with scenarios {
   scenarios.run(main, autostart: false, () => {
     sizes = Shape { page_size: each(108, 127), value_size: 4 }
-    write_file("old", header.new_file(Shape { ..sizes, has_short_header: true })[..108])
+    write_file("old", header.new_file(Shape { ..sizes, has_short_header: true })[..header.drop_at])
     expect output("create new --page-size {sizes.page_size} --value-size 4") == ""
     for name in ["old", "new"] { expect output("put {name} 1 a") == "" }
 
@@ -245,7 +247,7 @@ test "damage is reported" with scenarios {
     expect run_command("put notes 1 a") == refused(4, "not a twobuf file")
 
     var bytes = read_file_bytes("log") else panic("the log was created")
-    bytes[128 + 4 * 64 + 20] ^= 1
+    damage_page(edit bytes, 2)
     write_file("log", bytes)
     expect output("get log 1") == "v1\n"
     expect run_command("get log 5") == refused(4, "page 2 is damaged")
@@ -253,7 +255,7 @@ test "damage is reported" with scenarios {
     expect run_command("move log 1 9") == refused(4, "page 2 is damaged")
     expect run_command("move log 0 9") == refused(1, "no record has the key 0")
 
-    bytes[24] ^= 1
+    bytes[header.counters_at + 4] ^= 1
     write_file("log", bytes)
     expect run_command("get log 1") == refused(4, "the counters are damaged")
   })
@@ -509,7 +511,7 @@ test "a batch that meets a full disk syncs and acknowledges the lines before" wi
   option = each("", " --sync-once")
   with_log(4, () => {
     // There's room for the two pages that the key 5 needs, but not for the one that 7 does.
-    scenarios.main_host().edit_disk((edit disk) => disk.free_bytes = 128)
+    scenarios.main_host().edit_disk((edit disk) => disk.free_bytes = 2 * tiny.page_size)
     result = run_command("batch log{option}", input: "put 5 v5\nput 6 v6\nput 7 v7\nput 8 v8\n")
     expect result.exit_code == 3 and result.stderr == "twobuf: log: the disk is full\n"
 
@@ -571,19 +573,19 @@ fn puts_of(keys: [Int]) -> Text { keys.map(key => "put {key} x\n").join("") }
 // The keys 10, 20 and so on.
 fn tens(count: Int) -> List<Int> { List.filled_by(count, i => 10 * (i + 1)) }
 
-// Puts the key in "log", and then takes one of its blocks back to what it held before.
-fn put_and_outdate(key: Int, block: Int) {
+// Puts the key in "log", and then takes one of its pages back to what it held before.
+fn put_and_outdate(key: Int, page: Int) {
   earlier = read_file_bytes("log") else panic("the log was created")
   expect output("put log {key} x") == ""
   var bytes = read_file_bytes("log") else panic("the log was created")
-  bytes[64 * block..][..64].copy_from(earlier[64 * block..][..64])
+  outdate_page(edit bytes, page, earlier)
   write_file("log", bytes)
 }
 
 test "a put or a delete that meets an out-of-date leaf leaves the file readable" with scenarios {
   with_log(0, () => {
     expect run_command("batch log", puts_of(tens(4))).exit_code == 0
-    put_and_outdate(0, block: 5)
+    put_and_outdate(0, page: 1)
     expect run_command(each("put log 11 x", "delete log 40")) == refused(4, "page 1 is damaged")
     expect output("get log 30") == "x\n"
   })
@@ -592,7 +594,7 @@ test "a put or a delete that meets an out-of-date leaf leaves the file readable"
 test "a delete under an out-of-date branch leaves its other records readable" with scenarios {
   with_log(0, () => {
     expect run_command("batch log", puts_of(tens(10))).exit_code == 0
-    put_and_outdate(105, block: 7)
+    put_and_outdate(105, page: 3)
     result = run_command("delete log 30")
     expect output("get log 50") + output("get log 60") == "x\nx\n"
     expect result == refused(4, "page 3 is damaged")
@@ -712,16 +714,18 @@ test "a batch exits with 3 if its file loses its name, even after its last line"
 test "a killed split and a full disk leave reads, deletes and drops working" with scenarios {
   scenarios.run(main, autostart: false, () => {
     expect output("create log") == ""
-    expect run_command("batch log", puts_of(List.filled_by(12, i => i + 1))).exit_code == 0
+    expect run_command("batch log", puts_of(numbers(1, 13))).exit_code == 0
 
     // A kill at the ninth write, which comes after three syncs, leaves the file as it is then.
     scenarios.main_host().edit_disk((edit disk) => disk.snapshot_at = 11)
     expect output("put log 13 x") == ""
     killed = scenarios.main_host().edit_disk((edit disk) => copy disk.at_snapshot().files["log"])
-    expect killed.size == 3584 and killed[header.intent_at..header.drop_at] != header.no_intent
+    expect killed.size == size_with_pages(3, default_shape)
+    expect killed[header.intent_at..header.drop_at] != header.no_intent
     write_file("log", killed)
 
-    scenarios.main_host().edit_disk((edit disk) => disk.max_file_size = 2560)
+    scenarios.main_host()
+      .edit_disk((edit disk) => disk.max_file_size = size_with_pages(1, default_shape))
     (command, printed, records) = each(
       ("get log 1", "x\n", 12),
       ("scan log --from 12", "12 x\n", 12),
@@ -760,7 +764,7 @@ test "a batch that's repeated after a failed sync is durable" with scenarios {
 
 // With 40 records in pages of 512 bytes, these change old blocks of the disk and add new ones.
 fn bulk_lines() -> Text {
-  "put 2 new\ndelete 3\ndrop 12 30\n" + puts_of(List.filled_by(400, i => 100 + i))
+  "put 2 new\ndelete 3\ndrop 12 30\n" + puts_of(numbers(100, 500))
 }
 
 test "after any failed sync, the first writer to succeed leaves every record durable"
@@ -769,7 +773,7 @@ test "after any failed sync, the first writer to succeed leaves every record dur
   (syncs, writer) = (each(0..8), each(Writer.all))
   scenarios.run(main, autostart: false, () => {
     expect output("create log") == ""
-    expect run_command("batch log", puts_of(List.filled_by(40, i => i + 1))).exit_code == 0
+    expect run_command("batch log", puts_of(numbers(1, 41))).exit_code == 0
     bulk = run_with_syncs(syncs, "batch log --sync-once", bulk_lines())
     expect bulk.exit_code == 0 or syncs < 7  // So no sync was left out.
 

@@ -1,4 +1,5 @@
 import ./fake_device { FakeDevice, tiny }
+import ./helpers { damage_slot, size_with_pages }
 
 fn started(take device: FakeDevice) -> Pager<FakeDevice> {
   var pager = Pager(device), buffer = Buffer(:a, tiny)
@@ -80,7 +81,7 @@ test "a change is abandoned until it touches the old tree, and finished from the
   writes = each(0..9)
   var pager = started(killed_after(writes))
   expect pager.last_keys() == if writes < 6 { [0].list() } else { [7, 7, 7].list() }
-  expect pager.device.bytes.size == 128 + 64 * (3 + Int(pager.counters.page_count))
+  expect pager.device.bytes.size == size_with_pages(pager.counters.page_count)
   expect not pager.needs_recovery()
 }
 
@@ -107,7 +108,7 @@ test "an intent that comes back after its slots were reused does no harm" {
   old_intent = killed_after(7).bytes[header.intent_at..header.drop_at].list()
   var device = started(killed_after(7)).device
   device.bytes[header.intent_at..header.drop_at].copy_from(old_intent)
-  device.bytes[offset(tiny, 1, :slot(each(0, 1, 2))) + 10] ^= 1
+  damage_slot(edit device.bytes, each(0, 1, 2))
 
   var pager = started(device)
   expect pager.last_keys() == [7, 7, 7] and not pager.needs_recovery()
@@ -115,7 +116,7 @@ test "an intent that comes back after its slots were reused does no harm" {
 
 test "a damaged slot is never copied over a page" {
   var device = killed_after(6)
-  device.bytes[offset(tiny, 1, :slot(each(0, 1, 2))) + 10] ^= 1
+  damage_slot(edit device.bytes, each(0, 1, 2))
   expect started(device) fails Damage.unfinished_change
 }
 
@@ -124,7 +125,7 @@ test "a change isn't taken as finished just because its counters were written" {
   finished = started(killed_after(7)).device.bytes
   counters = finished[header.counters_at..header.intent_at]
   device.bytes[header.counters_at..header.intent_at].copy_from(counters)
-  device.bytes[offset(tiny, 1, :slot(0)) + 10] ^= 1
+  damage_slot(edit device.bytes, 0)
   expect started(device) fails Damage.unfinished_change
 }
 

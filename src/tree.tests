@@ -2,6 +2,7 @@ import codec
 import io
 import random
 import ./fake_device { FakeDevice, reseal, tiny }
+import ./helpers { damage_page, default_shape, keys_of, numbers, outdate_page, page_at, records_in }
 import ./shape { Shape }
 
 type TestTree = Tree<FakeDevice>
@@ -25,8 +26,6 @@ fn tree_of(keys: [Int], shape: Shape = tiny) -> TestTree {
   tree
 }
 
-fn numbers(from: Int, to: Int) -> List<Int> { List.filled_by(to - from, i => from + i) }
-
 fn shuffled(count: Int, seed: Int) -> List<Int> {
   var keys = numbers(0, count), rng = random.new(seed)
   rng.shuffle(edit keys)
@@ -41,6 +40,12 @@ fn take_changes(edit tree: TestTree) -> List<header.ChangeKind> {
 fn Tree.value_of(edit self, key: Int) -> Text? {
   var text = ""
   if @get(key, value => text.add(value.utf8_lossy())) { text } else { none }
+}
+
+fn Tree.records(edit self) -> List<(Int, Text)> { records_in(edit self) }
+
+fn Tree.keys(edit self, range: Span = Span {}, order: Order = :ascending) -> List<Int> {
+  keys_of(records_in(edit self, range, order))
 }
 
 // A node's sibling is the next child of its parent, or else the one before. The root has none.
@@ -109,7 +114,7 @@ test "an insert splits just the nodes that it would overflow" {
 
     _ = take_changes(edit tree)
     tree.put(key, "")
-    expect take_changes(edit tree).count(kind => kind is :split | :grow) == overflows
+    expect count_splits(take_changes(edit tree)) == overflows
   }
 
   expect spared_branches > 0
@@ -120,16 +125,6 @@ test "records that arrive in order fill three quarters of each leaf" {
   for key in 0..90 {
     expect tree.path(key)[0] is NodeOnPath { count: 9, capacity: 12, .. }
   }
-}
-
-fn Tree.keys(edit self, range: Span = Span {}, order: Order = :ascending) -> List<Int> {
-  var keys = List<Int>()
-  @scan(range, order, (key, _) => {
-    keys.push(key)
-    :go_on
-  })
-
-  keys
 }
 
 test "a scan gives just the keys in its range, in either order" (first: i8, last: i8) {
@@ -194,7 +189,7 @@ test "a deleted value is in no page, not even a free one" {
   for key in shuffled(60, 14) { tree.put(key, "<{key}>") }
   for key in shuffled(60, 15) {
     expect tree.delete(key)
-    expect not tree.pager.device.bytes[128 + 3 * 64..].contains("<{key}>")
+    expect not tree.pager.device.bytes[page_at(1)..].contains("<{key}>")
   }
 
   // A page that's freed keeps nothing but its link.
@@ -228,8 +223,7 @@ test "a delete refills just the nodes that it would underfill" {
 
     _ = take_changes(edit tree)
     expect tree.delete(key)
-    changes = take_changes(edit tree)
-    expect changes.count(kind => kind is :borrow | :merge | :shrink) == underfills
+    expect count_refills(take_changes(edit tree)) == underfills
   }
 
   expect spared_branches > 0
@@ -301,10 +295,9 @@ test "a changed byte in any page is reported" (position: u16) {
   var tree = tree_of(shuffled(30, 9))
   for key in 0..15 { _ = tree.delete(key) }
 
-  first_page_at = 128 + 3 * 64
-  at = Int(position) % (tree.pager.device.bytes.size - first_page_at)
-  tree.pager.device.bytes[first_page_at + at] ^= 4
-  expect tree.check() fails Damage.page(u32(at / 64 + 1))
+  at = Int(position) % (tree.pager.device.bytes.size - page_at(1))
+  tree.pager.device.bytes[page_at(1) + at] ^= 4
+  expect tree.check() fails Damage.page(u32(at / tiny.page_size + 1))
 }
 
 type SmallKey = Int where 0 <= it < 40
@@ -317,16 +310,6 @@ type Action =
   | drop(SmallKey, SmallKey)
   | move(SmallKey, SmallKey)
   | reopen
-
-fn Tree.records(edit self) -> List<(Int, Text)> {
-  var records = List<(Int, Text)>()
-  @scan(Span {}, :ascending, (key, value) => {
-    records.push((key, value.utf8_lossy()))
-    :go_on
-  })
-
-  records
-}
 
 fn records_of(model: Map<Int, Text>) -> List<(Int, Text)> {
   model.map((key, value) => (key, copy value)).sorted()
@@ -447,9 +430,12 @@ const older_file = """
   7636000007000000000000000200763700000800000000000000020076380000
   """
 
+fn started_older_file() -> TestTree {
+  started(FakeDevice { bytes: codec.from_hex(older_file.replace("\n", "")) else panic("it's hex") })
+}
+
 test "a file from an older build is recovered, read and changed" {
-  bytes = codec.from_hex(older_file.replace("\n", "")) else panic("it's hex")
-  var tree = started(FakeDevice { bytes })
+  var tree = started_older_file()
   expect tree.records() == numbers(2, 9).map(key => (key, "v{key}"))
 
   // This takes the old free page, and leaves one old leaf as it is.
@@ -459,8 +445,7 @@ test "a file from an older build is recovered, read and changed" {
 }
 
 test "a file from an older build can be dropped from, even if that's killed" {
-  bytes = codec.from_hex(older_file.replace("\n", "")) else panic("it's hex")
-  var victim = started(FakeDevice { bytes })
+  var victim = started_older_file()
   victim.pager.device.writes_left = each(2..12)
   expect victim.drop(Span { first: 3, last: 7 }) fails io.Error(_)
 
@@ -478,9 +463,8 @@ test "a forged page with a good checksum never causes a panic or a hang" (
   for key in 0..10 { _ = tree.delete(key) }
 
   number = 1 + u32(page) % tree.pager.counters.page_count
-  start = 128 + (2 + Int(number)) * 64
-  edit image = tree.pager.device.bytes[start..start + 64]
-  image[at % 64] = byte
+  edit image = tree.pager.device.bytes[page_at(number)..][..tiny.page_size]
+  image[at % image.size] = byte
   reseal(edit image, number, is_hashed)
 
   _ = tree.check() catch Damage(_) {}
@@ -531,7 +515,7 @@ test "a drop removes just its range, splits nothing and loses no page" (
 
   // A check also finds a node that's less than a quarter full, and a page that's on no list.
   expect tree.records() == kept and tree.check().records == kept.size
-  expect not take_changes(edit tree).any(kind => kind is :split | :grow)
+  expect count_splits(take_changes(edit tree)) == 0
   expect tree.pager.device.bytes.size == size and not tree.pager.needs_recovery()
 }
 
@@ -557,7 +541,7 @@ test "a dropped value is in no page, and later puts use the pages that a drop fr
   for key in shuffled(90, 16) { tree.put(key, "<{key}>") }
   expect tree.drop(Span { first: 10, last: 79 }) == 70
   for key in 10..80 {
-    expect not tree.pager.device.bytes[128 + 3 * 64..].contains("<{key}>")
+    expect not tree.pager.device.bytes[page_at(1)..].contains("<{key}>")
   }
 
   size = tree.pager.device.bytes.size
@@ -628,7 +612,7 @@ test "a drop refills only if what it removes would underfill a node" (first: u8,
   range = Span { first, last: Int(first) + each(2, 9, 30, 100) }
   is_needed = tree.would_be_underfilled(range)
   _ = tree.drop(range)
-  expect is_needed or not take_changes(edit tree).any(kind => kind is :borrow | :merge | :shrink)
+  expect is_needed or count_refills(take_changes(edit tree)) == 0
 }
 
 test "a drop's work depends on its range and the tree's height, and not on the rest of the file" {
@@ -645,8 +629,6 @@ test "a drop's work depends on its range and the tree's height, and not on the r
   expect changes <= 135 and loads <= 101 * (2 * levels + 5)
 }
 
-fn page_at(number: Int) -> Int { 128 + (2 + number) * 64 }
-
 // The records below this key that a lookup finds, in a file that may be damaged.
 fn Tree.readable_records(edit self, end: Int) -> List<(Int, Text)> {
   numbers(0, end).filter_map(key => (key, try (@value_of(key) catch Damage(_) { none })))
@@ -658,7 +640,7 @@ test "a drop removes nothing if its range is damaged, and other damage costs no 
     range = Span { first, last }
     for number in 1..=Int(sound.pager.counters.page_count) {
       var tree = started(FakeDevice { bytes: sound.pager.device.bytes })
-      tree.pager.device.bytes[page_at(number) + 20] ^= 1
+      damage_page(edit tree.pager.device.bytes, number)
       (bytes, readable) = (copy tree.pager.device.bytes, tree.readable_records(60))
       is_in_range = tree.keys(range).is_empty() catch Damage(_) { true }
       outcome = "dropped {tree.drop(range)}" catch failure {
@@ -681,7 +663,7 @@ test "a drop removes nothing if its range is damaged, and other damage costs no 
       expect outside(range, tree.readable_records(60)) == outside(range, readable)
 
       // The drop has done the file no harm of its own.
-      tree.pager.device.bytes[page_at(number) + 20] ^= 1
+      damage_page(edit tree.pager.device.bytes, number)
       expect tree.check() succeeds
     }
   }
@@ -738,8 +720,7 @@ test "a page that has gone back to an old image costs a drop no other record" (s
   range = Span { first: seed % 30, last: seed % 30 + each(3, 20) }
   for number in 1..=Int(earlier.counters.page_count) {
     var tree = started(FakeDevice { bytes: sound })
-    at = page_at(number)
-    tree.pager.device.bytes[at..at + 64].copy_from(earlier.device.bytes[at..at + 64])
+    outdate_page(edit tree.pager.device.bytes, number, earlier.device.bytes)
     readable = outside(range, tree.readable_records(60))
     _ = tree.drop(range) catch Damage(_) | DropStopped(_) { 0 }
 
@@ -866,8 +847,7 @@ test "a move doesn't fill a branch by merging it, and then have to split it" {
 }
 
 test "a record in a file from an older build can be moved" {
-  bytes = codec.from_hex(older_file.replace("\n", "")) else panic("it's hex")
-  var tree = started(FakeDevice { bytes })
+  var tree = started_older_file()
   expect tree.move(2, 9) is :moved and tree.value_of(9) == "v2"
   expect tree.keys() == numbers(3, 10) and tree.check().records == 7
 }
@@ -879,12 +859,12 @@ test "damage anywhere stops a move or leaves it be, and costs no record" {
     new_key = (key + 41) % 80
     for number in 1..=Int(sound.pager.counters.page_count) {
       var tree = started(FakeDevice { bytes: sound.pager.device.bytes })
-      tree.pager.device.bytes[page_at(number) + 20] ^= 1
+      damage_page(edit tree.pager.device.bytes, number)
       result: MoveResult? = tree.move(key, new_key) catch Damage(_) { none }
       is_moved = result is some(:moved)
       expect is_moved or result is none
 
-      tree.pager.device.bytes[page_at(number) + 20] ^= 1
+      damage_page(edit tree.pager.device.bytes, number)
       expect tree.records() == if is_moved { with_key_moved(before, key, new_key) } else { before }
       expect tree.check() succeeds
       outcomes.add(is_moved)
@@ -900,8 +880,7 @@ test "a page that has gone back to an old image costs a move no other record" (s
   (key, new_key) = (keys[0], keys[1] + 1)
   for number in 1..=Int(earlier.counters.page_count) {
     var tree = started(FakeDevice { bytes: sound })
-    at = page_at(number)
-    tree.pager.device.bytes[at..at + 64].copy_from(earlier.device.bytes[at..at + 64])
+    outdate_page(edit tree.pager.device.bytes, number, earlier.device.bytes)
     readable = outside(Span { first: key, last: key }, tree.readable_records(120))
     _ = tree.move(key, new_key) catch Damage(_) { MoveResult.missing }
 
@@ -981,10 +960,10 @@ test "whichever page is out of date, no change costs another record" (seed: u16)
   latest = files.pop() else panic("a history has changes")
 
   // The first block has the counters.
-  for at in 0..latest.size by 64 {
-    earlier = files[rng.below(files.size)].slice(at, at + 64) else continue
+  for at in 0..latest.size by tiny.page_size {
+    earlier = files[rng.below(files.size)].slice(at, at + tiny.page_size) else continue
     var bytes = copy latest
-    bytes[at..at + 64].copy_from(earlier)
+    bytes[at..][..tiny.page_size].copy_from(earlier)
     if bytes != latest { expect_changes_to_spare_others(bytes, edit rng) }
   }
 }
@@ -1009,21 +988,16 @@ test "a drop removes nothing if a branch in its range starts at the wrong key" {
 }
 
 test "a drop beside an unreadable page leaves the other records readable and writable" {
-  var tree = tree_of(numbers(1, 101), Shape { page_size: 512, value_size: 32 })
+  var tree = tree_of(numbers(1, 101), default_shape)
 
-  // This is page 4, which has the keys 19 to 27.
-  tree.pager.device.unreadable_at = 7 * 512
+  // This page has the keys 19 to 27.
+  tree.pager.device.unreadable_at = page_at(4, default_shape)
   expect tree.drop(Span { last: 17 }) fails _
 
   tree = started(tree.pager.device)
   expect tree.value_of(50) == "50"
   tree.put(50, "new")
   expect tree.delete(51) and tree.keys(Span { first: 49, last: 52 }) == [49, 50, 52]
-}
-
-// The records below 40 that a lookup finds, however the others fail.
-fn Tree.reachable_records(edit self) -> List<(Int, Text)> {
-  numbers(0, 40).filter_map(key => (key, try (@value_of(key) catch _ { none })))
 }
 
 test "whichever page is unreadable, a drop costs no other record" (
@@ -1034,14 +1008,14 @@ test "whichever page is unreadable, a drop costs no other record" (
   (sound, range) = (tree_of(shuffled(40, seed)).pager, Span { first, last: first + length })
   for number in 1..=Int(sound.counters.page_count) {
     var tree = started(FakeDevice { bytes: sound.device.bytes, unreadable_at: page_at(number) })
-    readable = outside(range, tree.reachable_records())
+    readable = outside(range, tree.readable_records(40))
     _ = tree.drop(range) catch Damage(cause) | DropStopped { cause } {
       expect "{cause}" == "page {number} can't be read"
       0
     }
 
     expect not tree.pager.needs_recovery()
-    expect outside(range, tree.reachable_records()) == readable
+    expect outside(range, tree.readable_records(40)) == readable
   }
 }
 

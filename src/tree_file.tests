@@ -5,6 +5,9 @@ import sim
 import system { FakeDisk }
 import tasks
 import ./fake_device { tiny }
+import ./helpers {
+  damage_page, damage_slot, default_shape, keys_of, numbers, records_in, size_with_pages, slot_at,
+}
 import ./key_span { Span }
 import ./pager { Damage }
 import ./sync_once
@@ -25,15 +28,25 @@ fn keys_after(toggled: [Int]) -> List<Int> {
   Set.of(toggled).keys().filter(key => toggled.count(other => other == key) % 2 == 1).sorted()
 }
 
-fn checked_keys() -> List<Int> {
-  var tree = open("log", :read), keys = List<Int>()
+fn checked_records() -> List<(Int, Text)> {
+  var tree = open("log", :read)
   _ = tree.check()
-  tree.scan(Span {}, :ascending, (key, _) => {
-    keys.push(key)
-    :go_on
-  })
+  records_in(edit tree)
+}
 
-  keys
+fn checked_keys() -> List<Int> { keys_of(checked_records()) }
+
+fn keys_in(take tree: FileTree) -> List<Int> { keys_of(records_in(edit tree)) }
+
+// Cuts the power at a reader's first change to the disk, then at the next one's second, and so on.
+fn cut_power_during_recovery(cuts: Int, seed: Int) {
+  for cut in 0..cuts {
+    Disk.power_loss_after = cut
+    _ = checked_keys() catch io.Error(_) { [] }
+    Disk.restart(seed + cut)
+  }
+
+  Disk.power_loss_after = -1
 }
 
 // These grow the root, split, borrow, merge, shrink the root, and then use a free page again.
@@ -49,14 +62,8 @@ test "power cuts during changes and their recovery lose no committed record" {
   Disk.power_loss_after = first_cut
   toggle(toggles, edit committed) catch io.Error(_) {}
   Disk.restart(first_cut + seed)
+  cut_power_during_recovery(12, first_cut + seed)
 
-  for cut in 0..12 {
-    Disk.power_loss_after = cut
-    _ = checked_keys() catch io.Error(_) { [] }
-    Disk.restart(first_cut + seed + cut)
-  }
-
-  Disk.power_loss_after = -1
   found = checked_keys()
   expect found == keys_after(toggles[..committed])
     or found == keys_after(toggles.first_items(committed + 1))
@@ -82,8 +89,7 @@ fn replace_despite_power_cut(shape: Shape, before: [u8], after: [u8]) {
 }
 
 test "a power cut doesn't cost the file when values end with their own CRC-32C" {
-  shape = Shape { page_size: 512, value_size: 32 }
-  replace_despite_power_cut(shape, packet("pulse 71"), packet("pulse 74"))
+  replace_despite_power_cut(default_shape, packet("pulse 71"), packet("pulse 74"))
 }
 
 test "a power cut doesn't mix two values that end with their own CRC-32C" {
@@ -111,7 +117,7 @@ test "records that are committed after a failed write or sync survive a power cu
 
 // Dropping this from the keys 1 to 16 trims, frees and refills leaves, and lowers the root.
 const doomed = Span { first: 2, last: 14 }
-const all_keys = List.filled_by(16, i => i + 1)
+const all_keys = numbers(1, 17)
 
 fn create_with_all_keys() {
   var tree = create("log", tiny)
@@ -132,14 +138,8 @@ test "power cuts during a drop and its recovery leave all of its range or none" 
   is_acknowledged = (open("log", :write).drop(doomed) == 13) catch io.Error(_) { false }
   expect is_acknowledged or first_cut < 149
   Disk.restart(first_cut + seed)
+  cut_power_during_recovery(16, first_cut + seed)
 
-  for cut in 0..16 {
-    Disk.power_loss_after = cut
-    _ = checked_keys() catch io.Error(_) { [] }
-    Disk.restart(first_cut + seed + cut)
-  }
-
-  Disk.power_loss_after = -1
   found = checked_keys()
   expect found == [1, 15, 16] or (found == all_keys and not is_acknowledged)
 }
@@ -199,17 +199,6 @@ fn records_after_moves(count: Int) -> List<(Int, Text)> {
   records.sorted()
 }
 
-fn checked_records() -> List<(Int, Text)> {
-  var tree = open("log", :read), records = List<(Int, Text)>()
-  _ = tree.check()
-  tree.scan(Span {}, :ascending, (key, value) => {
-    records.push((key, value.utf8_lossy()))
-    :go_on
-  })
-
-  records
-}
-
 test "power cuts during moves and their recovery leave each record at just one key" {
   set_time_limit(120s)
   (first_cut, seed) = (each(0..150), each(0..4))
@@ -221,14 +210,8 @@ test "power cuts during moves and their recovery leave each record at just one k
   make_moves(edit committed) catch io.Error(_) {}
   expect committed == moves.size or first_cut < 149
   Disk.restart(first_cut + seed)
+  cut_power_during_recovery(12, first_cut + seed)
 
-  for cut in 0..12 {
-    Disk.power_loss_after = cut
-    _ = checked_keys() catch io.Error(_) { [] }
-    Disk.restart(first_cut + seed + cut)
-  }
-
-  Disk.power_loss_after = -1
   found = checked_records()
   expect found == records_after_moves(committed) or found == records_after_moves(committed + 1)
 }
@@ -382,7 +365,7 @@ FakeStderr is Stderr {
 fn places_read() -> List<Text> {
   offsets = Disk.read_at_yielding.calls.map(call => call.args.at).filter(at => at >= header.size)
   offsets.map(at => {
-    position = (at - 128) / 64
+    position = (at - slot_at(0)) / tiny.page_size
     if position < 3 { "slot {position}" } else { "page {position - 2}" }
   })
 }
@@ -444,7 +427,7 @@ test "the trace shows the loads of free and damaged pages" with Stderr = FakeStd
   _ = create("log", tiny)
   var committed = 0
   toggle([1, 2, 3, 4, 5, 5, 4], edit committed)
-  Disk.files["log"][128 + 4 * 64 + 20] ^= 1
+  damage_page(edit Disk.files["log"], 2)
 
   var tree = open("log", :read, Options { is_tracing: true })
   expect tree.check() fails Damage.page(2)
@@ -489,17 +472,15 @@ test "the device makes no copy of a page that it writes, whether or not it defer
 // Each kind of change, and the keys that are toggled to lead up to it. The last leaves one page
 // free, where a new root takes two.
 table Change        | toggled: List<Int> {
-  put               | one_to(5)
-  delete            | one_to(7)
-  move              | one_to(8)
-  drop              | one_to(16)
-  split             | one_to(6)
-  grow              | one_to(4)
-  grow_branch       | one_to(10)
-  grow_on_free_page | one_to(22) + [-1, -2, -3, -3, -2].list()
+  put               | numbers(1, 6)
+  delete            | numbers(1, 8)
+  move              | numbers(1, 9)
+  drop              | numbers(1, 17)
+  split             | numbers(1, 7)
+  grow              | numbers(1, 5)
+  grow_branch       | numbers(1, 11)
+  grow_on_free_page | numbers(1, 23) + [-1, -2, -3, -3, -2].list()
 }
-
-fn one_to(last: Int) -> List<Int> { List.filled_by(last, i => i + 1) }
 
 fn make(change: Change) {
   var tree = open("log", :write)
@@ -528,16 +509,6 @@ fn cut_short_and_fill_disk(change: Change, cut: Int, seed: Int) -> List<Int> {
   io.copy_file("log", "twin")
   keys = keys_in(open("twin", :read))
   Disk.max_file_size = size
-  keys
-}
-
-fn keys_in(take tree: Tree<FileDevice>) -> List<Int> {
-  var keys = List<Int>()
-  tree.scan(Span {}, :ascending, (key, _) => {
-    keys.push(key)
-    :go_on
-  })
-
   keys
 }
 
@@ -577,11 +548,11 @@ fn settled_size() -> Int {
   intent = header.decode_intent(record) else return bytes.size
 
   // Once the next change has reused a slot, this one is over, and its pages are in use.
-  is_over = List.filled_by(intent.step_count, slot => slot).any(slot => {
-    bytes.load_le32(128 + 64 * slot) != intent.steps[slot].checksum
+  is_over = numbers(0, intent.step_count).any(slot => {
+    bytes.load_le32(slot_at(slot)) != intent.steps[slot].checksum
   })
 
-  if is_over { bytes.size } else { 128 + 64 * (3 + Int(intent.old_page_count)) }
+  if is_over { bytes.size } else { size_with_pages(intent.old_page_count) }
 }
 
 test "a reader goes on if it's a sync that finds the disk full" {
@@ -613,7 +584,7 @@ test "an undone split's intent does no harm if it comes back after its slots wer
 
   Disk.files["log"][header.intent_at..header.drop_at].copy_from(intent)
   slot = each(0..3)
-  Disk.files["log"][128 + 64 * slot + 10] ^= 1
+  damage_slot(edit Disk.files["log"], slot)
   expect checked_keys() == keys_after(change.toggled)
 }
 
@@ -637,17 +608,17 @@ test "a split that's being undone outlasts a failed write or sync, and then a po
 fn defer_and_die() {
   var tree = create("log", tiny)
   sync_once.begin(edit tree)
-  for key in one_to(12) { tree.put(key, "") }
+  for key in numbers(1, 13) { tree.put(key, "") }
 }
 
 test "a killed batch's records are saved by the next writer, even on a full disk" {
   defer_and_die()
   Disk.free_bytes = 0
-  expect checked_keys() == one_to(12) and open("log", :read).pager.counters.is_unsynced
+  expect checked_keys() == numbers(1, 13) and open("log", :read).pager.counters.is_unsynced
 
   expect open("log", :write).delete(12)
   Disk.restart(each(0..10))
-  expect checked_keys() == one_to(11)
+  expect checked_keys() == numbers(1, 12)
 
   // The flag is cleared, and the room that the batch set aside is given back.
   tree = open("log", :read)
@@ -656,7 +627,7 @@ test "a killed batch's records are saved by the next writer, even on a full disk
 
 test "a damaged page doesn't keep a writer from saving a killed batch's others" {
   defer_and_die()
-  Disk.files["log"][128 + 3 * 64 + 20] ^= 1
+  damage_page(edit Disk.files["log"], 1)
   open("log", :write).put(12, "new")
   Disk.restart(each(0..10))
   expect open("log", :read).get(5, _ => {})
@@ -666,7 +637,7 @@ test "once its syncs are resumed, power cuts cost a batch no record" {
   {
     var tree = create("log", tiny)
     sync_once.begin(edit tree)
-    for key in one_to(12) { tree.put(key, "") }
+    for key in numbers(1, 13) { tree.put(key, "") }
     sync_once.finish(edit tree)
   }
 
@@ -677,7 +648,7 @@ test "once its syncs are resumed, power cuts cost a batch no record" {
   open("log", :write).put(1, "new") catch io.Error(_) {}
   Disk.restart(cut)
   Disk.power_loss_after = -1
-  expect checked_keys() == one_to(12)
+  expect checked_keys() == numbers(1, 13)
 }
 
 fn toggled(keys: [Int], key: Int) -> List<Int> {
@@ -691,13 +662,9 @@ fn write_some(
   edit is_at_risk: Bool,
   may_defer: Bool,
 ) {
-  var tree = open("log", :write), keys = List<Int>()
+  var tree = open("log", :write)
   is_at_risk = false
-  tree.scan(Span {}, :ascending, (key, _) => {
-    keys.push(key)
-    :go_on
-  })
-
+  keys = keys_of(records_in(edit tree))
   expect states.has(keys)
   states = [keys]
   if may_defer and rng.below(3) == 0 {
