@@ -1,6 +1,6 @@
 // These tests run the real main on a simulated machine, and try each command on a sound file.
 // batch.tests and command_tests/ use the same helpers, with a file for each topic.
-import server/scenarios { CommandResult, power_loss, read_file_bytes, run_command }
+import server/scenarios { CommandResult, power_loss, read_file_bytes, run_command, write_file }
 
 pub fn output(arguments: Str) -> Text {
   result = run_command(arguments)
@@ -201,5 +201,38 @@ test "a sound file takes every kind of change" with scenarios {
       == CommandResult { stdout: each_acknowledged(5) }
     expect output("drop log --to 17") + output("get log 50") == "dropped 4\nx\n"
     expect output("scan log") == "20 x\n45 x\n50 x\n60 x\n70 x\n80 x\n90 x\n100 x\n"
+  })
+}
+
+test "what a batch did before a refused line is there for every other command" with scenarios {
+  on_empty_disk(() => {
+    write_file("notes.txt", "These are my notes, and not a tree.\n")
+    expect output("create t --page-size 64 --value-size 4") == ""
+
+    puts = tens(9).map(key => "put {key} v{key}\n").join("")
+    input = "\u{feff}{puts}delete 30\nput 95 12345\nput 99 v99\n"
+    expect run_command("batch t --sync-once", input) == CommandResult {
+      ..refused(2, "line 11: the value has 5 bytes, and this file allows 4"),
+      stdout: "ok 10\n",
+    }
+
+    expect run_command("create t") == refused(3, "t: it already exists")
+    expect output("pages t") == """
+      page 3 (branch at level 1, 3/4 full) [1] 30 [2] 70 [5]
+      page 1 (leaf, 2/4 full) 10 20
+      page 2 (leaf, 3/4 full) 40 50 60
+      page 5 (leaf, 3/4 full) 70 80 90
+      page 4 (free, the last)
+
+      """
+    expect output("check t")
+      == "records: 8\nlevels: 2\nleaves: 3\nbranches: 1\nfree pages: 1\npage size: 64\nvalue size: 4\n"
+    expect output("scan t --from 20 --to 85 --reverse --limit 4")
+      == "80 v80\n70 v70\n60 v60\n50 v50\n"
+
+    missing = run_command("--trace get t 30")
+    expect missing is CommandResult { exit_code: 1, stdout: "", .. }
+    expect missing.stderr.contains("A <- page 2 (leaf, 3/4 full)")
+    expect run_command("put notes.txt 1 a") == refused(4, "not a twobuf file")
   })
 }
