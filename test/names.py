@@ -2,7 +2,7 @@
 # Changes what a file's name leads to while the built program is writing to it.
 import fcntl, os, subprocess, tempfile, time
 
-program = os.environ["PROGRAM"]
+from helpers import program
 
 
 def shell(line):

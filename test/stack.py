@@ -33,8 +33,9 @@ taken = dict(re.findall(pattern, (library / "firmware.h").read_text()))
 for operation, budget in budgets.items():
     assert int(taken[operation]) <= budget, f"{operation} takes {taken[operation]} bytes of stack"
 
-# Between operations, a tree is its device, its shape, its counters and the fields of its two buffers.
-# A reader that can't recover the file also keeps a page number for each slot, and a drop's range.
+# Between operations, a tree is its device, its shape, its counters and the fields of its two
+# buffers. For a file that's read without being recovered, it also has a page number for each slot,
+# and a drop's range.
 types = json.loads((library / "firmware.json").read_text())["types"]
 tree_size = next(type["size"] for type in types if type["name"] == "Engine")
 assert tree_size <= 288, f"a tree takes {tree_size} bytes beside its two pages"

@@ -2,21 +2,7 @@
 # Stores a record for each minute of a year, and shows that memory doesn't grow with the file.
 import os, subprocess
 
-program = os.environ["PROGRAM"]
-minutes = range(0, 365 * 24 * 3600, 60)
-
-
-def run(*arguments, lines=()):
-    with open("lines", "w") as file:
-        file.writelines(lines)
-    with open("lines") as file:
-        done = subprocess.run([program, *arguments], stdin=file, check=True, capture_output=True)
-    return done.stdout.decode()
-
-
-def kilobytes_of(process):
-    with open(f"/proc/{process.pid}/status") as status:
-        return next(int(row.split()[1]) for row in status if row.startswith("RssAnon"))
+from helpers import kilobytes_of, minutes, program, run
 
 
 def printing_kilobytes(*arguments):
@@ -39,9 +25,13 @@ def heap_kilobytes(name, lines):
         return kilobytes_of(batch)
 
 
+def load(lines):
+    run("batch", "log", "--sync-once", lines=lines, from_file=True)
+
+
 records = [f"{second} pulse {60 + second % 37}\n" for second in minutes]
 run("create", "log")
-run("batch", "log", "--sync-once", lines=("put " + record for record in records))
+load("put " + record for record in records)
 assert run("scan", "log") == "".join(records)
 assert run("scan", "log", "--reverse") == "".join(reversed(records))
 assert run("check", "log").startswith(f"records: {len(records)}\n")
@@ -49,8 +39,8 @@ assert run("check", "log").startswith(f"records: {len(records)}\n")
 # Deleting the first half of the year makes room for as many new records.
 size = os.path.getsize("log")
 half = minutes[: len(minutes) // 2]
-run("batch", "log", "--sync-once", lines=(f"delete {second}\n" for second in half))
-run("batch", "log", "--sync-once", lines=(f"put {minutes.stop + second} x\n" for second in half))
+load(f"delete {second}\n" for second in half)
+load(f"put {minutes.stop + second} x\n" for second in half)
 assert run("check", "log").startswith(f"records: {len(records)}\n")
 assert os.path.getsize("log") <= size + 10 * 512
 
