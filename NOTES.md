@@ -28,8 +28,8 @@
 8. **The trace** shows every buffer load.
 9. **Damage is reported.** A damaged page is never passed off as my records. If it holds part of a
    drop's range, the drop removes nothing.
-10. **Damage doesn't spread.** If a change meets an out-of-date page, or damage or an unreadable
-    page stops a drop, I can still read every other record that I could read before, except for
+10. **Damage doesn't spread.** A change that meets an out-of-date page costs me no other record that
+    I could read before. Nor does a drop that damage or an unreadable page stops, except for
     README.md's limit on a damaged staging slot.
 11. **A full disk** never keeps me from reading my records.
 
